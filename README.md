@@ -1,0 +1,3 @@
+# Chiller Starting Order
+
+A full-screen terminal program for planning the order in which a data center starts its chillers.
