@@ -1,0 +1,23 @@
+// Machines for tests.
+import ./chiller { Chiller, Output, Power, Reading }
+
+// Small figures, so that generated ranges often touch, overlap and tie.
+pub data Sketch { lowest: Small, room: u8, idle_power: Small, extra_power: Small }
+pub type Small = Int where 1 <= it <= 200
+
+// A machine that draws 1 kW for every 5 kW of cooling, so no stage of them is wasteful.
+pub fn plain(name: Str, lowest: Output, highest: Output) -> Chiller {
+  sloped(name, lowest, highest, Power.units(lowest * 2), Power.units(highest * 2))
+}
+
+pub fn sloped(name: Str, lowest: Output, highest: Output, least: Power, most: Power) -> Chiller {
+  var readings: List<Reading> = [Reading { output: lowest, power: least }]
+  if highest > lowest { readings.push(Reading { output: highest, power: most }) }
+  Chiller { name, lowest, highest, readings }
+}
+
+pub fn Sketch.chiller(self, name: Str) -> Chiller {
+  least = Power.units(@idle_power)
+  most = Power.units(@idle_power + @extra_power)
+  sloped(name, @lowest, @lowest + @room, least, most)
+}

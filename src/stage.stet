@@ -1,0 +1,104 @@
+// A stage is a set of chillers that run together, and share the load.
+import ./chiller { Chiller, watts_per_kw }
+
+pub type Stage {
+  pub readonly chillers: List<Chiller>,
+  // The range of loads that the stage can hold, in kW.
+  pub readonly lowest: Int,
+  pub readonly highest: Int,
+  // The highest output of its largest machine.
+  largest: Int,
+}
+  claim @lowest == @chillers.sum(chiller => chiller.lowest)
+  claim @highest == @chillers.sum(chiller => chiller.highest)
+  claim 0 <= @lowest <= @highest
+  claim every chiller in @chillers { chiller.highest <= @largest }
+  claim if @chillers.is_empty() {
+    @largest == 0
+  } else {
+    any chiller in @chillers { chiller.highest == @largest }
+  }
+
+// The stage in which nothing runs.
+pub fn Stage.off() -> Stage { Stage { chillers: [], lowest: 0, highest: 0, largest: 0 } }
+
+pub fn Stage.add(edit self, take chiller: Chiller) {
+  claim @chillers == old @chillers + [chiller]
+
+  @lowest += chiller.lowest
+  @highest += chiller.highest
+  @largest = max(@largest, chiller.highest)
+  @chillers.push(chiller)
+}
+
+pub fn Stage.can_hold(self, load: Int) -> Bool { @lowest <= load <= @highest }
+
+// Returns the largest load that survives the loss of the stage's largest machine.
+pub fn Stage.spare_limit(self) -> Int { @highest - @largest }
+
+pub fn Stage.has_spare(self, load: Int) -> Bool {
+  // **Spare.** Whichever machine fails, the others can carry the load.
+  claim if @chillers.size > 0 {
+    result == every lost in @chillers {
+      @chillers.sum(chiller => chiller.highest) - lost.highest >= load
+    }
+  }
+
+  // One machine is never its own spare.
+  claim if @chillers.size <= 1 and load > 0 { not result }
+
+  load <= @spare_limit()
+}
+
+// Returns each machine's output in watts. Every machine runs the same fraction of the way from its
+// lowest output to its highest, so they all reach their limits together.
+pub fn Stage.share(self, load: Int) -> List<Int> {
+  require @can_hold(load)
+
+  // **In range.** No machine is credited with output outside its range.
+  claim result.size == @chillers.size
+  claim every i, chiller in @chillers {
+    chiller.lowest * 1000 <= result[i] <= chiller.highest * 1000
+  }
+
+  // No cooling is lost or invented by rounding.
+  claim result.sum() == load * 1000
+
+  var outputs = List<Int>()
+  var watts_left = (load - @lowest) * watts_per_kw, room_left = @highest - @lowest
+  for at, chiller in @chillers {
+    invariant outputs.size == at
+    invariant every i in 0..at { @chillers[i].can_give(outputs[i]) }
+    invariant room_left == @chillers[at..].sum(rest => rest.highest - rest.lowest)
+    invariant 0 <= watts_left <= room_left * watts_per_kw
+    invariant outputs.sum() + watts_left + @chillers[at..].sum(rest => rest.lowest) * watts_per_kw
+      == load * watts_per_kw
+
+    room = chiller.highest - chiller.lowest
+    extra = portion(watts_left, room, room_left)
+    outputs.push(chiller.lowest * watts_per_kw + extra)
+    watts_left -= extra
+    room_left -= room
+  }
+
+  outputs
+}
+
+// Returns the part of `watts` that falls to a machine with `room` kW out of `total_room`.
+fn portion(watts: Int, room: Int, total_room: Int) -> Int {
+  require 0 <= room <= total_room, 0 <= watts <= total_room * watts_per_kw
+
+  claim 0 <= result <= room * watts_per_kw
+  claim 0 <= watts - result <= (total_room - room) * watts_per_kw
+
+  if room == 0 { 0 } else { watts * room / total_room }
+}
+
+// Returns the watts that the whole stage draws while it holds that load.
+pub fn Stage.power_at(self, load: Int) -> Int {
+  require @can_hold(load)
+
+  var total = 0
+  for i, output in @share(load) { total += @chillers[i].power_at(output) }
+  total
+}
