@@ -1,5 +1,6 @@
 // Machines for tests.
 import ./chiller { Chiller, Output, Power, Reading }
+import ./ladder { Ladder, Tuning }
 
 // Small figures, so that generated ranges often touch, overlap and tie.
 pub data Sketch { lowest: Small, room: u8, idle_power: Small, extra_power: Small }
@@ -20,4 +21,16 @@ pub fn Sketch.chiller(self, name: Str) -> Chiller {
   least = Power.units(@idle_power)
   most = Power.units(@idle_power + @extra_power)
   sloped(name, @lowest, @lowest + @room, least, most)
+}
+
+// Puts each machine in a stage of its own.
+pub fn ladder_of(chillers: [Chiller], tuning: Tuning = Tuning {}) -> Ladder {
+  var ladder = Ladder.new(tuning)
+  for chiller in chillers { ladder.add_stage([chiller]) }
+  ladder
+}
+
+// Five machines are enough for every way in which stages can meet.
+pub fn sketched_ladder(sketches: [Sketch], tuning: Tuning) -> Ladder {
+  ladder_of(sketches.first_items(5).map(sketch => sketch.chiller("M")), tuning)
 }

@@ -1,0 +1,91 @@
+// The numbered stages, and the loads at which the plant steps from one to the next.
+import ./chiller { Chiller }
+import ./stage { Stage }
+
+// Both are percentages of the capacity of the stage below a step.
+pub data Tuning { step_up_percent: StepUpPercent = 90, deadband_percent: DeadbandPercent = 10 }
+pub type StepUpPercent = Int where 1 <= it <= 100
+pub type DeadbandPercent = Int where 1 <= it <= 100
+
+// The next stage starts when the load is above `up`, and stops when it's below `down`.
+pub type Step { pub readonly up: Int, pub readonly down: Int }
+  // **Deadband.** Each step-down point lies below the matching step-up point.
+  claim 0 <= @down < @up
+
+// `stages` is indexed by a stage's number. In stage 0 nothing runs.
+pub type Ladder { pub readonly stages: List<Stage>, tuning: Tuning }
+  claim @stages.size >= 1
+  claim @stages[0].highest == 0
+  claim every above in 0..@stages.size {
+    every below in 0..above {
+      @stages[below].lowest < @stages[above].lowest
+        and @stages[below].highest < @stages[above].highest
+    }
+  }
+
+pub fn Ladder.new(tuning: Tuning) -> Ladder { Ladder { stages: [Stage.off()], tuning } }
+
+// Adds a stage that runs these machines as well as all the earlier ones.
+pub fn Ladder.add_stage(edit self, starters: [Chiller]) {
+  require starters.size > 0
+
+  var stage = @stages[@top()]
+  for chiller in starters { stage.add(chiller) }
+  @stages.push(stage)
+}
+
+pub fn Ladder.top(self) -> Size { @stages.size - 1 }
+
+pub fn Ladder.capacity(self) -> Int { @stages[@top()].highest }
+
+// Returns the machines that start on the way up to this stage.
+pub fn Ladder.starters(self, number: Size) -> [Chiller] {
+  require 1 <= number <= @top()
+
+  @stages[number].chillers[@stages[number - 1].chillers.size..]
+}
+
+// Returns the step between this stage and the next. It comes later than the tuning asks if that
+// keeps the next stage above its lowest output, but never later than this stage can carry.
+pub fn Ladder.step(self, number: Size) -> Step {
+  require 1 <= number < @top()
+
+  claim result.up <= @stages[number].highest
+  claim result.down >= @stages[number + 1].lowest or result.up == @stages[number].highest
+
+  capacity = @stages[number].highest
+  deadband = (capacity * @tuning.deadband_percent).ceil_div(100)
+  wanted = capacity * @tuning.step_up_percent / 100
+  up = min(max(wanted, @stages[number + 1].lowest + deadband), capacity)
+  Step { up, down: up - deadband }
+}
+
+// Returns true if a plant that's in this stage has no reason to leave it.
+pub fn Ladder.stays_in(self, number: Size, load: Size) -> Bool {
+  require number <= @top()
+
+  if load == 0 or @top() == 0 { return number == 0 }
+  number >= 1
+    and (number == @top() or load <= @step(number).up)
+    and (number == 1 or load >= @step(number - 1).down)
+}
+
+// Returns the stage that a plant in stage `from` steps to when it meets this load.
+pub fn Ladder.settle(self, from: Size, load: Size) -> Size {
+  require from <= @top()
+
+  // **Follows the table.** The plant steps until no point is crossed, and only if one is.
+  claim result <= @top()
+  claim @stays_in(result, load)
+  claim if @stays_in(from, load) { result == from }
+
+  // It's never short of cooling while a machine on the ladder stands idle.
+  claim load <= @stages[result].highest or result == @top()
+
+  if load == 0 or @top() == 0 { return 0 }
+
+  var number = max(from, 1)
+  while number < @top() and load > @step(number).up { number += 1 }
+  while number > 1 and load < @step(number - 1).down { number -= 1 }
+  number
+}

@@ -1,0 +1,50 @@
+import ./helpers { Sketch, ladder_of, plain, sketched_ladder }
+
+// Returns the step from a machine of 100 to 1,000 kW to a second one with this lowest output.
+fn points(next_lowest: chiller.Output, tuning: Tuning = Tuning {}) -> (Int, Int) {
+  step = ladder_of([plain("A", 100, 1000), plain("B", next_lowest, 2000)], tuning).step(1)
+  (step.down, step.up)
+}
+
+test "a step is where the tuning puts it" {
+  expect points(100) == (800, 900)
+  expect points(100, Tuning { step_up_percent: 60, deadband_percent: 25 }) == (350, 600)
+}
+
+test "a step is put off until the next stage can hold its whole deadband" {
+  expect points(750) == (850, 950)
+  expect points(100, Tuning { step_up_percent: 1 }) == (200, 300)
+}
+
+test "a step is never put off beyond the stage's capacity" {
+  expect points(850) == (900, 1000)
+  expect points(1500) == (900, 1000)
+}
+
+test "even the smallest machine has a deadband" {
+  step = ladder_of([plain("A", 1, 1), plain("B", 1, 1)]).step(1)
+  expect step.down == 0 and step.up == 1
+}
+
+test "inside the deadband the plant stays where it is" {
+  ladder = ladder_of([plain("A", 100, 1000), plain("B", 100, 1000), plain("C", 100, 1000)])
+  expect ladder.settle(1, 900) == 1 and ladder.settle(1, 901) == 2
+  expect ladder.settle(2, 800) == 2 and ladder.settle(2, 799) == 1
+  expect ladder.settle(0, 5000) == 3 and ladder.settle(3, 1) == 1 and ladder.settle(3, 0) == 0
+  expect ladder.settle(0, 1700) == 2 and ladder.settle(3, 1700) == 3
+}
+
+test "a stage runs its own machines and those below it" {
+  var ladder = ladder_of([plain("A", 100, 500)])
+  ladder.add_stage([plain("B", 200, 600), plain("C", 300, 700)])
+  expect ladder.stages[2].lowest == 600 and ladder.capacity() == 1800
+  expect ladder.starters(2).map(chiller => chiller.name) == ["B", "C"]
+}
+
+test "a steady load never makes a second step" (sketches: List<Sketch>, tuning: Tuning, load: u16) {
+  ladder = sketched_ladder(sketches, tuning)
+  for from in 0..=ladder.top() {
+    reached = ladder.settle(from, load)
+    expect ladder.settle(reached, load) == reached
+  }
+}
