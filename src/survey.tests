@@ -1,0 +1,81 @@
+import ./helpers { Sketch, ladder_of, plain, sketched_ladder, sloped }
+import ./ladder { Tuning }
+
+fn listed(ladder: Ladder, peak: Size = 0) -> List<(Int, Int, Verdict)> {
+  bands(ladder, peak).map(band => (band.first, band.last, band.verdict))
+}
+
+test "a small machine before a large one leaves a gap, and a trap just below it" {
+  expect listed(ladder_of([plain("A", 100, 500), plain("B", 600, 1500)]), peak: 2100) == [
+    (1, 99, :gap),
+    (100, 449, :steady),
+    (450, 500, :trapped(2)),
+    (501, 699, :gap),
+    (700, 2000, :steady),
+    (2001, 2100, :overload),
+  ]
+}
+
+test "stages that overlap by less than the deadband leave a trap and no gap" {
+  expect listed(ladder_of([plain("A", 1, 500), plain("B", 479, 1500)]))
+    == [(1, 449, :steady), (450, 479, :trapped(2)), (480, 2000, :steady)]
+}
+
+test "starting a thirsty machine is wasteful for as long as the stage below could cope" {
+  ladder = ladder_of([plain("A", 1, 1000), sloped("B", 100, 1000, 100, 300)])
+  expect listed(ladder) == [(1, 799, :steady), (800, 1000, :wasteful(2, 1)), (1001, 2000, :steady)]
+}
+
+test "waste begins above five percent" {
+  // Stage 1 draws 100 kW at any load.
+  first = sloped("A", 100, 1000, 100, 100)
+  expect judge(ladder_of([first, sloped("B", 100, 1000, 5, 5)]), 950) == :steady
+  expect judge(ladder_of([first, sloped("B", 100, 1000, 5.1, 5.1)]), 950) == :wasteful(2, 1)
+}
+
+test "staying in a stage is wasteful if the next one would draw less" {
+  ladder = ladder_of([sloped("A", 100, 1000, 10, 400), sloped("B", 100, 1000, 10, 100)])
+  expect judge(ladder, 700) == :wasteful(1, 2)
+}
+
+test "a gap of one kW is found in a huge plant" {
+  ladder = ladder_of([plain("A", 1, 777_777), plain("B", 777_778, 1_000_000)])
+  expect listed(ladder).has((777_778, 777_778, :gap))
+}
+
+test "the edge of a wasteful band is exact between samples" {
+  ladder = ladder_of([
+    sloped("A", 10_000, 100_000, 1000, 40_000),
+    sloped("B", 10_000, 100_000, 9000, 10_000),
+  ])
+  band =
+    bands(ladder, 0).first_where(each => each.verdict is :wasteful(_, _)) else panic("no waste")
+  expect judge(ladder, band.first - 1) == :steady and judge(ladder, band.first) == band.verdict
+}
+
+test "with no machines, every load is an overload" {
+  expect listed(ladder_of([])) == [] and listed(ladder_of([]), peak: 9) == [(1, 9, :overload)]
+}
+
+// Waste is sampled, so this leaves it out.
+fn without_waste(verdict: Verdict) -> Verdict {
+  if verdict is :wasteful(_, _) { :steady } else { verdict }
+}
+
+test "the bands agree with trying every load" (sketches: List<Sketch>, tuning: Tuning, peak: u16) {
+  ladder = sketched_ladder(sketches, tuning)
+  limit = max(ladder.capacity(), peak % 8000)
+  var next = 1
+  for band in bands(ladder, peak % 8000) {
+    expect band.first == next and band.first <= band.last
+    for load in band.first..=band.last {
+      verdict = judge(ladder, load)
+      expect without_waste(verdict) == without_waste(band.verdict)
+      if limit <= sample_count { expect verdict == band.verdict }
+    }
+
+    next = band.last + 1
+  }
+
+  expect next == limit + 1
+}
