@@ -1,0 +1,129 @@
+// Runs a ladder through a series of hourly loads.
+import ./ladder { Ladder }
+import ./stage { Stage }
+import ./survey
+import ./week { Load }
+
+pub type Condition =
+  | steady
+  | wasteful(better: Size)
+  // The stage can't turn down to the load. Its machines are off for the first part of the hour, and
+  // then start and run at their lowest output for just long enough to remove the hour's heat.
+  | cycling
+  // The stage is at its highest output, and that isn't enough.
+  | short
+
+// What one machine did in an hour. `output` is in watts, for the time that it was running.
+pub data Run { output: Int, watt_hours: Int, has_started: Bool }
+
+// `runs` has an item for each of the stage's machines.
+pub data Hour { load: Load, stage: Size, condition: Condition, runs: List<Run>, has_spare: Bool }
+
+pub fn Hour.starts(self) -> Int { @runs.count(run => run.has_started) }
+
+pub fn Hour.watt_hours(self) -> Int { @runs.sum(run => run.watt_hours) }
+
+spec fn is_in_range(stage: Stage, runs: [Run]) -> Bool {
+  runs.size == stage.chillers.size and every i, chiller in stage.chillers {
+    chiller.lowest * 1000 <= runs[i].output <= chiller.highest * 1000
+  }
+}
+
+spec fn survives_any_loss(stage: Stage, load: Int) -> Bool {
+  if stage.chillers.is_empty() { return load == 0 }
+  every lost in stage.chillers {
+    stage.chillers.sum(chiller => chiller.highest) - lost.highest >= load
+  }
+}
+
+// The rules that every hour of a replay keeps.
+spec fn is_sound(ladder: Ladder, hour: Hour) -> Bool {
+  hour.stage < ladder.stages.size
+    and is_in_range(ladder.stages[hour.stage], hour.runs)
+    and hour.has_spare == survives_any_loss(ladder.stages[hour.stage], hour.load)
+    and (hour.condition is :short) == (hour.load > ladder.stages[ladder.stages.size - 1].highest)
+    and (hour.condition is :cycling) == (hour.load < ladder.stages[hour.stage].lowest)
+}
+
+// The plant is taken to be running already, in the stage that a rising load would have reached, so
+// the first hour has no starts unless it cycles.
+pub fn replay(ladder: Ladder, loads: [Load]) -> List<Hour> {
+  claim result.size == loads.size
+  claim every i, hour in result { hour.load == loads[i] and is_sound(ladder, hour) }
+
+  var hours = List<Hour>()
+  for load in loads {
+    previous = hours.last()?.stage else ladder.settle(0, load)
+    hours.push(run_hour(ladder, previous, load))
+  }
+
+  hours
+}
+
+fn run_hour(ladder: Ladder, previous: Size, load: Load) -> Hour {
+  require previous <= ladder.top()
+
+  claim result.load == load and is_sound(ladder, result)
+  claim result.stage == ladder.settle(previous, load)
+
+  number = ladder.settle(previous, load)
+  stage = ladder.stages[number]
+  condition = condition_of(ladder, number, load)
+  was_running = if condition is :cycling { 0 } else { ladder.stages[previous].chillers.size }
+
+  var runs = List<Run>()
+  for i, output in stage.share(load.clamp(stage.lowest, stage.highest)) {
+    watts = stage.chillers[i].power_at(output)
+    watt_hours = if condition is :cycling { watts * load / stage.lowest } else { watts }
+    runs.push(Run { output, watt_hours, has_started: i >= was_running })
+  }
+
+  Hour { load, stage: number, condition, runs, has_spare: stage.has_spare(load) }
+}
+
+fn condition_of(ladder: Ladder, number: Size, load: Load) -> Condition {
+  require number <= ladder.top()
+
+  if load > ladder.stages[number].highest { return :short }
+  if load < ladder.stages[number].lowest { return :cycling }
+  if survey.better_stage(ladder, number, load) is some(better) {
+    :wasteful(better)
+  } else {
+    :steady
+  }
+}
+
+pub data Totals {
+  starts: Int,
+  kwh: Int,
+  hours_without_spare: Int,
+  hours_cycling: Int,
+  hours_wasteful: Int,
+  hours_short: Int,
+}
+
+pub fn totals(hours: [Hour]) -> Totals {
+  Totals {
+    starts: hours.sum(hour => hour.starts()),
+    kwh: to_kilo(hours.sum(hour => hour.watt_hours())),
+    hours_without_spare: hours.count(hour => not hour.has_spare),
+    hours_cycling: hours.count(hour => hour.condition is :cycling),
+    hours_wasteful: hours.count(hour => hour.condition is :wasteful(_)),
+    hours_short: hours.count(hour => hour.condition is :short),
+  }
+}
+
+pub data Usage { starts: Int, hours_run: Int, kwh: Int }
+
+// Returns the totals for the machine at that place in the starting order.
+pub fn usage(hours: [Hour], place: Size) -> Usage {
+  runs = hours.filter(hour => place < hour.runs.size).map(hour => hour.runs[place])
+  Usage {
+    starts: runs.count(run => run.has_started),
+    hours_run: runs.size,
+    kwh: to_kilo(runs.sum(run => run.watt_hours)),
+  }
+}
+
+// Rounds watts to the nearest kW, or watt-hours to the nearest kWh.
+pub fn to_kilo(amount: Int) -> Int { (amount + 500).floor_div(1000) }
