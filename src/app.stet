@@ -1,7 +1,57 @@
-// The state of the interface. This module knows nothing about the screen.
-import ./chiller { Chiller }
+// The state of the interface, and what the user can do to it. There are no ports here.
 import ./example
+import ./lineup { Direction, Machine }
+import ./plant { Plant, Study }
+import ./replay { Totals }
 
-pub data App { chillers: List<Chiller> }
+pub type App {
+  pub readonly plant: Plant,
+  pub readonly study: Frozen<Study>,
+  // The week's totals before the last change, to show what that change did.
+  pub readonly earlier_totals: Totals? = none,
+  // The plants that undo goes back through, with the latest last.
+  history: List<Frozen<Plant>> = [],
+  pub machine_row: Size = 0,
+}
 
-pub fn App.new() -> App { App { chillers: example.chillers() } }
+pub fn App.new(take plant: Plant) -> App { App { study: Frozen.of(plant.study()), plant } }
+
+// Every edit comes through here, so that it can be undone and the study is never stale.
+fn App.change(edit self, apply: fn(edit Plant)) {
+  var changed = @plant
+  apply(edit changed)
+  if changed == @plant { return }
+
+  @history.push(Frozen.of(@plant))
+  @switch_to(changed)
+}
+
+fn App.switch_to(edit self, take plant: Plant) {
+  @earlier_totals = @study.totals
+  @study = Frozen.of(plant.study())
+  @machine_row = min(@machine_row, max(plant.lineup.machines.size - 1, 0))
+  @plant = plant
+}
+
+pub fn App.undo(edit self) {
+  if @history.pop() is some(earlier) { @switch_to(earlier.value) }
+}
+
+pub fn App.load_example(edit self) { @change((edit plant) => plant = example.hall()) }
+
+pub fn App.selected_machine(self) -> read Machine? { @plant.lineup.machines.get(@machine_row) }
+
+pub fn App.move_machine(edit self, direction: Direction) {
+  row = @machine_row
+  @change((edit plant) => plant.lineup.move(row, direction))
+}
+
+pub fn App.toggle_service(edit self) {
+  row = @machine_row
+  @change((edit plant) => plant.lineup.toggle_service(row))
+}
+
+pub fn App.remove_machine(edit self) {
+  row = @machine_row
+  @change((edit plant) => plant.lineup.remove(row))
+}

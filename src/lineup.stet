@@ -131,3 +131,12 @@ pub fn Lineup.ladder(self, tuning: Tuning) -> Ladder {
 
   built
 }
+
+// Returns where a machine that's in service comes in the list of each stage that runs it.
+pub fn Lineup.place(self, index: Size) -> Size {
+  require index < @machines.size
+
+  own = @machines[index].stage else panic("the machine is in service")
+  earlier_stages = @machines.count(machine => machine.stage is some(number) and number < own)
+  earlier_stages + @machines[..index].count(machine => machine.stage == some(own))
+}

@@ -64,4 +64,10 @@ test "each stage runs just the machines that start in it or before it" (actions:
     expect stage.chillers.map(each => each.name).sorted()
       == due.map(each => each.chiller.name).sorted()
   }
+
+  for index, machine in lineup.machines {
+    if machine.stage is some(own) {
+      expect built.stages[own].chillers[lineup.place(index)] == machine.chiller
+    }
+  }
 }

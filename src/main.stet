@@ -7,6 +7,7 @@ import screen_io { ScreenIo }
 import terminal
 import extra/term_ui as ui
 import ./app { App }
+import ./plant { Plant }
 import ./view
 
 // Plans the order in which chillers start.
@@ -30,7 +31,7 @@ fn run_on_screen(edit app: App) -> ui.Ending {
 
 fn main() -> u8 {
   _ = cli.read<Options>("chillers") catch e { return cli.report(e) }
-  var app = App.new()
+  var app = App.new(Plant {})
   ending = run_on_screen(edit app) catch e {
     return io.report(1, "chillers: can't use the terminal: {e}")
   }

@@ -1,5 +1,61 @@
-test "the screen lists the chillers" {
-  var app = App.new(), session = ui.Session.new((80, 24))
-  frame = session.render((edit provider) => with ui.View = edit provider { show(edit app) })
-  expect frame.text().contains("Pony: 120 to 500 kW")
+// A Session runs the view with no terminal.
+import ./example
+import ./plant { Plant }
+
+const up = "\x1b[A"
+const down = "\x1b[B"
+const right = "\x1b[C"
+const left = "\x1b[D"
+
+type Rig { app: App, session: ui.Session }
+
+fn Rig.new(plant: Plant = example.hall(), size: (Int, Int) = (80, 24)) -> Rig {
+  Rig { app: App.new(plant), session: ui.Session.new(size) }
+}
+
+// Types the keys, and returns the screen's text.
+fn Rig.press(edit self, keys: Str) -> Text {
+  @session.send_keys(keys)
+  @session.render((edit provider) => with ui.View = edit provider { show(edit @app) }).text()
+}
+
+fn Rig.stages(self) -> List<Int> {
+  @app.plant.lineup.machines.map(machine => machine.stage else 0)
+}
+
+// Returns true if a line of the screen has these words, whatever the spaces between them.
+fn shows(screen: Str, words: Str) -> Bool {
+  screen.lines().any(line => line.words().list().join(" ").contains(words))
+}
+
+test "an empty plant offers the example" {
+  var rig = Rig(Plant {})
+  expect shows(rig.press("{left}{right}odu"), "There are no chillers yet")
+  expect shows(rig.press("x"), "Pony 120–500")
+}
+
+test "the arrows choose a machine and move it, and u takes each move back" {
+  var rig = Rig()
+  _ = rig.press("{down}{down}{left}")
+  expect rig.stages() == [1, 2, 2, 3]
+  _ = rig.press("{up}{up}{right}")
+  expect rig.stages() == [1, 1, 1, 2]
+  _ = rig.press("u")
+  expect rig.stages() == [1, 2, 2, 3]
+  _ = rig.press("uu")
+  expect rig.app.plant == example.hall() and rig.app.study.totals == example.hall().study().totals
+}
+
+test "the totals show what the last change did" {
+  var rig = Rig()
+  before = rig.app.study.totals
+  screen = rig.press("{down}{down}{down}o")
+  expect shows(screen, "Veteran 700–1,400 out of service")
+  expect before.hours_short == 0 and shows(screen, " 4 +4")
+}
+
+test "the last machine can be deleted, and brought back" {
+  var rig = Rig()
+  expect shows(rig.press("{down}{down}{down}ddddd"), "There are no chillers yet")
+  expect shows(rig.press("u"), "Pony")
 }

@@ -1,0 +1,61 @@
+// The list of machines, in which the technician moves them among the stages.
+part of view
+
+const machine_columns = [
+  ui.TableColumn { title: "Name" },
+  ui.TableColumn { title: "Output, kW", width: :fixed(15), align: :right },
+  ui.TableColumn { title: "Starts", width: :fixed(6), align: :right },
+  ui.TableColumn { title: "Hours", width: :fixed(5), align: :right },
+  ui.TableColumn { title: "kWh", width: :fixed(9), align: :right },
+  ui.TableColumn { title: "Stage", width: :fixed(5), align: :right },
+  ui.TableColumn { title: "Runs in" },
+]
+
+fn machine_list(edit app: App) {
+  ui.panel("Chillers", height: :fill, padding: (1, 0), () => {
+    count = app.plant.lineup.machines.size
+    if count == 0 {
+      ui.text("There are no chillers yet. Press x to try an example plant.")
+      if ui.is_pressed(:char('x'), help: "example") { app.load_example() }
+      return
+    }
+
+    app.machine_row = ui.table_list(
+      "machines",
+      machine_columns,
+      count,
+      app.machine_row,
+      (row, column) => {
+        style = Style { dim: app.plant.lineup.machines[row].stage is none }
+        ui.label(machine_cell(app, row, column), style: style, align: machine_columns[column].align)
+      },
+    )
+
+    if ui.is_pressed(:left, help: "earlier") { app.move_machine(:earlier) }
+    if ui.is_pressed(:right, help: "later") { app.move_machine(:later) }
+    if ui.is_pressed(:char('o'), help: "out/in") { app.toggle_service() }
+    if ui.is_pressed(:char('d'), help: "delete") { app.remove_machine() }
+  })
+}
+
+fn machine_cell(app: App, row: Size, column: Size) -> Text {
+  machine = app.plant.lineup.machines[row]
+  if column == 0 { return machine.chiller.name }
+  if column == 1 {
+    return kw_range(machine.chiller.lowest, machine.chiller.highest)
+  }
+
+  stage = machine.stage else return if column == 6 { "out of service" } else { "" }
+  usage = replay.usage(app.study.hours, app.plant.lineup.place(row))
+  match column {
+    2 => usage.starts.with_commas()
+    3 => "{usage.hours_run}"
+    4 => usage.kwh.with_commas()
+    5 => "{stage}"
+    else => "· ".repeat(stage - 1) + "●" + "━━".repeat(app.study.ladder.top() - stage)
+  }
+}
+
+fn kw_range(first: Int, last: Int) -> Text {
+  if first == last { first.with_commas() } else { "{first.with_commas()}–{last.with_commas()}" }
+}
