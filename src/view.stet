@@ -4,6 +4,8 @@ part machine_list
 import extra/term_ui as ui
 import extra/tui { Run, Style }
 import ./app { App }
+import ./chart { Mark }
+import ./survey { Band }
 import ./replay { Totals }
 
 const strong = Style { bold: true }
@@ -11,7 +13,11 @@ const muted = Style { dim: true }
 
 pub fn show(edit app: App) {
   week_totals(app)
-  machine_list(edit app)
+  ui.with_size((_, rows) => {
+    machine_list(edit app)
+    ladder_chart(app, rows, app.selected_machine()?.stage else 0)
+  })
+
   if ui.is_pressed(:char('u'), help: "undo") { app.undo() }
   if ui.is_pressed(:char('q'), help: "quit") { ui.quit() }
   ui.key_help()
@@ -47,4 +53,38 @@ fn total(app: App, title: Str, weight: u16, pick: fn(Totals) -> Int) {
     ui.label(title, style: muted)
     ui.styled_text(runs, wraps: false)
   })
+}
+
+// The chart leaves the rest of the page at least this many rows.
+const list_rows = 8
+
+fn ladder_chart(app: App, page_rows: Size, focus: Size, chosen: Band? = none) {
+  if app.study.bands.is_empty() { return }
+
+  // The border and the legend take two rows each.
+  room = max(page_rows - list_rows - 4, 4)
+  ui.panel("Ladder", padding: (1, 0), () => {
+    ui.canvas(height: :fixed(min(chart.height(app.study), room)), (edit frame) => {
+      chart.draw(edit frame, app.study, focus, chosen)
+    })
+
+    legend([
+      ("█", Style { color: :cyan }, "has a spare"),
+      ("▒", Style { color: :blue }, "no spare"),
+      ("─", muted, "in range, unused"),
+      ("▲", Style {}, "step up"),
+      ("▼", Style {}, "step down"),
+    ])
+    legend(Mark.all.map(mark => (mark.symbol, mark.style(), mark.title)))
+  })
+}
+
+fn legend(entries: [(Str, Style, Str)]) {
+  var runs = List<Run>()
+  for (symbol, style, title) in entries {
+    if not runs.is_empty() { runs.push(Run { text: "  " }) }
+    runs.extend([Run { text: symbol, style }, Run { text: " {title}", style: muted }])
+  }
+
+  ui.styled_text(runs, wraps: false)
 }
