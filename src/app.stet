@@ -4,6 +4,11 @@ import ./lineup { Direction, Machine }
 import ./plant { Plant, Study }
 import ./replay { Totals }
 
+pub table Page | key: Char | title: Str {
+  chillers     | '1'       | "Chillers"
+  loads        | '2'       | "Loads"
+}
+
 pub type App {
   pub readonly plant: Plant,
   pub readonly study: Frozen<Study>,
@@ -11,7 +16,9 @@ pub type App {
   pub readonly earlier_totals: Totals? = none,
   // The plants that undo goes back through, with the latest last.
   history: List<Frozen<Plant>> = [],
+  pub page: Page = :chillers,
   pub machine_row: Size = 0,
+  pub band_row: Size = 0,
 }
 
 pub fn App.new(take plant: Plant) -> App { App { study: Frozen.of(plant.study()), plant } }
@@ -27,7 +34,7 @@ fn App.change(edit self, apply: fn(edit Plant)) {
 }
 
 fn App.switch_to(edit self, take plant: Plant) {
-  @earlier_totals = @study.totals
+  @earlier_totals = if @plant.lineup.machines.is_empty() { none } else { @study.totals }
   @study = Frozen.of(plant.study())
   @machine_row = min(@machine_row, max(plant.lineup.machines.size - 1, 0))
   @plant = plant

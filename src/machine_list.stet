@@ -11,6 +11,11 @@ const machine_columns = [
   ui.TableColumn { title: "Runs in" },
 ]
 
+fn chillers_page(edit app: App, rows: Size) {
+  machine_list(edit app)
+  ladder_chart(app, rows, app.selected_machine()?.stage else 0)
+}
+
 fn machine_list(edit app: App) {
   ui.panel("Chillers", height: :fill, padding: (1, 0), () => {
     count = app.plant.lineup.machines.size

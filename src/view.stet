@@ -1,9 +1,11 @@
 // What the screen shows, and what each key does.
-part machine_list
+part machine_list, band_list
 
 import extra/term_ui as ui
 import extra/tui { Run, Style }
-import ./app { App }
+import ./app { App, Page }
+import ./chiller { Tenths }
+import ./ladder { Ladder }
 import ./chart { Mark }
 import ./survey { Band }
 import ./replay { Totals }
@@ -12,15 +14,26 @@ const strong = Style { bold: true }
 const muted = Style { dim: true }
 
 pub fn show(edit app: App) {
+  page_tabs(edit app)
   week_totals(app)
-  ui.with_size((_, rows) => {
-    machine_list(edit app)
-    ladder_chart(app, rows, app.selected_machine()?.stage else 0)
+  ui.with_size((_, rows) => match app.page {
+    :chillers => chillers_page(edit app, rows)
+    :loads => loads_page(edit app, rows)
   })
 
   if ui.is_pressed(:char('u'), help: "undo") { app.undo() }
   if ui.is_pressed(:char('q'), help: "quit") { ui.quit() }
   ui.key_help()
+}
+
+fn page_tabs(edit app: App) {
+  ui.row(
+    () => for page in Page.all {
+      style = if page == app.page { Style { reverse: true, bold: true } } else { Style {} }
+      ui.label(" {page.key} {page.title} ", style: style)
+      if ui.is_pressed(:char(page.key)) { app.page = page }
+    }
+  )
 }
 
 fn week_totals(app: App) {

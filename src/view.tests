@@ -59,3 +59,13 @@ test "the last machine can be deleted, and brought back" {
   expect shows(rig.press("{down}{down}{down}ddddd"), "There are no chillers yet")
   expect shows(rig.press("u"), "Pony")
 }
+
+test "the Loads page explains each band, and counts the week's hours in it" {
+  var rig = Rig(size: (80, 40))
+  screen = rig.press("2")
+  expect shows(screen, "1–119 0 x Too little for stage 1, which cycles")
+  expect shows(screen, "450–500 1 ~ Stage 2 cycles before it steps down")
+  expect shows(screen, "501–619 7 x Too much for stage 1, too little for stage 2")
+  expect shows(screen, "kW more than stage 3")
+  expect shows(rig.press("1oud{down}oo{down}o2"), "! More than all the machines in service")
+}

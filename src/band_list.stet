@@ -1,0 +1,53 @@
+// The list of bands of load, which says what's wrong with each one that's marked.
+part of view
+
+const band_columns = [
+  ui.TableColumn { title: "Load, kW", width: :fixed(15), align: :right },
+  ui.TableColumn { title: "Hours", width: :fixed(5), align: :right },
+  ui.TableColumn { title: "Verdict" },
+]
+
+fn loads_page(edit app: App, rows: Size) {
+  ui.panel("Loads", height: :fill, padding: (1, 0), () => {
+    count = app.study.bands.size
+    if count == 0 { return ui.text("There are no chillers in service.") }
+
+    app.band_row = ui.table_list("bands", band_columns, count, app.band_row, (row, column) => {
+      band = app.study.bands[row]
+      mark = chart.mark_for(band.verdict)
+      match column {
+        0 => ui.label(kw_range(band.first, band.last), align: :right)
+        1 => ui.label("{app.study.hours.count(hour => band.has(hour.load))}", align: :right)
+        else => ui.label("{mark.symbol} {explain(app.study.ladder, band)}", style: mark.style())
+      }
+    })
+  })
+
+  if app.study.bands.get(app.band_row) is some(band) {
+    ladder_chart(app, rows, app.study.ladder.settle(0, band.first), band)
+  }
+}
+
+fn explain(ladder: Ladder, band: Band) -> Text {
+  match band.verdict {
+    :steady => "Steady"
+    :wasteful(running, better) => {
+      middle = (band.first + band.last) / 2
+      excess = ladder.stages[running].power_at(middle) - ladder.stages[better].power_at(middle)
+      "Stage {running} draws about {kw_text(excess)} kW more than stage {better}"
+    }
+    :trapped(running) => "Stage {running} cycles before it steps down"
+    :gap => {
+      above = ladder.settle(0, band.first)
+      if above == 1 {
+        "Too little for stage 1, which cycles"
+      } else {
+        "Too much for stage {above - 1}, too little for stage {above}"
+      }
+    }
+    :overload => "More than all the machines in service can give"
+  }
+}
+
+// Shows watts as kW, rounded to one place.
+fn kw_text(watts: Int) -> Text { Tenths.units((watts + 50) / 100).text().with_commas() }
