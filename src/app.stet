@@ -1,5 +1,6 @@
 // The state of the interface, and what the user can do to it. There are no ports here.
 import ./example
+import ./ladder { DeadbandPercent, StepUpPercent }
 import ./lineup { Direction, Machine }
 import ./plant { Plant, Study }
 import ./replay { Totals }
@@ -7,6 +8,7 @@ import ./replay { Totals }
 pub table Page | key: Char | title: Str {
   chillers     | '1'       | "Chillers"
   loads        | '2'       | "Loads"
+  steps        | '3'       | "Steps"
 }
 
 pub type App {
@@ -19,6 +21,7 @@ pub type App {
   pub page: Page = :chillers,
   pub machine_row: Size = 0,
   pub band_row: Size = 0,
+  pub step_row: Size = 0,
 }
 
 pub fn App.new(take plant: Plant) -> App { App { study: Frozen.of(plant.study()), plant } }
@@ -61,4 +64,14 @@ pub fn App.toggle_service(edit self) {
 pub fn App.remove_machine(edit self) {
   row = @machine_row
   @change((edit plant) => plant.lineup.remove(row))
+}
+
+pub fn App.adjust_step_up(edit self, change: Int) {
+  percent = StepUpPercent.of(@plant.tuning.step_up_percent + change) else return
+  @change((edit plant) => plant.tuning.step_up_percent = percent)
+}
+
+pub fn App.adjust_deadband(edit self, change: Int) {
+  percent = DeadbandPercent.of(@plant.tuning.deadband_percent + change) else return
+  @change((edit plant) => plant.tuning.deadband_percent = percent)
 }

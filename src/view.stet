@@ -1,5 +1,5 @@
 // What the screen shows, and what each key does.
-part machine_list, band_list
+part machine_list, band_list, step_list
 
 import extra/term_ui as ui
 import extra/tui { Run, Style }
@@ -7,6 +7,7 @@ import ./app { App, Page }
 import ./chiller { Tenths }
 import ./ladder { Ladder }
 import ./chart { Mark }
+import ./step_table
 import ./survey { Band }
 import ./replay { Totals }
 
@@ -16,9 +17,11 @@ const muted = Style { dim: true }
 pub fn show(edit app: App) {
   page_tabs(edit app)
   week_totals(app)
+  tuning_line(edit app)
   ui.with_size((_, rows) => match app.page {
     :chillers => chillers_page(edit app, rows)
     :loads => loads_page(edit app, rows)
+    :steps => steps_page(edit app, rows)
   })
 
   if ui.is_pressed(:char('u'), help: "undo") { app.undo() }

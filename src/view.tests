@@ -69,3 +69,16 @@ test "the Loads page explains each band, and counts the week's hours in it" {
   expect shows(screen, "kW more than stage 3")
   expect shows(rig.press("1oud{down}oo{down}o2"), "! More than all the machines in service")
 }
+
+test "the Steps page follows the two settings" {
+  var rig = Rig()
+  expect shows(rig.press("3"), "1 ↔ 2 500 450 North 450–619")
+  expect shows(rig.press(""), "2 ↔ 3 1,800 1,600 South")
+  expect shows(rig.press("---+]]]["), "2 ↔ 3 1,760 1,520 South")
+}
+
+test "a setting stops at its limit" {
+  var rig = Rig()
+  expect shows(rig.press("+".repeat(12) + "[".repeat(12)), "at 100% of capacity")
+  expect rig.app.plant.tuning.deadband_percent == 1
+}

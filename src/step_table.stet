@@ -1,0 +1,66 @@
+// The table of step-up and step-down points, which is what the technician takes to the controller.
+import csv
+import ./ladder { Ladder }
+
+// The step between stage `from` and the next, in kW. `cycles` is the first and last load at which
+// the upper stage would be running but can't turn down far enough.
+pub data Row { from: Size, up: Int, down: Int, starters: List<Text>, cycles: (Int, Int)? }
+
+pub fn rows(ladder: Ladder) -> List<Row> {
+  // There's a row for every step, with the points that the replay uses.
+  claim result.size == max(ladder.stages.size - 2, 0)
+  claim every i, row in result {
+    row.from == i + 1 and row.up == ladder.step(i + 1).up and row.down == ladder.step(i + 1).down
+  }
+
+  // **Deadband.** Each step-down point lies below the matching step-up point.
+  claim every row in result { row.down < row.up }
+
+  var table_rows = List<Row>()
+  for from in 1..ladder.top() {
+    step = ladder.step(from)
+    lowest = ladder.stages[from + 1].lowest
+    table_rows.push(Row {
+      from,
+      up: step.up,
+      down: step.down,
+      starters: ladder.starters(from + 1).map(chiller => chiller.name),
+      cycles: if step.down < lowest { (step.down, lowest - 1) } else { none },
+    })
+  }
+
+  table_rows
+}
+
+const headings: List<Text> = [
+  "lower_stage",
+  "upper_stage",
+  "step_up_above_kw",
+  "step_down_below_kw",
+  "machines_started",
+  "warning",
+]
+
+// The byte-order mark lets a spreadsheet read names that aren't ASCII.
+pub fn to_csv(ladder: Ladder) -> Text {
+  var writer = csv.Writer.for_people(',')
+  writer.write_row(headings)
+  for row in rows(ladder) {
+    warning = if row.cycles is some((first, last)) {
+      "cycles from {first} to {last} kW"
+    } else {
+      ""
+    }
+
+    writer.write_row([
+      "{row.from}",
+      "{row.from + 1}",
+      "{row.up}",
+      "{row.down}",
+      row.starters.join(" & "),
+      warning,
+    ])
+  }
+
+  "\u{feff}" + writer.take_text()
+}
