@@ -4,11 +4,13 @@ import ./ladder { DeadbandPercent, StepUpPercent }
 import ./lineup { Direction, Machine }
 import ./plant { Plant, Study }
 import ./replay { Totals }
+import ./week { HourOfWeek, hours_per_week }
 
 pub table Page | key: Char | title: Str {
   chillers     | '1'       | "Chillers"
   loads        | '2'       | "Loads"
   steps        | '3'       | "Steps"
+  week         | '4'       | "Week"
 }
 
 pub type App {
@@ -22,6 +24,7 @@ pub type App {
   pub machine_row: Size = 0,
   pub band_row: Size = 0,
   pub step_row: Size = 0,
+  pub readonly hour: HourOfWeek = 0,
 }
 
 pub fn App.new(take plant: Plant) -> App { App { study: Frozen.of(plant.study()), plant } }
@@ -74,4 +77,15 @@ pub fn App.adjust_step_up(edit self, change: Int) {
 pub fn App.adjust_deadband(edit self, change: Int) {
   percent = DeadbandPercent.of(@plant.tuning.deadband_percent + change) else return
   @change((edit plant) => plant.tuning.deadband_percent = percent)
+}
+
+// The calendar wraps around, from Sunday to Monday.
+pub fn App.move_hour(edit self, change: Int) { @hour = (@hour + change).floor_mod(hours_per_week) }
+
+pub fn App.go_to_marked_hour(edit self) {
+  for ahead in 1..hours_per_week {
+    if @study.hours[(@hour + ahead) % hours_per_week].condition is not :steady {
+      return @move_hour(ahead)
+    }
+  }
 }

@@ -24,6 +24,8 @@ pub table mark_for(verdict: Verdict) -> Mark {
 
 pub fn Mark.style(self) -> Style { Style { color: @color, bold: self is not :steady } }
 
+pub const spare_style = Style { color: :cyan }
+pub const no_spare_style = Style { color: :blue }
 const muted = Style { dim: true }
 const label_width = 9
 const tick_spacing = 8
@@ -78,7 +80,7 @@ fn draw_stage(edit frame: Frame, row: Int, axis: Axis, ladder: Ladder, number: S
   last = up else stage.highest
 
   fill(edit frame, row, axis, stage.lowest, stage.highest, "─", muted)
-  fill(edit frame, row, axis, first, min(last, stage.spare_limit()), "█", Style { color: :cyan })
+  fill(edit frame, row, axis, first, min(last, stage.spare_limit()), "█", spare_style)
   fill(edit frame, row, axis, max(first, stage.spare_limit() + 1), last, "▒", Style {
     color: :blue,
   })

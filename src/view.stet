@@ -1,15 +1,16 @@
 // What the screen shows, and what each key does.
-part machine_list, band_list, step_list
+part machine_list, band_list, step_list, week_page
 
 import extra/term_ui as ui
-import extra/tui { Run, Style }
+import extra/tui { Frame, Run, Style }
 import ./app { App, Page }
 import ./chiller { Tenths }
 import ./ladder { Ladder }
 import ./chart { Mark }
 import ./step_table
+import ./week
 import ./survey { Band }
-import ./replay { Totals }
+import ./replay { Condition, Hour, Totals }
 
 const strong = Style { bold: true }
 const muted = Style { dim: true }
@@ -22,6 +23,7 @@ pub fn show(edit app: App) {
     :chillers => chillers_page(edit app, rows)
     :loads => loads_page(edit app, rows)
     :steps => steps_page(edit app, rows)
+    :week => week_page(edit app)
   })
 
   if ui.is_pressed(:char('u'), help: "undo") { app.undo() }
@@ -85,8 +87,8 @@ fn ladder_chart(app: App, page_rows: Size, focus: Size, chosen: Band? = none) {
     })
 
     legend([
-      ("█", Style { color: :cyan }, "has a spare"),
-      ("▒", Style { color: :blue }, "no spare"),
+      ("█", chart.spare_style, "has a spare"),
+      ("▒", chart.no_spare_style, "no spare"),
       ("─", muted, "in range, unused"),
       ("▲", Style {}, "step up"),
       ("▼", Style {}, "step down"),

@@ -82,3 +82,31 @@ test "a setting stops at its limit" {
   expect shows(rig.press("+".repeat(12) + "[".repeat(12)), "at 100% of capacity")
   expect rig.app.plant.tuning.deadband_percent == 1
 }
+
+test "the Week page shows what each machine did in the chosen hour" {
+  var rig = Rig()
+  expect shows(rig.press("4"), "Mon 00:00, 1,336 kW, stage 2, no spare")
+
+  // Saturday's coolest hour is in the gap between stages 1 and 2.
+  screen = rig.press("{up}{up}{right}{right}{right}")
+  expect shows(screen, "Sat 03:00, 540 kW, stage 2, no spare")
+  expect shows(screen, "Cycling: on at 620 kW, its lowest, for 87% of the hour, using 123.7 kWh.")
+  expect shows(screen, "North 500.0 500–1,500 90.6 started")
+}
+
+test "n visits every marked hour, and no other" {
+  var rig = Rig(), visited = Set<Int>()
+  _ = rig.press("4")
+  for _ in 0..40 {
+    _ = rig.press("n")
+    visited.add(rig.app.hour)
+    expect rig.app.study.hours[rig.app.hour].condition is not :steady
+  }
+
+  expect visited.size == rig.app.study.hours.count(hour => hour.condition is not :steady)
+}
+
+test "a narrow calendar scrolls to the chosen hour" {
+  var rig = Rig(size: (40, 24))
+  expect shows(rig.press("4"), "00 01 02") and shows(rig.press(left), "21 22 23")
+}
