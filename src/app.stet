@@ -1,4 +1,5 @@
 // The state of the interface, and what the user can do to it. There are no ports here.
+import ./chiller_form { ChillerForm }
 import ./example
 import ./ladder { DeadbandPercent, StepUpPercent }
 import ./lineup { Direction, Machine }
@@ -13,6 +14,11 @@ pub table Page | key: Char | title: Str {
   week         | '4'       | "Week"
 }
 
+pub type Dialog = | chiller(ChillerEntry)
+
+// `row` is the machine that's being edited, or none for a new one.
+pub data ChillerEntry { form: ChillerForm, row: Size? = none, mistake: Text = "" }
+
 pub type App {
   pub readonly plant: Plant,
   pub readonly study: Frozen<Study>,
@@ -21,6 +27,7 @@ pub type App {
   // The plants that undo goes back through, with the latest last.
   history: List<Frozen<Plant>> = [],
   pub page: Page = :chillers,
+  pub dialog: Dialog? = none,
   pub machine_row: Size = 0,
   pub band_row: Size = 0,
   pub step_row: Size = 0,
@@ -67,6 +74,28 @@ pub fn App.toggle_service(edit self) {
 pub fn App.remove_machine(edit self) {
   row = @machine_row
   @change((edit plant) => plant.lineup.remove(row))
+}
+
+pub fn App.begin_new_chiller(edit self) {
+  @dialog = :chiller(ChillerEntry { form: ChillerForm {} })
+}
+
+pub fn App.begin_editing_chiller(edit self) {
+  machine = @selected_machine() else return
+  @dialog = :chiller(ChillerEntry { form: ChillerForm.of(machine.chiller), row: @machine_row })
+}
+
+pub fn App.submit_chiller(edit self, entry: ChillerEntry) {
+  var other_names = @plant.lineup.machines.map(machine => machine.chiller.name)
+  if entry.row is some(row) { other_names.remove(row) }
+  entered = entry.form.read(other_names)
+
+  if entry.row is some(row) {
+    return @change((edit plant) => plant.lineup.replace(row, entered))
+  }
+
+  @change((edit plant) => plant.lineup.add(entered))
+  @machine_row = @plant.lineup.machines.size - 1
 }
 
 pub fn App.adjust_step_up(edit self, change: Int) {

@@ -19,8 +19,9 @@ fn chillers_page(edit app: App, rows: Size) {
 fn machine_list(edit app: App) {
   ui.panel("Chillers", height: :fill, padding: (1, 0), () => {
     count = app.plant.lineup.machines.size
+    if ui.is_pressed(:char('a'), help: "add") { app.begin_new_chiller() }
     if count == 0 {
-      ui.text("There are no chillers yet. Press x to try an example plant.")
+      ui.text("There are no chillers yet. Press a to add one, or x to try an example plant.")
       if ui.is_pressed(:char('x'), help: "example") { app.load_example() }
       return
     }
@@ -35,6 +36,10 @@ fn machine_list(edit app: App) {
         ui.label(machine_cell(app, row, column), style: style, align: machine_columns[column].align)
       },
     )
+
+    if ui.is_pressed(:char('e'), help: "edit") or ui.is_pressed(:enter) {
+      app.begin_editing_chiller()
+    }
 
     if ui.is_pressed(:left, help: "earlier") { app.move_machine(:earlier) }
     if ui.is_pressed(:right, help: "later") { app.move_machine(:later) }

@@ -1,9 +1,10 @@
 // What the screen shows, and what each key does.
-part machine_list, band_list, step_list, week_page
+part machine_list, band_list, step_list, week_page, dialogs
 
 import extra/term_ui as ui
 import extra/tui { Frame, Run, Style }
-import ./app { App, Page }
+import ./app { App, ChillerEntry, Page }
+import ./chiller_form { ChillerForm, Field }
 import ./chiller { Tenths }
 import ./ladder { Ladder }
 import ./chart { Mark }
@@ -29,6 +30,7 @@ pub fn show(edit app: App) {
   if ui.is_pressed(:char('u'), help: "undo") { app.undo() }
   if ui.is_pressed(:char('q'), help: "quit") { ui.quit() }
   ui.key_help()
+  open_dialog(edit app)
 }
 
 fn page_tabs(edit app: App) {

@@ -6,6 +6,8 @@ const up = "\x1b[A"
 const down = "\x1b[B"
 const right = "\x1b[C"
 const left = "\x1b[D"
+const escape = "\x1b"
+const erase_line = "\x15"
 
 type Rig { app: App, session: ui.Session }
 
@@ -109,4 +111,29 @@ test "n visits every marked hour, and no other" {
 test "a narrow calendar scrolls to the chosen hour" {
   var rig = Rig(size: (40, 24))
   expect shows(rig.press("4"), "00 01 02") and shows(rig.press(left), "21 22 23")
+}
+
+test "a chiller is typed in, and starts last" {
+  var rig = Rig()
+  screen = rig.press("aquad 1\r200\r900\r200=50 900=180\r")
+  expect shows(screen, "quad 1 200–900") and rig.app.dialog is none
+  expect rig.stages() == [1, 2, 3, 4, 5] and rig.app.machine_row == 4
+  expect not rig.session.has_quit()
+}
+
+test "a mistake keeps the form open, at the field that's wrong" {
+  var rig = Rig(Plant {})
+  expect shows(rig.press("aA\r200\r100\r200=50 900=180\r"), "can't be below the lowest")
+  expect rig.session.focused_name() == "highest" and rig.stages() == []
+  expect shows(rig.press("{erase_line}900\r\r"), "A 200–900")
+}
+
+test "editing keeps a machine's stage, and Esc changes nothing" {
+  var rig = Rig()
+  expect shows(rig.press("{down}e"), "500=104 750=122 1125=170 1500=245")
+  _ = rig.press("\t{erase_line}700")
+  _ = rig.press(escape)
+  expect rig.app.plant == example.hall() and rig.app.dialog is none
+  expect shows(rig.press("e\t{erase_line}700\r\r\r"), "North 700–1,500")
+  expect rig.stages() == [1, 2, 3, 4]
 }

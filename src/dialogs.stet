@@ -1,0 +1,49 @@
+// The dialogs in which figures are typed.
+part of view
+
+const mistake_style = Style { color: :red, bold: true }
+
+// Each dialog is handed its entry, and puts it back in the app to stay open.
+fn open_dialog(edit app: App) {
+  dialog = app.dialog.take() else return
+  match dialog {
+    :chiller(entry) => chiller_dialog(edit app, entry)
+  }
+}
+
+fn chiller_dialog(edit app: App, take entry: ChillerEntry) {
+  title = if entry.row is none { "Add a chiller" } else { "Edit a chiller" }
+  ui.dialog("chiller", title, width: :fixed(76), () => {
+    is_submitted = chiller_fields(edit entry.form)
+    ui.label("")
+    ui.text("Give power use as load=power pairs, from lowest output to highest.", style: muted)
+    ui.text(entry.mistake, style: mistake_style)
+    ui.label("enter next field, or accept at the last  esc cancel", style: muted)
+    if ui.is_pressed(:escape) { return }
+    if is_submitted {
+      app.submit_chiller(entry) catch mistake {
+        ui.focus(mistake.field.name)
+        app.dialog = :chiller(ChillerEntry { ..entry, mistake: mistake.message })
+      }
+
+      return
+    }
+
+    app.dialog = :chiller(entry)
+  })
+}
+
+// Returns true at Enter in the last field.
+fn chiller_fields(edit form: ChillerForm) -> Bool {
+  var is_submitted = false
+  for i, field in Field.all {
+    ui.row(() => {
+      ui.label(field.title, width: :fixed(20))
+      if ui.text_input(field.name, edit form.text(field), placeholder: field.example) {
+        if Field.all.get(i + 1) is some(next) { ui.focus(next.name) } else { is_submitted = true }
+      }
+    })
+  }
+
+  is_submitted
+}
