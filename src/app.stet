@@ -14,10 +14,12 @@ pub table Page | key: Char | title: Str {
   week         | '4'       | "Week"
 }
 
-pub type Dialog = | chiller(ChillerEntry)
+pub type Dialog = chiller(ChillerEntry) | loads(LoadsEntry)
 
 // `row` is the machine that's being edited, or none for a new one.
 pub data ChillerEntry { form: ChillerForm, row: Size? = none, mistake: Text = "" }
+
+pub data LoadsEntry { typed: Text = "", mistake: Text = "" }
 
 pub type App {
   pub readonly plant: Plant,
@@ -117,4 +119,11 @@ pub fn App.go_to_marked_hour(edit self) {
       return @move_hour(ahead)
     }
   }
+}
+
+// Moves on to the hour after the last one that was typed, ready for the next.
+pub fn App.submit_loads(edit self, typed: Str) {
+  loads = week.with_typed(@plant.loads, @hour, typed)
+  @change((edit plant) => plant.loads = loads)
+  @move_hour(typed.words().count())
 }

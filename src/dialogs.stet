@@ -8,6 +8,7 @@ fn open_dialog(edit app: App) {
   dialog = app.dialog.take() else return
   match dialog {
     :chiller(entry) => chiller_dialog(edit app, entry)
+    :loads(entry) => loads_dialog(edit app, entry)
   }
 }
 
@@ -46,4 +47,28 @@ fn chiller_fields(edit form: ChillerForm) -> Bool {
   }
 
   is_submitted
+}
+
+fn loads_dialog(edit app: App, take entry: LoadsEntry) {
+  ui.dialog("loads", "Load from {week.hour_name(app.hour)}, in kW", width: :fixed(76), () => {
+    is_submitted =
+      ui.text_input("typed", edit entry.typed, placeholder: "{app.plant.loads[app.hour]}")
+    ui.label("")
+    ui.text(
+      "Type or paste more numbers, with spaces between, to fill the next hours.",
+      style: muted,
+    )
+    ui.text(entry.mistake, style: mistake_style)
+    ui.label("enter accept  esc cancel", style: muted)
+    if ui.is_pressed(:escape) { return }
+    if is_submitted {
+      app.submit_loads(entry.typed) catch e {
+        app.dialog = :loads(LoadsEntry { ..entry, mistake: "Not accepted: {e.message}." })
+      }
+
+      return
+    }
+
+    app.dialog = :loads(entry)
+  })
 }

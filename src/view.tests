@@ -137,3 +137,14 @@ test "editing keeps a machine's stage, and Esc changes nothing" {
   expect shows(rig.press("e\t{erase_line}700\r\r\r"), "North 700–1,500")
   expect rig.stages() == [1, 2, 3, 4]
 }
+
+test "loads are typed or pasted into the week, and replayed at once" {
+  var rig = Rig()
+  expect shows(rig.press("4{right}e9000 x\r"), `"x" isn't a load`)
+  expect rig.app.plant == example.hall()
+  expect shows(rig.press("\x7f0\r"), "Mon 03:00")
+  expect rig.app.plant.loads[..3] == [1336, 9000, 0] and rig.app.study.totals.hours_short == 1
+
+  _ = rig.press("\r\x1b[200~10\r\n20\r\n\x1b[201~\r")
+  expect rig.app.plant.loads[3..5] == [10, 20] and rig.app.dialog is none
+}

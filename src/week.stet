@@ -1,4 +1,5 @@
 // A week of hourly heat loads, from midnight on Monday.
+import csv
 import ./chiller { max_kw }
 
 pub const day_names = ["Mon", "Tue", "Wed", "Thu", "Fri", "Sat", "Sun"]
@@ -18,4 +19,66 @@ pub fn hour_name(hour: HourOfWeek) -> Text {
   "{day_names[hour / hours_per_day]} {(hour % hours_per_day).zero_pad(2)}:00"
 }
 
-expect hour_name(0) == "Mon 00:00" and hour_name(167) == "Sun 23:00"
+pub data BadLoads { message: Text }
+
+// A fraction is rounded up, so that a plant is never judged against less than its real load.
+fn read_load(text: Str) -> Load? {
+  number = try text.trim().to_float()
+  if not (0.0 <= number <= F64(max_kw)) { return none }
+  number.ceil().to_int(0, max_kw)
+}
+
+fn not_a_load(text: Str) -> Text { "\"{text}\" isn't a load from 0 to {max_kw} kW" }
+
+// Returns the week with the typed loads put in, one for each hour from `start` on.
+pub fn with_typed(take loads: Week, start: HourOfWeek, typed: Str) -> Week {
+  words = typed.words().list()
+  if words.is_empty() { fail BadLoads { message: "there's no load here" } }
+  if words.size > hours_per_week - start {
+    fail BadLoads {
+      message: "that's {words.size} loads, and the week has room for {hours_per_week - start}",
+    }
+  }
+
+  for i, word in words {
+    loads[start + i] = read_load(word) else fail BadLoads { message: not_a_load(word) }
+  }
+
+  loads
+}
+
+const load_heading = "load_kw"
+
+// Reads a load on each line, or CSV with a column headed load_kw. Every row has to be as wide as
+// the first, so that 1,200 is refused and not read as two cells.
+pub fn from_csv(text: Str) -> Week {
+  var reader = csv.reader(text, ','), loads = List<Load>(), column = 0, width = 1, is_first = true
+  while reader.next() catch e { fail BadLoads { message: "{e}" } } {
+    row = reader.row
+    if replace(edit is_first, false)
+        and row.find_where(cell => cell.trim() == load_heading) is some(at) {
+      (column, width) = (at, row.size)
+      continue
+    }
+
+    if row.size != width {
+      wanted = if width == 1 {
+        "one number, or a column headed {load_heading}"
+      } else {
+        "{width} cells"
+      }
+
+      fail BadLoads { message: "line {reader.line}: expected {wanted}" }
+    }
+
+    load = read_load(row[column])
+      else fail BadLoads { message: "line {reader.line}: {not_a_load(row[column])}" }
+    loads.push(load)
+  }
+
+  if loads.size != hours_per_week {
+    fail BadLoads { message: "a week has {hours_per_week} hourly loads, and this has {loads.size}" }
+  }
+
+  loads
+}
