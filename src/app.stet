@@ -29,6 +29,8 @@ pub type App {
   // The plants that undo goes back through, with the latest last.
   history: List<Frozen<Plant>> = [],
   pub page: Page = :chillers,
+  // Why the plant's file is out of date, for as long as it is.
+  pub warning: Text = "",
   pub dialog: Dialog? = none,
   pub machine_row: Size = 0,
   pub band_row: Size = 0,

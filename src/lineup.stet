@@ -45,6 +45,11 @@ spec fn order(first: Machine, second: Machine) -> Int? {
 
 pub fn Lineup.new() -> Lineup { Lineup {} }
 
+// Returns none if the stage numbers leave one out.
+pub fn Lineup.of(take machines: List<Machine>) -> Lineup? {
+  if has_no_empty_stage(machines) { Lineup { machines } } else { none }
+}
+
 pub fn Lineup.stage_count(self) -> Int {
   @machines.filter_map(machine => machine.stage).max() else 0
 }

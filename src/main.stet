@@ -1,42 +1,79 @@
-// chillers
+// chillers PLANT
 //
-// Shows a screen on the terminal until the user quits.
+// Runs the interface on the terminal, and does all of its reading and saving.
 import cli
 import io
 import screen_io { ScreenIo }
+import system
 import terminal
 import extra/term_ui as ui
 import ./app { App }
-import ./plant { Plant }
+import ./plant
+import ./plant_file { PlantFile }
 import ./view
 
-// Plans the order in which chillers start.
-data Options is cli.Cli {}
+// Plans the order in which chillers start. The machines, stages and loads are kept in PLANT, which
+// is created if it isn't there.
+data Options { plant: cli.File }
+
+Options is cli.Cli { plant as "PLANT" }
+
+const save_interval = 250ms
 
 // How long the program has to finish after a signal such as SIGTERM.
 const time_to_stop = 5s
 
-// Takes over the terminal, runs the view until it ends, and then puts the terminal back.
-fn run_on_screen(edit app: App) -> ui.Ending {
+type Failure { message: LogLine }
+type State { app: App, file: PlantFile }
+
+fn open(options: Options) -> State {
+  (file, found) = plant_file.open(options.plant.path()) catch e {
+    fail match e {
+      io.Error(problem) => Failure { message: "can't read the plant: {problem}" }
+      plant.Unreadable(problem) => Failure {
+        message: "{options.plant} doesn't hold a valid plant: {system.unquoted_line(problem.reason)}",
+      }
+    }
+  }
+
+  State { app: App.new(found), file }
+}
+
+// After a failure the work goes on, with a warning, and the save is tried again.
+fn autosave(options: Options, edit state: State) {
+  if not state.file.holds(state.app.plant) and ui.every("save", save_interval) {
+    state.app.warning.clear()
+    state.file.save(options.plant.path(), state.app.plant) catch e {
+      state.app.warning = "The plant isn't saved: {e}"
+    }
+  }
+}
+
+fn run(options: Options) -> ui.Ending {
+  var state = open(options)
   (ending, received) = terminal.full_screen(time_to_stop, screen => with ScreenIo = screen.io() {
-    ui.run(edit app, (edit draft, edit provider) => with ui.View = edit provider {
-      view.show(edit draft)
+    ui.run(edit state, (edit draft, edit provider) => with ui.View = edit provider {
+      view.show(edit draft.app)
+      autosave(options, edit draft)
     })
-  })
+  }) catch e {
+    fail Failure { message: "can't use the terminal: {e}" }
+  }
 
   // If a signal stopped the program, it exits by that signal once main has returned.
   if received is some(signal) { Signals.exit_with_signal(signal) }
+
+  state.file.save(options.plant.path(), state.app.plant) catch e {
+    Console.print(state.app.plant.to_json())
+    fail Failure { message: "can't save the plant, so it's printed above: {e}" }
+  }
+
   ending
 }
 
 fn main() -> u8 {
-  _ = cli.read<Options>("chillers") catch e { return cli.report(e) }
-  var app = App.new(Plant {})
-  ending = run_on_screen(edit app) catch e {
-    return io.report(1, "chillers: can't use the terminal: {e}")
-  }
-
-  // Save the user's work however it ended, but act on what they chose only after a quit.
+  options = cli.read<Options>("chillers") catch e { return cli.report(e) }
+  ending = run(options) catch failure { return io.report(1, "chillers: {failure.message}") }
   match ending {
     :quit => 0
     :interrupted => 130  // as a shell reports Ctrl-C

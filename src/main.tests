@@ -1,37 +1,72 @@
 // These tests run the real main on a fake terminal. Time is simulated, so waiting takes no time.
 import sockets { FakeSignals }
-import system { FakeEnv, FakeLog, FakeStdin, FakeStdout }
+import system { FakeDisk, FakeEnv, FakeLog, FakeStdin, FakeStdout }
 import unix { FakeTerminal }
+import ./example
+import ./plant { Plant }
 
-with Env = FakeEnv.new(),
+with Env = FakeEnv { vars: Map(), arguments: ["hall.json"] },
+  Fs, Disk, FileInfo, FileControl = FakeDisk.new(),
   Log = FakeLog.new(),
   Signals = FakeSignals.new(),
   Stdin = FakeStdin { input: [], stays_open: true },
   Stdout, Console = FakeStdout.new(),
   Terminal = FakeTerminal.new()
 
-test "q quits, and the terminal is put back" {
+fn saved_plant() -> Plant { Plant.from_json(Fs.files["hall.json"]) }
+
+fn has_logged(words: Str) -> Bool { Log.lines.any(line => line.contains(words)) }
+
+test "a plant is saved, and the next run carries on from it" {
   // If the q were lost, the program would rightly keep running.
   run_as_written()
-  Stdin.after(2s, "q")
-  expect main() == 0 and Terminal.mode is :normal
-  expect Stdout.out.contains("Chillers")
+  Stdin.after(1s, "xq")
+  expect main() == 0 and Terminal.mode is :normal and saved_plant() == example.hall()
+
+  Stdin.after(1s, "-q")
+  expect main() == 0 and saved_plant().tuning.step_up_percent == 89
+  expect saved_plant().lineup == example.hall().lineup
 }
 
-test "Ctrl-C isn't a success" {
+test "a run that changes nothing makes no file" {
   run_as_written()
-  Stdin.after(1s, "\x03")
-  expect main() == 130
+  Stdin.after(1s, "234q")
+  expect main() == 0 and Fs.files.is_empty()
 }
 
-test "the terminal is put back after SIGTERM" {
-  run_as_written()  // If the signal were lost, the program would rightly keep running.
-  Signals.after(1s, :term)
+test "Ctrl-C isn't a success, but the plant is saved" {
+  run_as_written()
+  Stdin.after(1s, "x\x03")
+  expect main() == 130 and saved_plant() == example.hall()
+}
+
+test "after SIGTERM the plant is saved, and the terminal is put back" {
+  run_as_written()
+  Stdin.after(1s, "x")
+  Signals.after(1100ms, :term)
   _ = main()
   expect Terminal.mode is :normal and Signals.exit_signal == :term
+  expect saved_plant() == example.hall()
+}
+
+test "a plant that can't be saved is printed at the end" {
+  run_as_written()
+  Fs.free_bytes = 0
+  Stdin.after(1s, "x")
+  Stdin.after(2s, "q")
+  expect main() == 1 and has_logged("printed above")
+  expect Stdout.out.contains("isn't saved") and Stdout.out.contains(example.hall().to_json())
+}
+
+test "a file that isn't a plant is left alone" {
+  run_as_written()
+  Fs.files["hall.json"] = copy each("shopping list", "", "\{}").bytes
+  before = Fs.files["hall.json"]
+  expect main() == 1 and has_logged("doesn't hold a valid plant")
+  expect Fs.files["hall.json"] == before
 }
 
 test "it says so if there's no terminal" {
   Terminal.attached = false
-  expect main() == 1 and Log.lines.any(line => line.contains("can't use the terminal"))
+  expect main() == 1 and has_logged("can't use the terminal")
 }

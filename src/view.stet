@@ -29,6 +29,7 @@ pub fn show(edit app: App) {
 
   if ui.is_pressed(:char('u'), help: "undo") { app.undo() }
   if ui.is_pressed(:char('q'), help: "quit") { ui.quit() }
+  if not app.warning.is_empty() { ui.text(app.warning, style: mistake_style) }
   ui.key_help()
   open_dialog(edit app)
 }
