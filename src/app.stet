@@ -5,7 +5,7 @@ import ./ladder { DeadbandPercent, StepUpPercent }
 import ./lineup { Direction, Machine }
 import ./plant { Plant, Study }
 import ./replay { Totals }
-import ./week { HourOfWeek, hours_per_week }
+import ./week { HourOfWeek, Week, hours_per_week }
 
 pub table Page | key: Char | title: Str {
   chillers     | '1'       | "Chillers"
@@ -21,6 +21,8 @@ pub data ChillerEntry { form: ChillerForm, row: Size? = none, mistake: Text = ""
 
 pub data LoadsEntry { typed: Text = "", mistake: Text = "" }
 
+pub type Notice = done(Text) | problem(Text)
+
 pub type App {
   pub readonly plant: Plant,
   pub readonly study: Frozen<Study>,
@@ -31,6 +33,9 @@ pub type App {
   pub page: Page = :chillers,
   // Why the plant's file is out of date, for as long as it is.
   pub warning: Text = "",
+  pub notice: Notice? = none,
+  // Set when the technician asks to save the table, for main to act on.
+  pub wants_table: Bool = false,
   pub dialog: Dialog? = none,
   pub machine_row: Size = 0,
   pub band_row: Size = 0,
@@ -52,6 +57,7 @@ fn App.change(edit self, apply: fn(edit Plant)) {
 
 fn App.switch_to(edit self, take plant: Plant) {
   @earlier_totals = if @plant.lineup.machines.is_empty() { none } else { @study.totals }
+  @notice = none
   @study = Frozen.of(plant.study())
   @machine_row = min(@machine_row, max(plant.lineup.machines.size - 1, 0))
   @plant = plant
@@ -123,9 +129,10 @@ pub fn App.go_to_marked_hour(edit self) {
   }
 }
 
+pub fn App.replace_loads(edit self, loads: Week) { @change((edit plant) => plant.loads = loads) }
+
 // Moves on to the hour after the last one that was typed, ready for the next.
 pub fn App.submit_loads(edit self, typed: Str) {
-  loads = week.with_typed(@plant.loads, @hour, typed)
-  @change((edit plant) => plant.loads = loads)
+  @replace_loads(week.with_typed(@plant.loads, @hour, typed))
   @move_hour(typed.words().count())
 }

@@ -1,8 +1,6 @@
 // The dialogs in which figures are typed.
 part of view
 
-const mistake_style = Style { color: :red, bold: true }
-
 // Each dialog is handed its entry, and puts it back in the app to stay open.
 fn open_dialog(edit app: App) {
   dialog = app.dialog.take() else return

@@ -1,4 +1,4 @@
-// chillers PLANT
+// chillers PLANT [--loads FILE] [--table FILE]
 //
 // Runs the interface on the terminal, and does all of its reading and saving.
 import cli
@@ -7,16 +7,26 @@ import screen_io { ScreenIo }
 import system
 import terminal
 import extra/term_ui as ui
-import ./app { App }
+import ./app { App, Notice }
 import ./plant
 import ./plant_file { PlantFile }
+import ./step_table
 import ./view
+import ./week { Week }
 
 // Plans the order in which chillers start. The machines, stages and loads are kept in PLANT, which
 // is created if it isn't there.
-data Options { plant: cli.File }
+data Options {
+  plant: cli.File,
+  // replace the week with the 168 hourly loads in FILE
+  // load_kw
+  loads: cli.File?,
+  table: cli.File?,  // where s saves the step points, in place of steps.csv
+}
 
-Options is cli.Cli { plant as "PLANT" }
+Options is cli.Cli {
+  plant as "PLANT", loads as "--loads FILE", table as "--table FILE"
+}
 
 const save_interval = 250ms
 
@@ -36,7 +46,41 @@ fn open(options: Options) -> State {
     }
   }
 
-  State { app: App.new(found), file }
+  var app = App.new(found)
+  if options.loads is some(source) { app.replace_loads(read_loads(source)) }
+  State { app, file }
+}
+
+fn read_loads(source: cli.File) -> Week {
+  text = io.read_text(source.path()) catch e {
+    fail Failure { message: "can't read the loads: {e}" }
+  }
+
+  week.from_csv(text) catch e {
+    fail Failure { message: "{source}: {system.unquoted_line(e.message)}" }
+  }
+}
+
+// Returns what to tell the technician.
+fn save_table(options: Options, app: App) -> Notice {
+  if app.study.ladder.top() < 2 {
+    return :problem("There's no table until there are two stages.")
+  }
+
+  path: Path = if options.table is some(named) { named.path() } else { "steps.csv" }
+  {
+    is_input = io.is_same_file(path, options.plant.path())
+      or (options.loads is some(source) and io.is_same_file(path, source.path()))
+    if is_input {
+      return :problem("The table isn't saved, since it would replace an input file.")
+    }
+
+    io.save(path, step_table.to_csv(app.study.ladder))
+  } catch e {
+    return :problem("The table isn't saved: {e}")
+  }
+
+  :done("Saved the step points in {path.display()}.")
 }
 
 // After a failure the work goes on, with a warning, and the save is tried again.
@@ -54,6 +98,10 @@ fn run(options: Options) -> ui.Ending {
   (ending, received) = terminal.full_screen(time_to_stop, screen => with ScreenIo = screen.io() {
     ui.run(edit state, (edit draft, edit provider) => with ui.View = edit provider {
       view.show(edit draft.app)
+      if replace(edit draft.app.wants_table, false) {
+        draft.app.notice = save_table(options, draft.app)
+      }
+
       autosave(options, edit draft)
     })
   }) catch e {

@@ -70,3 +70,68 @@ test "it says so if there's no terminal" {
   Terminal.attached = false
   expect main() == 1 and has_logged("can't use the terminal")
 }
+
+fn with_arguments(arguments: Str) { Env.arguments = arguments.words().map(word => Text(word)) }
+
+test "s saves the table as it stands at that key" {
+  run_as_written()
+  Stdin.after(1s, "xs----q")
+  expect main() == 0
+  expect Fs.files["steps.csv"] == step_table.to_csv(example.hall().study().ladder)
+}
+
+test "the table goes where --table says, and the screen says so" {
+  run_as_written()
+  with_arguments("hall.json --table points.csv")
+  Stdin.after(1s, "xs")
+  Stdin.after(2s, "q")
+  expect main() == 0 and Fs.files.has("points.csv") and not Fs.files.has("steps.csv")
+  expect Stdout.out.contains("Saved the step points in points.csv.")
+}
+
+test "the table never replaces an input" {
+  run_as_written()
+  with_arguments("hall.json --loads week.csv --table {each("hall.json", "week.csv")}")
+  Fs.files["hall.json"] = example.hall().to_json().into_bytes()
+  Fs.files["week.csv"] = "900\n".repeat(168).into_bytes()
+  Stdin.after(1s, "s")
+  Stdin.after(2s, "q")
+  expect main() == 0 and Stdout.out.contains("would replace an input")
+  expect Fs.files["week.csv"] == "900\n".repeat(168) and saved_plant().loads[0] == 900
+}
+
+test "an empty ladder doesn't replace an earlier table" {
+  run_as_written()
+  Fs.files["steps.csv"] = copy "earlier".bytes
+  Stdin.after(1s, "sq")
+  expect main() == 0 and Fs.files["steps.csv"] == "earlier"
+}
+
+test "a table that can't be saved is reported" {
+  run_as_written()
+  Fs.files["hall.json"] = example.hall().to_json().into_bytes()
+  Fs.free_bytes = 0
+  Stdin.after(1s, "s")
+  Stdin.after(2s, "q")
+  expect main() == 0 and Stdout.out.contains("The table isn't saved")
+}
+
+test "--loads replaces the week, and u brings the old one back" {
+  run_as_written()
+  with_arguments("hall.json --loads week.csv")
+  Fs.files["hall.json"] = example.hall().to_json().into_bytes()
+  Fs.files["week.csv"] = "900\n".repeat(168).into_bytes()
+  Stdin.after(1s, "uq")
+  expect main() == 0 and saved_plant() == example.hall()
+
+  Stdin.after(1s, "q")
+  expect main() == 0 and saved_plant().loads.all(load => load == 900)
+}
+
+test "bad loads stop the program before it changes anything" {
+  run_as_written()
+  with_arguments("hall.json --loads week.csv")
+  expect main() == 1 and has_logged("can't read the loads")
+  Fs.files["week.csv"] = copy "900\n-4\n".bytes
+  expect main() == 1 and has_logged("line 2") and not Fs.files.has("hall.json")
+}

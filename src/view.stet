@@ -13,11 +13,13 @@ import ./week
 import ./survey { Band }
 import ./replay { Condition, Hour, Totals }
 
+const notice_time = 4s
+const mistake_style = Style { color: :red, bold: true }
 const strong = Style { bold: true }
 const muted = Style { dim: true }
 
 pub fn show(edit app: App) {
-  page_tabs(edit app)
+  top_line(edit app)
   week_totals(app)
   tuning_line(edit app)
   ui.with_size((_, rows) => match app.page {
@@ -27,21 +29,40 @@ pub fn show(edit app: App) {
     :week => week_page(edit app)
   })
 
-  if ui.is_pressed(:char('u'), help: "undo") { app.undo() }
-  if ui.is_pressed(:char('q'), help: "quit") { ui.quit() }
-  if not app.warning.is_empty() { ui.text(app.warning, style: mistake_style) }
-  ui.key_help()
+  status_lines(edit app)
   open_dialog(edit app)
 }
 
-fn page_tabs(edit app: App) {
-  ui.row(
-    () => for page in Page.all {
+fn status_lines(edit app: App) {
+  if not app.warning.is_empty() { ui.text(app.warning, style: mistake_style) }
+
+  (message, style) = match app.notice {
+    none => return ui.key_help()
+    some(:done(text)) => (text, Style { color: :green })
+    some(:problem(text)) => (text, mistake_style)
+  }
+
+  ui.text(message, style: style)
+
+  // The timer is named after the message, so a new one gets its full time.
+  if ui.after(message, notice_time) { app.notice = none }
+}
+
+// The keys that work on every page are named here, and each page's own are at the bottom.
+fn top_line(edit app: App) {
+  ui.row(() => {
+    for page in Page.all {
       style = if page == app.page { Style { reverse: true, bold: true } } else { Style {} }
       ui.label(" {page.key} {page.title} ", style: style)
       if ui.is_pressed(:char(page.key)) { app.page = page }
     }
-  )
+
+    ui.label("s save table  u undo  q quit ", style: muted, align: :right, width: :fill)
+  })
+
+  if ui.is_pressed(:char('s')) { app.wants_table = true }
+  if ui.is_pressed(:char('u')) { app.undo() }
+  if ui.is_pressed(:char('q')) { ui.quit() }
 }
 
 fn week_totals(app: App) {
