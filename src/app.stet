@@ -67,7 +67,14 @@ pub fn App.undo(edit self) {
   if @history.pop() is some(earlier) { @switch_to(earlier.value) }
 }
 
-pub fn App.load_example(edit self) { @change((edit plant) => plant = example.hall()) }
+// Loads that the technician has already entered are kept.
+pub fn App.load_example(edit self) {
+  hall = example.hall()
+  @change((edit plant) => {
+    plant.lineup = hall.lineup
+    if week.peak(plant.loads) == 0 { plant.loads = hall.loads }
+  })
+}
 
 pub fn App.selected_machine(self) -> read Machine? { @plant.lineup.machines.get(@machine_row) }
 

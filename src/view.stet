@@ -66,6 +66,11 @@ fn top_line(edit app: App) {
 }
 
 fn week_totals(app: App) {
+  if week.peak(app.plant.loads) == 0 {
+    ui.label(" There are no loads to replay yet.")
+    return ui.label(" Press 4 and then e to type them, or start with --loads FILE.", style: muted)
+  }
+
   ui.row(padding: (1, 0), () => {
     total(app, "Starts", 11, totals => totals.starts)
     total(app, "Energy, kWh", 20, totals => totals.kwh)

@@ -148,3 +148,10 @@ test "loads are typed or pasted into the week, and replayed at once" {
   _ = rig.press("\r\x1b[200~10\r\n20\r\n\x1b[201~\r")
   expect rig.app.plant.loads[3..5] == [10, 20] and rig.app.dialog is none
 }
+
+test "an empty week says how to fill it, and the example doesn't replace it once it's filled" {
+  var rig = Rig(Plant {})
+  expect shows(rig.press(""), "no loads to replay")
+  expect not shows(rig.press("4e700\r1x"), "no loads to replay")
+  expect rig.app.plant.loads[..2] == [700, 0] and rig.stages() == [1, 2, 3, 4]
+}
