@@ -155,3 +155,50 @@ test "an empty week says how to fill it, and the example doesn't replace it once
   expect not shows(rig.press("4e700\r1x"), "no loads to replay")
   expect rig.app.plant.loads[..2] == [700, 0] and rig.stages() == [1, 2, 3, 4]
 }
+
+// Whole entries are among these, since single keys would seldom get through a form.
+const gestures: List<Text> = [
+  "1",
+  "2",
+  "3",
+  "4",
+  "x",
+  "o",
+  "d",
+  "u",
+  "n",
+  "e",
+  "a",
+  "+",
+  "-",
+  "[",
+  "]",
+  "\r",
+  "\t",
+  up,
+  down,
+  left,
+  right,
+  escape,
+  "\x1b[F",
+  "1aTiny\r1\r1\r1=0.1\r",
+  "1aHuge\r900000\r1000000\r1=1000000 1000000=0.1\r",
+  "4e0 1 1000000\r",
+]
+
+test "whatever is pressed, at any size, the screen matches the plant and undo leads back" (
+  choices: List<u8>,
+  columns: u8,
+  rows: u8,
+) {
+  set_time_limit(120s)
+  var rig = Rig(size: (columns % 120, rows % 40))
+  for choice in choices.first_items(15) { _ = rig.press(gestures[choice % gestures.size]) }
+  fresh = rig.app.plant.study()
+  expect rig.app.study.hours == fresh.hours and rig.app.study.bands == fresh.bands
+
+  rig.session.resize((80, 24))
+  _ = rig.press(escape)
+  _ = rig.press("u".repeat(20))
+  expect rig.app.plant == example.hall()
+}
