@@ -1,0 +1,107 @@
+#!/usr/bin/env python3
+"""Types into the built program on a pseudo-terminal, and checks the files that it leaves."""
+import csv
+import fcntl
+import json
+import os
+import pty
+import select
+import struct
+import subprocess
+import termios
+import time
+
+PATIENCE = 30  # seconds
+
+
+class Session:
+    def __init__(self, *arguments):
+        self.terminal, inner = pty.openpty()
+        fcntl.ioctl(inner, termios.TIOCSWINSZ, struct.pack("HHHH", 24, 80, 0, 0))
+        self.process = subprocess.Popen(
+            [os.environ["PROGRAM"], *arguments],
+            stdin=inner, stdout=inner, stderr=inner, env={**os.environ, "TERM": "xterm"},
+        )
+        os.close(inner)
+        self.output = b""
+
+    def __enter__(self):
+        return self
+
+    def __exit__(self, *_):
+        self.process.kill()
+        self.process.wait()
+        os.close(self.terminal)
+
+    def wait_until(self, is_done):
+        deadline = time.monotonic() + PATIENCE
+        while not is_done():
+            assert time.monotonic() < deadline, f"timed out, after {self.output[-2000:]!r}"
+            if select.select([self.terminal], [], [], 0.05)[0]:
+                try:
+                    self.output += os.read(self.terminal, 65536)
+                except OSError:  # The program has closed the terminal.
+                    time.sleep(0.05)
+
+    def press(self, keys, expected=""):
+        self.output = b""
+        os.write(self.terminal, keys.encode())
+        self.wait_until(lambda: expected.encode() in self.output)
+
+    def quit(self):
+        self.press("q")
+        self.wait_until(lambda: self.process.poll() is not None)
+        assert self.process.returncode == 0, self.output
+
+
+def read_table(path):
+    with open(path, encoding="utf-8-sig", newline="") as file:
+        return list(csv.reader(file))[1:]
+
+
+def enter_a_plant_and_resume_it_after_a_kill():
+    with open("week.csv", "w") as file:
+        file.write("hour,load_kw\n" + "".join(f"{hour},{300 + hour * 5}.5\n" for hour in range(168)))
+
+    with Session("hall.json", "--loads", "week.csv") as session:
+        session.press("", "Chillers")
+        session.press("aSmall\r100\r500\r100=30 500=100\r")
+        session.press("aLarge\r600\r1500\r600=110 1500=240\r")
+        session.wait_until(lambda: os.path.exists("hall.json") and "Large" in open("hall.json").read())
+
+    with Session("hall.json") as session:
+        session.press("", "Large")
+        session.press("2", "501–699")
+        session.press("s", "Saved")
+        session.quit()
+
+    assert read_table("steps.csv") == [["1", "2", "500", "450", "Large", "cycles from 450 to 699 kW"]]
+    assert json.load(open("hall.json"))["hourly_loads"][:2] == [301, 306]
+
+
+def work_on_a_huge_plant():
+    """It has far more machines than a real plant, each nearly as large as the program allows."""
+    count = 100
+    machines = []
+    for i in range(count):
+        lowest, highest = 1000 + i * 37, 1_000_000 - i * 101
+        readings = [{"output": lowest, "power": 500 + i}, {"output": highest, "power": 1_000_000}]
+        chiller = {"name": f"CH-{i}", "lowest": lowest, "highest": highest, "readings": readings}
+        machines.append({"chiller": chiller, "stage": i + 1})
+    loads = [1_000_000 - hour * 5000 for hour in range(168)]
+    with open("huge.json", "w") as file:
+        json.dump({"machines": machines, "tuning": {}, "hourly_loads": loads}, file)
+
+    started = time.monotonic()
+    with Session("huge.json", "--table", "huge.csv") as session:
+        session.press("", "Chillers")
+        session.press("\x1b[C234s", "Saved")
+        session.quit()
+    print(f"{count} machines: opened, moved one and saved in {time.monotonic() - started:.1f} s")
+
+    rows = read_table("huge.csv")
+    assert len(rows) == count - 2 and all(int(row[3]) < int(row[2]) for row in rows)
+
+
+enter_a_plant_and_resume_it_after_a_kill()
+work_on_a_huge_plant()
