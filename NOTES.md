@@ -19,3 +19,30 @@
 5. The replay follows the table that I save, and is never short of cooling that the ladder has.
 6. Moving a machine never loses one, changes its figures or reorders the others.
 7. What I entered isn't lost, and a file that the program can't read is left alone.
+
+## Other rules that a user would notice
+- Outputs and loads are whole kW, and power has one decimal place. None may be above 1,000,000, and
+  a load's fraction is rounded up.
+- Power between two readings lies on a straight line. It's never guessed beyond them, so they have
+  to span the machine's range.
+- Running machines share a load by each going the same fraction of the way from its lowest output
+  to its highest.
+- The step-up setting (90% at first) and the deadband (10%) are shares of the lower stage's
+  capacity. A step is put off until the next stage can hold the whole deadband, but never beyond
+  that capacity. The deadband is never narrowed, and the table warns where that means cycling.
+- The plant steps up when the load is above a step-up point, and down when it's below a step-down
+  point, through as many stages in an hour as it needs. Stage 1 runs at any load above 0.
+- Inside a deadband, a load is marked by the worse of the stages that the plant could be in.
+- A stage that can't turn down to the load cycles: all its machines run at their lowest output for
+  just enough of the hour, and each counts one start. A real plant may start more often than that.
+- A spare is judged on capacity alone, so a cycling hour can have one. An hour with no load isn't
+  counted as being without one.
+- The week begins with the plant already running, in the stage that a rising load would reach.
+- Bands of cycling are exact to 1 kW. Waste is searched for at 2,000 evenly spaced loads and at
+  every limit and step point, so a thinner band of waste can be missed. Each hour of the replay is
+  judged at its own load.
+- Stages are renumbered so that none is empty. A new machine, or one that's put back in service,
+  starts last. The form refuses a name that another machine has, whatever its case.
+- If something else changes the plant's file, or it can't be saved, the screen says so. If that's
+  still so at the end, the plant is printed and the program exits with 1.
+- Undo goes back as far as the start of the run, and includes `--loads`.
