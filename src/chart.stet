@@ -32,7 +32,7 @@ const tick_spacing = 8
 const bar_heights = ["▁", "▂", "▃", "▄", "▅", "▆", "▇", "█"]
 
 // The rows below the stages, for the verdicts, the week's hours and the axis.
-const footer_rows = 3
+pub const footer_rows = 3
 
 // Loads from 1 to `limit`, spread over `columns`.
 data Axis { limit: Int, columns: Int } where limit >= 1, columns >= 1

@@ -106,10 +106,10 @@ fn total(app: App, title: Str, weight: u16, pick: fn(Totals) -> Int) {
 const list_rows = 8
 
 fn ladder_chart(app: App, page_rows: Size, focus: Size, chosen: Band? = none) {
-  if app.study.bands.is_empty() { return }
-
   // The border and the legend take two rows each.
-  room = max(page_rows - list_rows - 4, 4)
+  room = page_rows - list_rows - 4
+  if app.study.bands.is_empty() or room <= chart.footer_rows { return }
+
   ui.panel("Ladder", padding: (1, 0), () => {
     ui.canvas(height: :fixed(min(chart.height(app.study), room)), (edit frame) => {
       chart.draw(edit frame, app.study, focus, chosen)

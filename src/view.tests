@@ -202,3 +202,9 @@ test "whatever is pressed, at any size, the screen matches the plant and undo le
   _ = rig.press("u".repeat(20))
   expect rig.app.plant == example.hall()
 }
+
+test "a short screen gives up the chart, and keeps the machines" {
+  var rig = Rig(size: (80, 16))
+  screen = rig.press("")
+  expect shows(screen, "Veteran") and not shows(screen, "Ladder")
+}
