@@ -50,12 +50,14 @@ worked out.
 ## What's proved
 These hold for any ladder and any loads, whenever the calculation finishes.
 - In every hour of the replay, each running chiller's output is within its range.
+- Those outputs add up to the load, unless the hour is counted as cycling or short. It's short only
+  when the load is more than the whole ladder can give.
 - An hour with machines running has a spare exactly when the others could carry the load, whichever
   one is lost.
 - In every row of the table, the step-down point is below the step-up point.
-- The replay is short of cooling only when the load is more than the whole ladder can give.
 - A load is judged a gap or an overload exactly when no stage's range includes it.
 - Moving a machine loses none, changes no machine's figures, and keeps the others in their order.
+  Where the moved one lands is only tested.
 
 ## What's only tested
 - Building the ladder from the machines' stage numbers, and where the step points fall.

@@ -36,10 +36,18 @@ spec fn survives_any_loss(stage: Stage, load: Int) -> Bool {
   }
 }
 
+// While they run, the machines give the load, unless it's beyond the whole ladder or below what
+// they can turn down to.
+spec fn cooling_due(ladder: Ladder, hour: Hour) -> Int {
+  capacity = ladder.stages[ladder.stages.size - 1].highest
+  max(min(hour.load, capacity), ladder.stages[hour.stage].lowest)
+}
+
 // The rules that every hour of a replay keeps.
 spec fn is_sound(ladder: Ladder, hour: Hour) -> Bool {
   hour.stage < ladder.stages.size
     and is_in_range(ladder.stages[hour.stage], hour.runs)
+    and hour.runs.sum(run => run.output) == cooling_due(ladder, hour) * 1000
     and hour.has_spare == survives_any_loss(ladder.stages[hour.stage], hour.load)
     and (hour.condition is :short) == (hour.load > ladder.stages[ladder.stages.size - 1].highest)
     and (hour.condition is :cycling) == (hour.load < ladder.stages[hour.stage].lowest)
@@ -72,7 +80,12 @@ fn run_hour(ladder: Ladder, previous: Size, load: Load) -> Hour {
   was_running = if condition is :cycling { 0 } else { ladder.stages[previous].chillers.size }
 
   var runs = List<Run>()
-  for i, output in stage.share(load.clamp(stage.lowest, stage.highest)) {
+  outputs = stage.share(load.clamp(stage.lowest, stage.highest))
+  for i, output in outputs {
+    invariant runs.size == i
+    invariant every done in 0..i { runs[done].output == outputs[done] }
+    invariant runs.sum(run => run.output) == outputs[..i].sum()
+
     watts = stage.chillers[i].power_at(output)
     watt_hours = if condition is :cycling { watts * load / stage.lowest } else { watts }
     runs.push(Run { output, watt_hours, has_started: i >= was_running })
