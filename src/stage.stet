@@ -68,6 +68,8 @@ pub fn Stage.share(self, load: Int) -> List<Int> {
   var watts_left = (load - @lowest) * watts_per_kw, room_left = @highest - @lowest
   for at, chiller in @chillers {
     invariant outputs.size == at
+
+    // The outputs so far are in range, and the machines that remain have room for what is left.
     invariant every i in 0..at { @chillers[i].can_give(outputs[i]) }
     invariant room_left == @chillers[at..].sum(rest => rest.highest - rest.lowest)
     invariant 0 <= watts_left <= room_left * watts_per_kw
