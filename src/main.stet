@@ -18,9 +18,7 @@ import ./week { Week }
 // is created if it isn't there.
 data Options {
   plant: cli.File,
-  // replace the week with the 168 hourly loads in FILE
-  // load_kw
-  loads: cli.File?,
+  loads: cli.File?,  // replace the week with the 168 hourly loads in FILE
   table: cli.File?,  // where s saves the step points, in place of steps.csv
 }
 

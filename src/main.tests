@@ -1,6 +1,7 @@
 // These tests run the real main on a fake terminal. Time is simulated, so waiting takes no time.
 import sockets { FakeSignals }
 import system { FakeDisk, FakeEnv, FakeLog, FakeStdin, FakeStdout }
+import tasks
 import unix { FakeTerminal }
 import ./example
 import ./plant { Plant }
@@ -134,4 +135,26 @@ test "bad loads stop the program before it changes anything" {
   expect main() == 1 and has_logged("can't read the loads")
   Fs.files["week.csv"] = copy "900\n-4\n".bytes
   expect main() == 1 and has_logged("line 2") and not Fs.files.has("hall.json")
+}
+
+test "--help says how to run it" {
+  run_as_written()
+  with_arguments(each("--help", "-h"))
+
+  // Printing the help ends the program, so it needs a task of its own.
+  tasks.each_index(1, _ => { _ = main() })
+  expect Exit.quit(code: 0) called
+  expect Stdout.out.utf8_lossy().lines() == [
+    "usage: chillers [options] PLANT",
+    "Plans the order in which chillers start. The machines, stages and loads are kept in PLANT, which",
+    "is created if it isn't there.",
+    "  --loads FILE  replace the week with the 168 hourly loads in FILE",
+    "  --table FILE  where s saves the step points, in place of steps.csv",
+    "  -h, --help",
+  ]
+}
+
+test "a wrong command line is refused before anything is opened" {
+  with_arguments(each("", "hall.json extra.json", "hall.json --load week.csv", "hall.json --table"))
+  expect main() == 2 and Log.lines.size > 0 and Stdout.out.is_empty() and Fs.files.is_empty()
 }
