@@ -13,13 +13,19 @@ pub type Step { pub readonly up: Int, pub readonly down: Int }
   claim 0 <= @down < @up
 
 // `stages` is indexed by a stage's number. In stage 0 nothing runs.
-pub type Ladder { pub readonly stages: List<Stage>, tuning: Tuning }
+pub type Ladder { pub readonly stages: List<Stage>, pub readonly tuning: Tuning }
   claim @stages.size >= 1
-  claim @stages[0].highest == 0
+  claim @stages[0].highest == 0 and @stages[0].chillers.is_empty()
   claim every above in 0..@stages.size {
     every below in 0..above {
       @stages[below].lowest < @stages[above].lowest
         and @stages[below].highest < @stages[above].highest
+    }
+  }
+  // A machine has the same place in the list of every stage that runs it.
+  claim every above in 0..@stages.size {
+    every below in 0..above {
+      @stages[below].chillers.is_prefix_of(@stages[above].chillers)
     }
   }
 
@@ -28,6 +34,10 @@ pub fn Ladder.new(tuning: Tuning) -> Ladder { Ladder { stages: [Stage.off()], tu
 // Adds a stage that runs these machines as well as all the earlier ones.
 pub fn Ladder.add_stage(edit self, starters: [Chiller]) {
   require starters.size > 0
+
+  claim @stages.size == (old @stages).size + 1 and (old @stages).is_prefix_of(@stages)
+  claim @stages[@top()].chillers == @stages[@top() - 1].chillers + starters
+  claim @tuning == old @tuning
 
   var stage = @stages[@top()]
   for chiller in starters { stage.add(chiller) }

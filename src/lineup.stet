@@ -1,4 +1,6 @@
 // The technician's machines, and the stage in which each one starts.
+part proofs/lineup
+
 import ./chiller { Chiller }
 import ./ladder { Ladder, Tuning }
 
@@ -127,11 +129,59 @@ fn shift_stages(edit machines: List<Machine>, first: Int, change: Int) {
   }
 }
 
+// A machine runs in its own stage and every later one, unless it's out of service.
+pub spec fn Machine.runs_in(self, number: Int) -> Bool { @stage is some(own) and own <= number }
+
+pub spec fn running_in(machines: [Machine], number: Int) -> [Chiller] {
+  machines.filter(machine => machine.runs_in(number)).map(machine => machine.chiller)
+}
+
+spec fn starting_in(machines: [Machine], number: Int) -> [Chiller] {
+  machines
+    .filter(machine => machine.stage is some(own) and own == number)
+    .map(machine => machine.chiller)
+}
+
+// Returns true if every machine in service has its stage on the ladder, and each stage has just the
+// machines that run in it, each once.
+pub spec fn is_ladder_of(built: Ladder, machines: [Machine]) -> Bool {
+  machines.all(machine => machine.stage is not some(own) or own < built.stages.size)
+    and every number, stage in built.stages {
+      is_permutation(stage.chillers, running_in(machines, number))
+    }
+}
+
 pub fn Lineup.ladder(self, tuning: Tuning) -> Ladder {
+  // **My machines.** Each stage holds those that were put in it or below it, and no others.
+  claim is_ladder_of(result, @machines)
+  claim result.tuning == tuning
+
+  // Those that start together are listed in the lineup's order, which `place` relies on.
+  claim every number in 1..result.stages.size {
+    result.stages[number].chillers
+      == result.stages[number - 1].chillers + starting_in(@machines, number)
+  }
+
   var built = Ladder.new(tuning)
   for number in 1..=@stage_count() {
+    invariant built.stages.size == number and built.tuning == tuning
+    invariant every done, stage in built.stages {
+      is_permutation(stage.chillers, running_in(@machines, done))
+    }
+
+    invariant every done in 1..built.stages.size {
+      built.stages[done].chillers == built.stages[done - 1].chillers + starting_in(@machines, done)
+    }
+
+    proof stage_adds_its_starters(@machines, number)
     starters = @machines.filter(machine => machine.stage == some(number))
+    prove identical(starters.map(machine => machine.chiller), starting_in(@machines, number))
     built.add_stage(starters.map(machine => machine.chiller))
+    prove is_permutation(
+      built.stages[number].chillers,
+      running_in(@machines, number - 1) + starting_in(@machines, number),
+    )
+    prove is_permutation(built.stages[number].chillers, running_in(@machines, number))
   }
 
   built
@@ -140,6 +190,9 @@ pub fn Lineup.ladder(self, tuning: Tuning) -> Ladder {
 // Returns where a machine that's in service comes in the list of each stage that runs it.
 pub fn Lineup.place(self, index: Size) -> Size {
   require index < @machines.size
+
+  claim @machines[index].stage is some(own)
+    and result == running_in(@machines, own - 1).size + starting_in(@machines[..index], own).size
 
   own = @machines[index].stage else panic("the machine is in service")
   earlier_stages = @machines.count(machine => machine.stage is some(number) and number < own)
