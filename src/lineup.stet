@@ -32,23 +32,55 @@ fn has_company(machines: [Machine], index: Size) -> Bool {
   }
 }
 
-// Returns true if every machine but one is as it was, and starts before the same machines.
-spec fn keeps_others(before: [Machine], after: [Machine], moved: Int) -> Bool {
+// Returns true if every machine has the figures that it had, and all but `moved` keep their order.
+spec fn keeps_others(before: [Machine], after: [Machine], moved: Size?) -> Bool {
   after.size == before.size and every i in 0..before.size {
     after[i].chiller == before[i].chiller and every j in 0..before.size {
-      i == moved or j == moved or order(after[i], after[j]) == order(before[i], before[j])
+      some(i) == moved
+        or some(j) == moved
+        or order(after[i], after[j]) == order(before[i], before[j])
     }
   }
 }
 
+// Returns -1 if `first` starts before `second`, 0 if they start together and 1 if it starts after.
+// There's no order if either is out of service.
 spec fn order(first: Machine, second: Machine) -> Int? {
   if first.stage is some(a) and second.stage is some(b) { (a - b).sign() } else { none }
+}
+
+// Returns true if the machine is in service, and starts after all the others that are.
+spec fn starts_last(machines: [Machine], index: Size) -> Bool {
+  index < machines.size
+    and machines[index].stage is some(own)
+    and every other, machine in machines {
+      other == index or machine.stage is not some(number) or number < own
+    }
+}
+
+// Returns true if the machine at `moved` has taken one step, which is -1 for earlier or 1 for
+// later: out of the company that it had, or else into the stage on that side of it.
+spec fn has_stepped(before: [Machine], after: [Machine], moved: Size, step: Int) -> Bool {
+  moved < before.size and after.size == before.size and every other in 0..before.size {
+    if other != moved and before[moved].stage is some(own) and before[other].stage is some(theirs) {
+      was_alone = every i, machine in before {
+        i == moved or machine.stage is not some(number) or number != own
+      }
+
+      changes = theirs == if was_alone { own + step } else { own }
+      order(after[moved], after[other]) is some(now)
+        and now == (own - theirs).sign() + if changes { step } else { 0 }
+    }
+  }
 }
 
 pub fn Lineup.new() -> Lineup { Lineup {} }
 
 // Returns none if the stage numbers leave one out.
 pub fn Lineup.of(take machines: List<Machine>) -> Lineup? {
+  claim (result is none) != has_no_empty_stage(machines)
+  claim if result is some(lineup) { lineup.machines == machines }
+
   if has_no_empty_stage(machines) { Lineup { machines } } else { none }
 }
 
@@ -58,17 +90,27 @@ pub fn Lineup.stage_count(self) -> Int {
 
 // A new machine starts last, in a stage of its own.
 pub fn Lineup.add(edit self, take chiller: Chiller) {
+  spec added = (old @machines).size
+  claim @machines.size == added + 1 and @machines[..added] == old @machines
+  claim @machines[added].chiller == chiller and starts_last(@machines, added)
+
   @machines.push(Machine { chiller, stage: @stage_count() + 1 })
 }
 
 pub fn Lineup.replace(edit self, index: Size, take chiller: Chiller) {
   require index < @machines.size
 
+  claim @machines
+    == (old @machines).with_item_at(index, Machine { ..(old @machines)[index], chiller })
+
   @machines[index].chiller = chiller
 }
 
 pub fn Lineup.remove(edit self, index: Size) {
   require index < @machines.size
+
+  // Only that machine goes, and the others keep their order.
+  claim keeps_others((old @machines).without(index), @machines, none)
 
   reassign(edit @machines, index, none)
   @machines.remove(index)
@@ -79,6 +121,11 @@ pub fn Lineup.toggle_service(edit self, index: Size) {
   require index < @machines.size
 
   claim keeps_others(old @machines, @machines, index)
+  claim if (old @machines)[index].stage is none {
+    starts_last(@machines, index)
+  } else {
+    @machines[index].stage is none
+  }
 
   stage: StageNumber? = if @machines[index].stage is none { @stage_count() + 1 } else { none }
   reassign(edit @machines, index, stage)
@@ -92,6 +139,23 @@ pub fn Lineup.move(edit self, index: Size, direction: Direction) {
   // **Moves.** No machine is lost or changed, and the others keep their order.
   claim keeps_others(old @machines, @machines, index)
   claim (@machines[index].stage is none) == ((old @machines)[index].stage is none)
+
+  spec step = if direction is :later { 1 } else { -1 }
+  claim has_stepped(old @machines, @machines, index, step)
+
+  // It never goes the wrong way, or passes a machine without first joining it.
+  claim every other in 0..@machines.size {
+    if order((old @machines)[index], (old @machines)[other]) is some(was) {
+      order(@machines[index], @machines[other]) is some(now) and (now == was or now == was + step)
+    }
+  }
+
+  // It stays where it is only if there's no machine left to get past.
+  claim (@machines == old @machines) == every other in 0..@machines.size {
+    other == index
+      or order((old @machines)[index], (old @machines)[other]) is not some(was)
+      or was == step
+  }
 
   from = @machines[index].stage else return
   if has_company(@machines, index) {
@@ -108,6 +172,7 @@ pub fn Lineup.move(edit self, index: Size, direction: Direction) {
       :later => from + 1
     }
 
+    proof stages_below_are_filled(@machines, neighbor)
     if not starts_in(@machines, neighbor) { return }
     reassign(edit @machines, index, neighbor)
   }

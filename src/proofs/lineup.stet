@@ -1,4 +1,4 @@
-// What follows from the way that a ladder is built.
+// What follows from the way that stages are numbered, and a ladder is built.
 part of lineup
 
 // **Out of service.** No stage counts on a machine that's out of service, or was never entered.
@@ -66,4 +66,27 @@ proof fn stage_adds_its_starters(machines: [Machine], number: Int) {
   starters = machines.filter(machine => machine.stage is some(own) and own == number)
   prove is_permutation(earlier + starters, running)
   prove identical((earlier + starters).map(machine => machine.chiller), joined)
+}
+
+proof fn stages_below_are_filled(machines: [Machine], number: Int) {
+  require has_no_empty_stage(machines)
+
+  claim every machine in machines {
+    if machine.stage is some(own) and 1 <= number <= own { starts_in(machines, number) }
+  }
+
+  prove every machine in machines {
+    if machine.stage is some(own) and 1 <= number <= own { starts_in(machines, number) }
+  } by {
+    if machine.stage is some(own) { filled_down_to(machines, own, number) }
+  }
+}
+
+proof fn filled_down_to(machines: [Machine], from: Int, number: Int) {
+  require has_no_empty_stage(machines), starts_in(machines, from), 1 <= number <= from
+
+  claim starts_in(machines, number)
+  decreases from
+
+  if from > number { filled_down_to(machines, from - 1, number) }
 }
