@@ -63,6 +63,15 @@ pub fn Ladder.step(self, number: Size) -> Step {
   claim result.up <= @stages[number].highest
   claim result.down >= @stages[number + 1].lowest or result.up == @stages[number].highest
 
+  // The deadband is the tuning's, rounded up to a whole kW, and is never narrowed.
+  spec full = @stages[number].highest
+  claim 0 <= (result.up - result.down) * 100 - full * @tuning.deadband_percent < 100
+
+  // The step is where the tuning puts it, rounded down, or as little later as will do.
+  claim (result.up + 1) * 100 > full * @tuning.step_up_percent
+  claim result.up * 100 <= full * @tuning.step_up_percent
+    or result.down <= @stages[number + 1].lowest
+
   capacity = @stages[number].highest
   deadband = (capacity * @tuning.deadband_percent).ceil_div(100)
   wanted = capacity * @tuning.step_up_percent / 100
@@ -88,6 +97,15 @@ pub fn Ladder.settle(self, from: Size, load: Size) -> Size {
   claim result <= @top()
   claim @stays_in(result, load)
   claim if @stays_in(from, load) { result == from }
+  claim every number in 1..@top() {
+    (if from <= number < result { load > @step(number).up })
+      and (if 0 < result <= number < from { load < @step(number).down })
+  }
+
+  // Where it stops, the table has no step for it. Machines run exactly when there's a load.
+  claim if 1 <= result < @top() { load <= @step(result).up }
+  claim if result > 1 { load >= @step(result - 1).down }
+  claim (result == 0) == (load == 0 or @top() == 0)
 
   // It's never short of cooling while a machine on the ladder stands idle.
   claim load <= @stages[result].highest or result == @top()

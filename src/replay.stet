@@ -53,11 +53,33 @@ spec fn is_sound(ladder: Ladder, hour: Hour) -> Bool {
     and (hour.condition is :cycling) == (hour.load < ladder.stages[hour.stage].lowest)
 }
 
+// A machine has the same place in every stage, so those that were running are the first ones.
+spec fn counts_starts(hour: Hour, running_before: Int) -> Bool {
+  every place, run in hour.runs {
+    run.has_started == (hour.condition is :cycling or place >= running_before)
+  }
+}
+
 // The plant is taken to be running already, in the stage that a rising load would have reached, so
 // the first hour has no starts unless it cycles.
 pub fn replay(ladder: Ladder, loads: [Load]) -> List<Hour> {
   claim result.size == loads.size
   claim every i, hour in result { hour.load == loads[i] and is_sound(ladder, hour) }
+
+  // **Follows the table.** Each hour's stage is where the step points lead from the one before.
+  claim every i, hour in result {
+    hour.stage == ladder.settle(if i == 0 { 0 } else { result[i - 1].stage }, loads[i])
+  }
+
+  // **Starts.** A machine has started if it cycles, or wasn't running in the hour before.
+  claim every i, hour in result { counts_starts(hour, result[max(i - 1, 0)].runs.size) }
+
+  // While the load stays the same, nothing starts unless the hour is marked as cycling.
+  claim every i in 1..loads.size {
+    if loads[i] == loads[i - 1] and result[i].condition is not :cycling {
+      result[i].runs.all(run => not run.has_started)
+    }
+  }
 
   var hours = List<Hour>()
   for load in loads {
@@ -73,6 +95,7 @@ fn run_hour(ladder: Ladder, previous: Size, load: Load) -> Hour {
 
   claim result.load == load and is_sound(ladder, result)
   claim result.stage == ladder.settle(previous, load)
+  claim counts_starts(result, ladder.stages[previous].chillers.size)
 
   number = ladder.settle(previous, load)
   stage = ladder.stages[number]
