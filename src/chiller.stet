@@ -35,10 +35,37 @@ pub fn Chiller.can_give(self, watts: Int) -> Bool {
   @lowest * watts_per_kw <= watts <= @highest * watts_per_kw
 }
 
+// Returns true if `drawn` is the reading at that output, or is within a watt of the straight line
+// between the readings on either side. All figures are in watts.
+pub spec fn Chiller.draws(self, output: Int, drawn: Int) -> Bool {
+  any i, above in @readings {
+    if output == above.output * 1000 {
+      drawn == above.power.units * 100
+    } else {
+      i > 0 and is_on_line(@readings[i - 1], above, output, drawn)
+    }
+  }
+}
+
+spec fn is_on_line(below: Reading, above: Reading, output: Int, drawn: Int) -> Bool {
+  from_below = output - below.output * 1000
+  to_above = above.output * 1000 - output
+  width = from_below + to_above
+  weighted = (below.power.units * to_above + above.power.units * from_below) * 100
+  from_below > 0 and to_above > 0 and weighted - width < drawn * width < weighted + width
+}
+
 // Returns the watts drawn for that many watts of cooling, on a straight line between the readings
 // on either side.
 pub fn Chiller.power_at(self, watts: Int) -> Int {
   require @can_give(watts)
+
+  claim never panics
+  claim @draws(watts, result)
+
+  // A running machine never costs nothing, or more than its data sheet ever shows.
+  claim any reading in @readings { result <= reading.power.units * 100 }
+  claim result > 0
 
   next = @readings.find_where(reading => reading.output * watts_per_kw >= watts)
     else panic("the readings reach the highest output")

@@ -43,11 +43,27 @@ spec fn cooling_due(ladder: Ladder, hour: Hour) -> Int {
   max(min(hour.load, capacity), ladder.stages[hour.stage].lowest)
 }
 
+// Each machine draws what its data sheet gives for its output. In a cycling hour it runs for only
+// the part of the hour that the load is of the stage's lowest output, and that's rounded down.
+spec fn counts_energy(stage: Stage, hour: Hour) -> Bool {
+  hour.runs.size == stage.chillers.size and every place, run in hour.runs {
+    any drawn: Int {
+      stage.chillers[place].draws(run.output, drawn)
+        and if hour.load < stage.lowest {
+          0 <= drawn * hour.load - run.watt_hours * stage.lowest < stage.lowest
+        } else {
+          run.watt_hours == drawn
+        }
+    }
+  }
+}
+
 // The rules that every hour of a replay keeps.
 spec fn is_sound(ladder: Ladder, hour: Hour) -> Bool {
   hour.stage < ladder.stages.size
     and is_in_range(ladder.stages[hour.stage], hour.runs)
     and hour.runs.sum(run => run.output) == cooling_due(ladder, hour) * 1000
+    and counts_energy(ladder.stages[hour.stage], hour)
     and hour.has_spare == survives_any_loss(ladder.stages[hour.stage], hour.load)
     and (hour.condition is :short) == (hour.load > ladder.stages[ladder.stages.size - 1].highest)
     and (hour.condition is :cycling) == (hour.load < ladder.stages[hour.stage].lowest)
@@ -138,7 +154,20 @@ pub data Totals {
   hours_short: Int,
 }
 
+// Returns true if each total is what the hours add up to, with energy rounded once, at the end.
+pub spec fn Totals.adds_up(self, hours: [Hour]) -> Bool {
+  watt_hours = hours.sum(hour => hour.runs.sum(run => run.watt_hours))
+  @starts == hours.sum(hour => hour.runs.count(run => run.has_started))
+    and -500 <= watt_hours - @kwh * 1000 < 500
+    and @hours_without_spare == hours.count(hour => not hour.has_spare)
+    and @hours_cycling == hours.count(hour => hour.condition is :cycling)
+    and @hours_wasteful == hours.count(hour => hour.condition is :wasteful(_))
+    and @hours_short == hours.count(hour => hour.condition is :short)
+}
+
 pub fn totals(hours: [Hour]) -> Totals {
+  claim result.adds_up(hours)
+
   Totals {
     starts: hours.sum(hour => hour.starts()),
     kwh: to_kilo(hours.sum(hour => hour.watt_hours())),
@@ -153,6 +182,11 @@ pub data Usage { starts: Int, hours_run: Int, kwh: Int }
 
 // Returns the totals for the machine at that place in the starting order.
 pub fn usage(hours: [Hour], place: Size) -> Usage {
+  claim result.hours_run == hours.count(hour => place < hour.runs.size)
+  claim result.starts
+    == hours.count(hour => place < hour.runs.size and hour.runs[place].has_started)
+  claim -500 <= hours.sum(hour => hour.runs.get(place)?.watt_hours else 0) - result.kwh * 1000 < 500
+
   runs = hours.filter(hour => place < hour.runs.size).map(hour => hour.runs[place])
   Usage {
     starts: runs.count(run => run.has_started),
