@@ -1,4 +1,6 @@
 // Goes through every load that the plant could meet, and marks those that its ladder handles badly.
+part proofs/survey
+
 import ./ladder { Ladder }
 
 // A stage is wasteful if it draws more than this much above another that could hold the load.
@@ -38,6 +40,23 @@ pub fn better_stage(ladder: Ladder, running: Size, load: Size) -> Size? {
   if drawn * 100 > least * (100 + waste_percent) { best } else { none }
 }
 
+// Returns true if the verdict tells the truth about the load, leaving waste aside.
+pub spec fn is_true_of(ladder: Ladder, verdict: Verdict, load: Size) -> Bool {
+  is_too_much = ladder.stages.all(stage => load > stage.highest)
+  is_held = ladder.stages.any(stage => stage.lowest <= load <= stage.highest)
+  match verdict {
+    :overload => is_too_much
+    :gap => not is_held and not is_too_much
+    :trapped(running) => is_held
+      and running < ladder.stages.size
+      and ladder.stays_in(running, load)
+      and load < ladder.stages[running].lowest
+    :steady | :wasteful(_, _) => is_held and every number, stage in ladder.stages {
+      if ladder.stays_in(number, load) { stage.lowest <= load <= stage.highest }
+    }
+  }
+}
+
 // Inside a deadband the plant may be in either stage, so a load is judged by the worse of them.
 pub fn judge(ladder: Ladder, load: Size) -> Verdict {
   // **Marked.** A load is a gap or an overload exactly when no stage can hold it.
@@ -52,6 +71,9 @@ pub fn judge(ladder: Ladder, load: Size) -> Verdict {
       if ladder.stays_in(number, load) { stage.lowest <= load <= stage.highest }
     }
   }
+
+  // This is the form in which the bands pass it on.
+  claim is_true_of(ladder, result, load)
 
   if load > ladder.capacity() { return :overload }
   if not ladder.stages.any(stage => stage.can_hold(load)) { return :gap }
@@ -69,23 +91,69 @@ pub fn judge(ladder: Ladder, load: Size) -> Verdict {
   :steady
 }
 
+// Returns true if the bands follow one another from 1 kW to `limit`, and none is empty.
+pub spec fn covers(found: [Band], limit: Int) -> Bool {
+  reach(found) == limit and every i, band in found {
+    band.first <= band.last and band.first == if i == 0 { 1 } else { found[i - 1].last + 1 }
+  }
+}
+
+spec fn reach(found: [Band]) -> Int { found.last()?.last else 0 }
+
+pub spec fn is_marked_truly(ladder: Ladder, band: Band) -> Bool {
+  every load in band.first..=band.last { is_true_of(ladder, band.verdict, load) }
+}
+
 // Divides the loads from 1 kW to the ladder's capacity, or to `peak` if that's higher, into bands
 // that each have one verdict.
 pub fn bands(ladder: Ladder, peak: Size) -> List<Band> {
+  // **Covered.** The bands run from 1 kW to the limit, with no load left out or in two of them.
+  claim covers(result, max(ladder.capacity(), peak))
+
+  // **Marked.** A band's verdict is true of every load in it.
+  claim every band in result { is_marked_truly(ladder, band) }
+
+  // A load that no stage can hold is never missed, however thin its band.
+  claim every load in 1..=max(ladder.capacity(), peak) {
+    any band in result {
+      band.first <= load <= band.last
+        and (band.verdict is :gap | :overload)
+          == every stage in ladder.stages { load < stage.lowest or load > stage.highest }
+    }
+  }
+
   var found = List<Band>()
-  for probe in probes(ladder, max(ladder.capacity(), peak)) {
+  edges = edges_of(ladder)
+  loads = probes(edges, max(ladder.capacity(), peak))
+  for at, probe in loads {
+    invariant covers(found, if at == 0 { 0 } else { loads[at - 1] })
+    invariant every band in found { is_marked_truly(ladder, band) }
+
     verdict = judge(ladder, probe)
     if found.is_empty() { found.push(Band { first: probe, last: probe, verdict }) }
 
     // There may be several changes of verdict on the way to this probe.
     loop {
+      invariant found.size > 0 and covers(found, reach(found))
+      invariant every each in found { is_marked_truly(ladder, each) }
+
+      // No edge lies between the last band and the probe, so one judged load speaks for the rest.
+      invariant if reach(found) < probe {
+        has_no_edge(edges, reach(found) + 1, probe)
+      } else {
+        reach(found) == probe and found[found.size - 1].verdict == verdict
+      }
+
       edit band = found[found.size - 1]
       if band.verdict == verdict {
+        proof holds_throughout(ladder, edges, verdict, band.last + 1, probe)
         band.last = probe
         break
       }
 
-      band.last = end_of_band(ladder, band, probe)
+      end = end_of_band(ladder, band, probe)
+      proof holds_throughout(ladder, edges, band.verdict, band.last + 1, end)
+      band.last = end
       next = band.last + 1
       found.push(Band { first: next, last: next, verdict: judge(ladder, next) })
     }
@@ -94,26 +162,55 @@ pub fn bands(ladder: Ladder, peak: Size) -> List<Band> {
   found
 }
 
-// Returns rising loads from 1 to `limit`. They include both sides of every stage's limits and of
-// every step point, which are the only places where cycling can begin or end.
-fn probes(ladder: Ladder, limit: Int) -> List<Size> {
-  var edges: List<Int> = [limit]
+// Returns rising loads from 1 to `limit`. They include both sides of every edge.
+fn probes(edges: [Int], limit: Int) -> List<Int> {
+  claim if limit < 1 {
+    result.is_empty()
+  } else {
+    result.size > 0 and result[0] == 1 and result[result.size - 1] == limit
+  }
+
+  claim every i in 1..result.size {
+    result[i - 1] < result[i] and has_no_edge(edges, result[i - 1] + 1, result[i])
+  }
+
+  var loads: List<Int> = [1, limit]
+  loads.extend(edges)
+  loads.extend(edges.map(edge => edge + 1))
+  for sample in 1..sample_count {
+    invariant loads.has(1) and loads.has(limit) and every edge in edges { loads.has(edge) }
+
+    loads.push(limit * sample / sample_count)
+  }
+
+  loads.retain(load => 1 <= load <= limit)
+  loads.sort()
+  loads.dedup()
+  proof no_edge_is_passed_over(edges, loads, limit)
+  loads
+}
+
+// Cycling can begin or end only just after one of these loads, at a stage's limit or a step point.
+fn edges_of(ladder: Ladder) -> List<Int> {
+  claim has_every_edge(result, ladder)
+
+  var edges = List<Int>()
   for stage in ladder.stages { edges.extend([stage.lowest - 1, stage.highest]) }
   for number in 1..ladder.top() {
     step = ladder.step(number)
     edges.extend([step.down - 1, step.up])
   }
 
-  var loads = edges + edges.map(edge => edge + 1)
-  for sample in 1..sample_count { loads.push(limit * sample / sample_count) }
-  loads.retain(load => 1 <= load <= limit)
-  loads.sort()
-  loads.dedup()
-  loads.map(load => Size(load))
+  edges
 }
 
 // Searches by halves for where the band's verdict ends, given a higher load with another verdict.
 fn end_of_band(ladder: Ladder, band: Band, beyond: Size) -> Size {
+  require band.last < beyond
+
+  claim band.last <= result < beyond
+  claim result == band.last or is_true_of(ladder, band.verdict, result)
+
   var inside = band.last, outside = beyond
   while outside - inside > 1 {
     middle = (inside + outside) / 2
