@@ -90,6 +90,15 @@ pub fn replay(ladder: Ladder, loads: [Load]) -> List<Hour> {
   // **Starts.** A machine has started if it cycles, or wasn't running in the hour before.
   claim every i, hour in result { counts_starts(hour, result[max(i - 1, 0)].runs.size) }
 
+  // An hour that's neither cycling nor short is judged for waste in the stage that it ran in.
+  claim every hour in result {
+    match hour.condition {
+      :steady => survey.better_stage(ladder, hour.stage, hour.load) is none
+      :wasteful(better) => survey.better_stage(ladder, hour.stage, hour.load) == some(better)
+      :cycling | :short => true
+    }
+  }
+
   // While the load stays the same, nothing starts unless the hour is marked as cycling.
   claim every i in 1..loads.size {
     if loads[i] == loads[i - 1] and result[i].condition is not :cycling {

@@ -100,6 +100,9 @@ fn portion(watts: Int, room: Int, total_room: Int) -> Int {
 pub fn Stage.power_at(self, load: Int) -> Int {
   require @can_hold(load)
 
+  claim result == range_list(0, @chillers.size).sum(i => @chillers[i].power_at(@share(load)[i]))
+  claim result >= 0
+
   var total = 0
   for i, output in @share(load) { total += @chillers[i].power_at(output) }
   total

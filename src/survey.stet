@@ -29,9 +29,30 @@ pub fn Band.has(self, load: Int) -> Bool { @first <= load <= @last }
 pub fn better_stage(ladder: Ladder, running: Size, load: Size) -> Size? {
   require running <= ladder.top(), ladder.stages[running].can_hold(load)
 
+  // **Waste.** It's over 5% more than some stage that holds the load, and the best one is named.
+  claim (result is none) == every stage in ladder.stages {
+    if stage.can_hold(load) {
+      ladder.stages[running].power_at(load) * 100 <= stage.power_at(load) * 105
+    }
+  }
+
+  claim if result is some(better) {
+    better < ladder.stages.size
+      and better != running
+      and ladder.stages[better].can_hold(load)
+      and every stage in ladder.stages {
+        if stage.can_hold(load) { ladder.stages[better].power_at(load) <= stage.power_at(load) }
+      }
+  }
+
   drawn = ladder.stages[running].power_at(load)
   var best = running, least = drawn
   for number, stage in ladder.stages {
+    invariant least == ladder.stages[best].power_at(load) and least <= drawn
+    invariant every tried in ladder.stages[..number] {
+      if tried.can_hold(load) { least <= tried.power_at(load) }
+    }
+
     if number == running or not stage.can_hold(load) { continue }
     power = stage.power_at(load)
     if power < least { (best, least) = (number, power) }
@@ -69,6 +90,18 @@ pub fn judge(ladder: Ladder, load: Size) -> Verdict {
   claim if result is :steady | :wasteful(_, _) {
     every number, stage in ladder.stages {
       if ladder.stays_in(number, load) { stage.lowest <= load <= stage.highest }
+    }
+  }
+
+  claim if result is :wasteful(running, better) {
+    running < ladder.stages.size
+      and ladder.stays_in(running, load)
+      and better_stage(ladder, running, load) == some(better)
+  }
+
+  claim if result is :steady {
+    every number in 0..ladder.stages.size {
+      if ladder.stays_in(number, load) { better_stage(ladder, number, load) is none }
     }
   }
 
@@ -177,12 +210,7 @@ fn probes(edges: [Int], limit: Int) -> List<Int> {
   var loads: List<Int> = [1, limit]
   loads.extend(edges)
   loads.extend(edges.map(edge => edge + 1))
-  for sample in 1..sample_count {
-    invariant loads.has(1) and loads.has(limit) and every edge in edges { loads.has(edge) }
-
-    loads.push(limit * sample / sample_count)
-  }
-
+  for sample in 1..sample_count { loads.push(limit * sample / sample_count) }
   loads.retain(load => 1 <= load <= limit)
   loads.sort()
   loads.dedup()
