@@ -42,6 +42,8 @@ pub type App {
   pub step_row: Size = 0,
   pub readonly hour: HourOfWeek = 0,
 }
+  // **My plant.** What the screen shows is never out of date.
+  claim @study.value == @plant.study()
 
 pub fn App.new(take plant: Plant) -> App { App { study: Frozen.of(plant.study()), plant } }
 

@@ -15,8 +15,36 @@ pub data Plant {
 pub data Study { ladder: Ladder, bands: List<Band>, hours: List<Hour>, totals: Totals }
 
 pub fn Plant.study(self) -> Study {
+  // Each part is worked out from this plant, so the claims of those functions hold of it.
+  claim result.ladder == @lineup.ladder(@tuning)
+  claim result.hours == replay.replay(result.ladder, @loads)
+  claim result.totals.adds_up(result.hours)
+  claim result.bands == survey.bands(result.ladder, week.peak(@loads))
+
+  // Every load of the week is in a band.
+  claim every load in @loads {
+    load == 0 or any band in result.bands { band.first <= load <= band.last }
+  }
+
+  // **Spare.** Going by the machines as they were entered, an hour has a spare only if the rest can
+  // carry its load when any one fails.
+  claim every at, hour in result.hours {
+    running = lineup.running_in(@lineup.machines, hour.stage)
+    if hour.has_spare and @loads[at] > 0 {
+      running.size >= 2 and every lost in running {
+        running.sum(chiller => chiller.highest) - lost.highest >= @loads[at]
+      }
+    }
+  }
+
+  // No shortfall is hidden, and none is reported that the machines in service could cover.
+  spec in_service = @lineup.machines.filter(machine => machine.stage is not none)
+  claim result.totals.hours_short
+    == @loads.count(load => load > in_service.sum(machine => machine.chiller.highest))
+
   ladder = @lineup.ladder(@tuning)
   hours = replay.replay(ladder, @loads)
+  proof lineup.capacity_is_what_is_in_service(ladder, @lineup.machines)
   Study {
     ladder,
     bands: survey.bands(ladder, week.peak(@loads)),
