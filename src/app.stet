@@ -44,6 +44,12 @@ pub type App {
 }
   // **My plant.** What the screen shows is never out of date.
   claim @study.value == @plant.study()
+  // **Undo.** No edit loses what was entered: the plant that it replaces is kept for undo.
+  claim every pub method except [undo] {
+    @history.map(kept => kept.value)
+      == (old @history).map(kept => kept.value)
+        + if @plant == old @plant { [] } else { [old @plant] }
+  }
 
 pub fn App.new(take plant: Plant) -> App { App { study: Frozen.of(plant.study()), plant } }
 
@@ -66,6 +72,12 @@ fn App.switch_to(edit self, take plant: Plant) {
 }
 
 pub fn App.undo(edit self) {
+  claim if (old @history).last() is some(latest) {
+    @plant == latest.value and @history == (old @history)[..(old @history).size - 1]
+  } else {
+    @plant == old @plant
+  }
+
   if @history.pop() is some(earlier) { @switch_to(earlier.value) }
 }
 
@@ -81,6 +93,15 @@ pub fn App.load_example(edit self) {
 pub fn App.selected_machine(self) -> read Machine? { @plant.lineup.machines.get(@machine_row) }
 
 pub fn App.move_machine(edit self, direction: Direction) {
+  // It moves the chosen machine, and changes nothing else in the plant.
+  claim lineup.has_stepped(
+    (old @plant).lineup.machines,
+    @plant.lineup.machines,
+    old @machine_row,
+    direction,
+  )
+  claim @plant.tuning == (old @plant).tuning and @plant.loads == (old @plant).loads
+
   row = @machine_row
   @change((edit plant) => plant.lineup.move(row, direction))
 }

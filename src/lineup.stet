@@ -58,9 +58,15 @@ spec fn starts_last(machines: [Machine], index: Size) -> Bool {
     }
 }
 
-// Returns true if the machine at `moved` has taken one step, which is -1 for earlier or 1 for
-// later: out of the company that it had, or else into the stage on that side of it.
-spec fn has_stepped(before: [Machine], after: [Machine], moved: Size, step: Int) -> Bool {
+// Returns true if the machine at `moved` has taken one step that way: out of the company that it
+// had, or else into the stage on that side of it.
+pub spec fn has_stepped(
+  before: [Machine],
+  after: [Machine],
+  moved: Size,
+  direction: Direction,
+) -> Bool {
+  step = if direction is :later { 1 } else { -1 }
   moved < before.size and after.size == before.size and every other in 0..before.size {
     if other != moved and before[moved].stage is some(own) and before[other].stage is some(theirs) {
       was_alone = every i, machine in before {
@@ -140,10 +146,10 @@ pub fn Lineup.move(edit self, index: Size, direction: Direction) {
   claim keeps_others(old @machines, @machines, index)
   claim (@machines[index].stage is none) == ((old @machines)[index].stage is none)
 
-  spec step = if direction is :later { 1 } else { -1 }
-  claim has_stepped(old @machines, @machines, index, step)
+  claim has_stepped(old @machines, @machines, index, direction)
 
   // It never goes the wrong way, or passes a machine without first joining it.
+  spec step = if direction is :later { 1 } else { -1 }
   claim every other in 0..@machines.size {
     if order((old @machines)[index], (old @machines)[other]) is some(was) {
       order(@machines[index], @machines[other]) is some(now) and (now == was or now == was + step)
