@@ -59,6 +59,11 @@ fn read_loads(source: cli.File) -> Week {
   }
 }
 
+// `is_same_file` alone would miss a new plant, whose file isn't there until its first save.
+fn would_replace(output: Path, input: Path) -> Bool {
+  io.is_same_file(output, input) or io.is_within(output, input)
+}
+
 // Returns what to tell the technician.
 fn save_table(options: Options, app: App) -> Notice {
   if app.study.ladder.top() < 2 {
@@ -67,8 +72,8 @@ fn save_table(options: Options, app: App) -> Notice {
 
   path: Path = if options.table is some(named) { named.path() } else { "steps.csv" }
   {
-    is_input = io.is_same_file(path, options.plant.path())
-      or (options.loads is some(source) and io.is_same_file(path, source.path()))
+    is_input = would_replace(path, options.plant.path())
+      or (options.loads is some(source) and would_replace(path, source.path()))
     if is_input {
       return :problem("The table isn't saved, since it would replace an input file.")
     }

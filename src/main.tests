@@ -158,3 +158,43 @@ test "a wrong command line is refused before anything is opened" {
   with_arguments(each("", "hall.json extra.json", "hall.json --load week.csv", "hall.json --table"))
   expect main() == 2 and Log.lines.size > 0 and Stdout.out.is_empty() and Fs.files.is_empty()
 }
+
+test "the table never takes the name of a new plant that hasn't been saved yet" {
+  run_as_written()
+  with_arguments("hall.json --table {each("hall.json", "./hall.json")}")
+  Stdin.after(1s, "xs")
+  Stdin.after(2s, "q")
+  expect main() == 0 and Stdout.out.contains("would replace an input")
+  expect saved_plant() == example.hall()
+}
+
+test "a plant that someone else changes is left alone, and mine is printed" {
+  run_as_written()
+  Fs.files["hall.json"] = example.hall().to_json().into_bytes()
+  Stdin.after(2s, "-")
+  Stdin.after(3s, "q")
+  tasks.each_index(2, turn => if turn == 0 {
+    expect main() == 1
+  } else {
+    _ = tasks.sleep(1s)
+    Fs.files["hall.json"] = copy "half typed".bytes
+  })
+
+  var mine = example.hall()
+  mine.tuning.step_up_percent = 89
+  expect Fs.files["hall.json"] == "half typed" and has_logged("something else has changed the file")
+  expect Stdout.out.contains("isn't saved") and Stdout.out.contains(mine.to_json())
+}
+
+test "a plant's file that can't be read isn't taken for an empty plant" {
+  run_as_written()
+  Fs.files["hall.json/inside"] = []
+  expect main() == 1 and has_logged("can't read the plant")
+}
+
+test "the plant is saved when the keyboard goes away" {
+  run_as_written()
+  Stdin.stays_open = false
+  Stdin.after(1s, "x")
+  expect main() == 130 and saved_plant() == example.hall()
+}

@@ -79,6 +79,15 @@ def enter_a_plant_and_resume_it_after_a_kill():
     assert json.load(open("hall.json"))["hourly_loads"][:2] == [301, 306]
 
 
+def keep_the_table_off_a_new_plant():
+    with Session("new.json", "--table", os.path.abspath("new.json")) as session:
+        session.press("", "Chillers")
+        session.press("xs", "would replace an input")
+        session.quit()
+
+    assert len(json.load(open("new.json"))["machines"]) == 4
+
+
 def work_on_a_huge_plant():
     """It has far more machines than a real plant, each nearly as large as the program allows."""
     count = 100
@@ -104,4 +113,5 @@ def work_on_a_huge_plant():
 
 
 enter_a_plant_and_resume_it_after_a_kill()
+keep_the_table_off_a_new_plant()
 work_on_a_huge_plant()
