@@ -18,24 +18,20 @@ test "a name can't run as a formula" {
   expect to_csv(ladder_of([plain("A", 1, 9), plain("=1+1", 1, 9)])).contains("'=1+1")
 }
 
-// A controller that knows only the saved text, and switches each machine on or off by itself.
-test "a controller that's given the table does what the replay says" (
-  sketches: List<Sketch>,
-  tuning: Tuning,
-  picks: List<u16>,
-) {
-  ladder = sketched_ladder(sketches, tuning)
+// A controller that knows only the saved text, and switches each machine by its own row. A
+// machine can't stop while a later one runs, since a stage keeps the machines of those below it.
+fn expect_controller_agrees(machines: [Sketch], tuning: Tuning, loads: [Load]) {
+  ladder = sketched_ladder(machines, tuning)
   points = csv.rows(to_csv(ladder), ',')[1..].map(row => (number_in(row[2]), number_in(row[3])))
-  machines = sketches.first_items(5)
-  loads = picks.map(pick => Load(pick % (ladder.capacity() + 10)))
 
   var is_on = List.filled(machines.size, false)
   for at, hour in replay.replay(ladder, loads) {
     var starts = 0, running = 0, least = 0
-    for i, machine in machines {
+    for i, machine in reverse machines {
       was_on = is_on[i]
       is_on[i] = loads[at] > 0
         and (i == 0
+          or (was_on and running > 0)
           or if was_on { loads[at] >= points[i - 1].1 } else { loads[at] > points[i - 1].0 })
       if is_on[i] { (running, least) = (running + 1, least + machine.lowest) }
       if is_on[i] and not was_on and at > 0 { starts += 1 }
@@ -44,6 +40,23 @@ test "a controller that's given the table does what the replay says" (
     expect hour.stage == running
     expect hour.starts() == if loads[at] < least { running } else { starts }
   }
+}
+
+test "a controller that's given the table does what the replay says" (
+  sketches: List<Sketch>,
+  tuning: Tuning,
+  picks: List<u16>,
+) {
+  capacity = sketched_ladder(sketches, tuning).capacity()
+  loads = picks.map(pick => Load(pick % (capacity + 10)))
+  expect_controller_agrees(sketches.first_items(5), tuning, loads)
+}
+
+test "stages stop in order, even where rounding puts their step-down points out of order" {
+  tiny = Sketch { lowest: 1, room: 0, idle_power: 1, extra_power: 1 }
+  machines = [Sketch { ..tiny, room: 99 }, tiny, tiny]
+  expect rows(sketched_ladder(machines, Tuning {})).map(row => row.down) == [80, 79]
+  expect_controller_agrees(machines, Tuning {}, [100, 79, 78])
 }
 
 fn number_in(cell: Str) -> Int { cell.to_int() else panic("{cell} isn't a number") }
