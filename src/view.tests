@@ -1,5 +1,6 @@
 // A Session runs the view with no terminal.
 import ./example
+import ./helpers
 import ./plant { Plant }
 
 const up = "\x1b[A"
@@ -207,4 +208,105 @@ test "a short screen gives up the chart, and keeps the machines" {
   var rig = Rig(size: (80, 16))
   screen = rig.press("")
   expect shows(screen, "Veteran") and not shows(screen, "Ladder")
+}
+
+// The list isn't in starting order, one machine is out of service, and every kind of hour comes up.
+fn mixed_plant() -> Plant {
+  var plant = example.hall()
+  plant.lineup.move(2, :earlier)
+  plant.lineup.move(2, :earlier)
+  plant.lineup.add(helpers.plain("Retired", 100, 9000))
+  plant.lineup.toggle_service(4)
+  plant.loads[..3].fill(5000)
+  plant.loads[3] = 0
+  plant
+}
+
+test "each of the week's totals is under its own heading" {
+  var rig = Rig(mixed_plant())
+  expect rig.app.study.totals == Totals {
+    starts: 20,
+    kwh: 53_757,
+    hours_without_spare: 135,
+    hours_cycling: 5,
+    hours_wasteful: 11,
+    hours_short: 3,
+  }
+
+  lines = rig.press(each("1", "2", "3", "4")).lines()
+  expect shows(lines[1], "Starts Energy, kWh No spare, h Cycling, h Wasteful, h Short, h")
+  expect shows(lines[2], "20 53,757 135 5 11 3")
+}
+
+test "each machine is listed with its own starts, hours and energy" {
+  var rig = Rig(mixed_plant(), size: (100, 30))
+  screen = rig.press("")
+  study = rig.app.study
+  for machine in rig.app.plant.lineup.machines {
+    stage = machine.stage else continue
+
+    // The screen finds a machine's runs by its place, and this finds them by its name.
+    var starts = 0, hours = 0, watt_hours = 0
+    for hour in study.hours {
+      running = study.ladder.stages[hour.stage].chillers
+      at = running.find_where(each => each.name == machine.chiller.name) else continue
+      if hour.runs[at].has_started { starts += 1 }
+      hours += 1
+      watt_hours += hour.runs[at].watt_hours
+    }
+
+    range = "{machine.chiller.lowest}–{machine.chiller.highest.with_commas()}"
+    kwh = ((watt_hours + 500) / 1000).with_commas()
+    expect shows(screen, "{machine.chiller.name} {range} {starts} {hours} {kwh} {stage}")
+  }
+}
+
+test "the Loads page lists every band, and nothing else" {
+  var rig = Rig(mixed_plant(), size: (100, 30))
+  listed = [
+    "1–119 0 x Too little for stage 1, which cycles",
+    "120–449 4 = Steady",
+    "450–500 1 ~ Stage 2 cycles before it steps down",
+    "501–569 4 x Too much for stage 1, too little for stage 2",
+    "570–2,799 130 = Steady",
+    "2,800–3,500 21 $ Stage 4 draws about 55.5 kW more than stage 3",
+    "3,501–4,900 4 = Steady",
+    "4,901–5,000 3 ! More than all the machines in service can give",
+    "",
+  ]
+  lines = rig.press("2").lines()
+  for i, band in listed { expect shows(lines[6 + i], "│ {band} │".replace("  ", " ")) }
+}
+
+test "the calendar has each hour's spare, stage and mark" {
+  var rig = Rig(mixed_plant())
+  screen = rig.press("4")
+  for day, name in week.day_names {
+    cells = rig.app.study.hours[day * 24..][..24].map(hour => {
+      spare = if hour.has_spare { "█" } else { "▒" }
+      mark = match hour.condition {
+        :steady => " "
+        :wasteful(_) => "$"
+        :cycling => "x"
+        :short => "!"
+      }
+
+      "{spare}{hour.stage}{mark}"
+    })
+
+    expect screen.contains("{name} {cells.join("")}")
+  }
+}
+
+test "a short hour and a wasteful one show each machine beside its own range" {
+  var rig = Rig(mixed_plant())
+  short = rig.press("4")
+  expect shows(short, "Short by 100 kW, using 905.0 kWh.")
+  expect shows(short, "South 1,500.0 450–1,500 238.0") and not shows(short, "Retired")
+
+  wasteful = rig.press("nnnn")
+  expect shows(wasteful, "Wed 13:00, 3,372 kW, stage 4, has a spare")
+  expect shows(wasteful, "Wasteful: 608.3 kWh, where stage 3 would use 568.0.")
+  expect shows(wasteful, "Pony 314.5 120–500 66.9")
+  expect shows(wasteful, "Veteran 1,058.3 700–1,400 241.7")
 }
