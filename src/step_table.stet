@@ -16,6 +16,20 @@ pub fn rows(ladder: Ladder) -> List<Row> {
   // **Deadband.** Each step-down point lies below the matching step-up point.
   claim every row in result { row.down < row.up }
 
+  // A row names the machines that its step starts.
+  claim every i, row in result {
+    ladder.stages[i + 1].chillers.map(chiller => chiller.name) + row.starters
+      == ladder.stages[i + 2].chillers.map(chiller => chiller.name)
+  }
+
+  // It warns of just the loads that keep the upper stage running, and are too low for it.
+  claim every i, row in result {
+    every load: Int {
+      (row.cycles is some((first, last)) and first <= load <= last)
+        == (row.down <= load < ladder.stages[i + 2].lowest)
+    }
+  }
+
   var table_rows = List<Row>()
   for from in 1..ladder.top() {
     step = ladder.step(from)
