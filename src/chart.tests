@@ -27,6 +27,12 @@ test "the loads at which a stage has a spare are solid" {
   expect lines[0] == "Stage 2  ───────▼██▒▒▒▒▒▒▒▒▒▒"
 }
 
+test "at 1 kW to a column, the solid part ends at the last load that has a spare" {
+  // Without B, A can carry 300 kW. Stage 2 runs from 240 kW up.
+  lines = drawn([plain("A", 1, 300), plain("B", 1, 400)], (label_width + 700, 5))
+  expect lines[0].ends_with("▼" + "█".repeat(60) + "▒".repeat(400))
+}
+
 test "a gap of one kW is still drawn" {
   lines = drawn([plain("A", 1, 77_777), plain("B", 77_778, 100_000)], (40, 5))
   expect lines[2].count("x") == 1

@@ -139,6 +139,28 @@ test "editing keeps a machine's stage, and Esc changes nothing" {
   expect rig.stages() == [1, 2, 3, 4]
 }
 
+test "an edit, a deletion or a change of service is of the chosen machine alone" {
+  row = each(0..4)
+  var rig = Rig(), expected = example.hall().lineup.machines
+  _ = rig.press(down.repeat(row) + "e{erase_line}Renamed\r\r\r\r")
+  expected[row].chiller.name = "Renamed"
+  expect rig.app.plant.lineup.machines == expected
+
+  _ = rig.press("o")
+  expect rig.stages().find(0) == row and rig.stages().count(stage => stage == 0) == 1
+
+  _ = rig.press("d")
+  expected.remove(row)
+  expect rig.app.plant.lineup.machines.map(machine => machine.chiller)
+    == expected.map(machine => machine.chiller)
+}
+
+test "a new or edited chiller can't take another's name" {
+  var rig = Rig()
+  screen = rig.press(each("aSOUTH\r1\r1\r1=1\r", "e{erase_line}south\r\r\r\r"))
+  expect shows(screen, "Another chiller has that name.") and rig.app.plant == example.hall()
+}
+
 test "loads are typed or pasted into the week, and replayed at once" {
   var rig = Rig()
   expect shows(rig.press("4{right}e9000 x\r"), `"x" isn't a load`)
@@ -257,7 +279,11 @@ test "each machine is listed with its own starts, hours and energy" {
 
     range = "{machine.chiller.lowest}–{machine.chiller.highest.with_commas()}"
     kwh = ((watt_hours + 500) / 1000).with_commas()
-    expect shows(screen, "{machine.chiller.name} {range} {starts} {hours} {kwh} {stage}")
+    runs_in = ["●━━━━━━", "· ●━━━━", "· · ●━━", "· · · ●"][stage - 1]
+    expect shows(
+      screen,
+      "{machine.chiller.name} {range} {starts} {hours} {kwh} {stage} {runs_in} │",
+    )
   }
 }
 
@@ -309,4 +335,20 @@ test "a short hour and a wasteful one show each machine beside its own range" {
   expect shows(wasteful, "Wasteful: 608.3 kWh, where stage 3 would use 568.0.")
   expect shows(wasteful, "Pony 314.5 120–500 66.9")
   expect shows(wasteful, "Veteran 1,058.3 700–1,400 241.7")
+}
+
+test "each hour of a day says whether it has a spare, and which machines started" {
+  var rig = Rig(mixed_plant())
+  _ = rig.press("4")
+  for at in 0..24 {
+    hour = rig.app.study.hours[at]
+    screen = rig.press(if at == 0 { "" } else { right })
+    spare = if hour.has_spare { "has a spare" } else { "no spare" }
+    expect shows(screen, "{hour.load.with_commas()} kW, stage {hour.stage}, {spare}")
+    for place, chiller in rig.app.study.ladder.stages[hour.stage].chillers {
+      line =
+        screen.lines().first_where(each => each.contains(chiller.name)) else panic("not listed")
+      expect line.contains("started") == hour.runs[place].has_started
+    }
+  }
 }
