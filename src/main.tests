@@ -1,8 +1,10 @@
 // These tests run the real main on a fake terminal. Time is simulated, so waiting takes no time.
+import file_details
 import sockets { FakeSignals }
 import system { FakeDisk, FakeEnv, FakeLog, FakeStdin, FakeStdout }
 import tasks
 import unix { FakeTerminal }
+import extra/tui
 import ./example
 import ./plant { Plant }
 
@@ -101,6 +103,21 @@ test "the table never replaces an input" {
   expect Fs.files["week.csv"] == "900\n".repeat(168) and saved_plant().loads[0] == 900
 }
 
+test "the table never replaces the plant under another name" {
+  run_as_written()
+  Fs.files["hall.json"] = example.hall().to_json().into_bytes()
+  if each(true, false) {
+    file_details.make_hard_link("hall.json", "steps.csv")
+  } else {
+    file_details.make_symlink("hall.json", "steps.csv")
+  }
+
+  Stdin.after(1s, "s")
+  Stdin.after(2s, "q")
+  expect main() == 0 and Stdout.out.contains("would replace an input")
+  expect Plant.from_json(io.read("hall.json")) == example.hall()
+}
+
 test "an empty ladder doesn't replace an earlier table" {
   run_as_written()
   Fs.files["steps.csv"] = copy "earlier".bytes
@@ -197,4 +214,27 @@ test "the plant is saved when the keyboard goes away" {
   Stdin.stays_open = false
   Stdin.after(1s, "x")
   expect main() == 130 and saved_plant() == example.hall()
+}
+
+test "once a full disk has room, the plant is saved and the warning goes" {
+  run_as_written()
+  room = replace(edit Fs.free_bytes, 0)
+  Stdin.after(1s, "x")
+  Stdin.after(4s, "q")
+  tasks.each_index(2, turn => if turn == 0 {
+    expect main() == 0
+  } else {
+    _ = tasks.sleep(2s)
+    expect screen_text().contains("isn't saved")
+    Fs.free_bytes = room
+    _ = tasks.sleep(1s)
+    expect saved_plant() == example.hall()
+    expect screen_text().contains("Pony") and not screen_text().contains("isn't saved")
+  })
+}
+
+fn screen_text() -> Text {
+  var pane = tui.Pane.new(80, 24, 0)
+  _ = pane.push(Stdout.out)
+  pane.frame(0).text()
 }

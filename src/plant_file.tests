@@ -40,6 +40,13 @@ test "an edit by hand isn't overwritten" {
   expect not try_saving(edit file, tuned(70)) and Fs.files["hall.json"] == "half typed"
 }
 
+test "an earlier version that someone has put back isn't overwritten" {
+  var file = open("hall.json").0
+  expect try_saving(edit file, tuned(70))
+  Fs.files["hall.json"] = tuned(90).to_json().into_bytes()
+  expect not try_saving(edit file, tuned(80)) and open("hall.json").1 == tuned(90)
+}
+
 test "a failing disk never damages the file, or stops a later save" {
   var file = open("hall.json").0
   simulate(
