@@ -100,6 +100,7 @@ pub fn App.move_machine(edit self, direction: Direction) {
     old @machine_row,
     direction,
   )
+  claim lineup.keeps_others((old @plant).lineup.machines, @plant.lineup.machines, old @machine_row)
   claim @plant.tuning == (old @plant).tuning and @plant.loads == (old @plant).loads
 
   row = @machine_row

@@ -33,7 +33,7 @@ fn has_company(machines: [Machine], index: Size) -> Bool {
 }
 
 // Returns true if every machine has the figures that it had, and all but `moved` keep their order.
-spec fn keeps_others(before: [Machine], after: [Machine], moved: Size?) -> Bool {
+pub spec fn keeps_others(before: [Machine], after: [Machine], moved: Size?) -> Bool {
   after.size == before.size and every i in 0..before.size {
     after[i].chiller == before[i].chiller and every j in 0..before.size {
       some(i) == moved
