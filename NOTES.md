@@ -17,8 +17,12 @@
 3. Each step-down point lies below the matching step-up point.
 4. Every load that no stage can hold is marked, and no other load is marked that way.
 5. The replay follows the table that I save, and is never short of cooling that the ladder has.
-6. Moving a machine never loses one, changes its figures or reorders the others.
+6. Moving a machine never loses one, changes its figures or reorders the others, and it goes the
+   way that I asked.
 7. What I entered isn't lost, and a file that the program can't read is left alone.
+8. A stage holds just the machines that I put in it or below it, and none that's out of service.
+9. What the screen shows is worked out from my plant as it is now, and the week's totals are what
+   its hours add up to.
 
 ## Other rules that a user would notice
 - Outputs and loads are whole kW, and power has one decimal place. None may be above 1,000,000, and
@@ -32,6 +36,7 @@
   that capacity. The deadband is never narrowed, and the table warns where that means cycling.
 - The plant steps up when the load is above a step-up point, and down when it's below a step-down
   point, through as many stages in an hour as it needs. Stage 1 runs at any load above 0.
+- Stages stop in order, even where rounding puts a step-down point just below the one before it.
 - Inside a deadband, a load is marked by the worse of the stages that the plant could be in.
 - A stage that can't turn down to the load cycles: all its machines run at their lowest output for
   just enough of the hour, and each counts one start. A real plant may start more often than that.
@@ -43,6 +48,8 @@
   judged at its own load.
 - Stages are renumbered so that none is empty. A new machine, or one that's put back in service,
   starts last. The form refuses a name that another machine has, whatever its case.
-- If something else changes the plant's file, or it can't be saved, the screen says so. If that's
-  still so at the end, the plant is printed and the program exits with 1.
+- If a save finds that something else has changed the plant's file, or it fails, the screen says so.
+  If that's still so at the end, the plant is printed and the program exits with 1.
+- `s` refuses to write the table over the plant's file or the loads' file, even if the plant is new
+  and hasn't been saved yet.
 - Undo goes back as far as the start of the run, and includes `--loads`.

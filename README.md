@@ -48,26 +48,64 @@ file, or to steps.csv, and replaces what was there. [NOTES.md](NOTES.md) says ho
 worked out.
 
 ## What's proved
-These hold for any ladder and any loads, whenever the calculation finishes.
-- In every hour of the replay, each running chiller's output is within its range.
-- Those outputs add up to the load, unless the hour is counted as cycling or short. It's short only
-  when the load is more than the whole ladder can give.
+These hold for any plant and any loads, whenever the calculation finishes. They start from the
+machines, settings and loads as the program holds them, and stop at the figures that it hands to the
+screen and to the table's file.
+
+**The plant**
+- Each stage holds just the machines that were put in it or below it, each once, and none that's out
+  of service.
+- The ladder, bands, hours and totals that the screen is given are always the current plant's.
+- A move takes the chosen machine one step the way that was asked: away from those that it starts
+  with, or if it's alone, into the neighboring stage. It stays put only if it's out of service or
+  has no machine left to get past. No machine is lost or changed, and the others keep their order.
+- Adding, editing or deleting a machine, or changing its service, leaves the other machines' figures
+  and order alone. That these act on the row you chose is only tested.
+- Every edit keeps the plant that it replaces, and undo brings back the latest.
+
+**The table**
+- In every row, the step-down point is below the step-up point, by the whole deadband.
+- A step is where the step-up setting puts it, or just late enough for the next stage to hold the
+  deadband, and never beyond the lower stage's capacity.
+- A row names the machines that its step starts, and warns of just the loads at which the upper
+  stage would stay on and cycle.
+
+**The replay**
+- Each hour's stage follows from the hour before by the table's points. The plant takes every step
+  that they call for and no other, and stops altogether when there's no load.
+- Each running chiller's output is within its range. The outputs add up to the load, unless the hour
+  is counted as cycling or short. It's short exactly when the load is more than all the machines in
+  service can give.
 - An hour with machines running has a spare exactly when the others could carry the load, whichever
   one is lost.
-- In every row of the table, the step-down point is below the step-up point.
-- A load is judged a gap or an overload exactly when no stage's range includes it.
-- Moving a machine loses none, changes no machine's figures, and keeps the others in their order.
-  Where the moved one lands is only tested.
+- A machine counts as started exactly when the hour is cycling, or it wasn't running in the hour
+  before. The first hour has no starts unless it cycles.
+- A machine's energy is what its data sheet gives for its output, to within a watt-hour. In a
+  cycling hour it's the part of that for which the machine runs, rounded down.
+- The week's totals, and each machine's own, are what the hours add up to, with energy rounded to
+  the nearest kWh.
+
+**The marks on loads**
+- The bands cover every load once, from 1 kW to the plant's capacity or the week's peak, whichever
+  is higher.
+- A load lies in a band that's marked as a gap or an overload exactly when no stage's range includes
+  it. Any other load at which the plant could be left cycling lies in a band that says so, and no
+  load in a steady or wasteful band makes it cycle.
+- An hour that's neither cycling nor short is wasteful exactly when its stage draws over 5% more
+  than another that could hold the load. Which bands are wasteful is only tested.
 
 ## What's only tested
-- Building the ladder from the machines' stage numbers, and where the step points fall.
-- Power, energy, waste and the week's totals. Stages and starts are compared with a separate
-  controller that's given the saved table.
-- Gathering judged loads into bands, which is compared with trying every load.
-- The screen, the forms, undo, the text of the table, and reading and saving files, which includes
-  crashes, a failing disk and two runs at once.
+- Where bands of waste begin and end, which is compared with trying every load on small plants. On a
+  large one they're sampled, as NOTES.md says.
+- How a load is divided among the running machines, within their ranges.
+- The screen: which key does what, and that each figure and mark is drawn in its place.
+- The forms, `--help` and reading loads.
+- The text of the table. A separate controller is given that text, and has to agree with the replay.
+- Reading and saving files, which includes crashes, a failing disk and two runs at once.
 
-A chiller's figures are checked at run time, as they're typed or read.
+A chiller's figures are checked at run time, as they're typed or read. So are overflow and indexes
+that the compiler can't show to be safe. That the calculation finishes is only tested, on plants of
+up to 100 machines.
 
 ## The code
 | In src/ | What it has |
@@ -78,3 +116,4 @@ A chiller's figures are checked at run time, as they're typed or read.
 | app, chiller_form | The state of the interface, and what each action does |
 | view and its parts, chart | The pages and their keys |
 | main, plant_file | The terminal and the files |
+| proofs/ | Lemmas about the lineup and the survey |
