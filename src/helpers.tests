@@ -17,6 +17,12 @@ pub fn sloped(name: Str, lowest: Output, highest: Output, least: Power, most: Po
   Chiller { name, lowest, highest, readings }
 }
 
+// A machine that runs from the first line of its data sheet to the last.
+pub fn curved(name: Str, sheet: [(Output, Power)]) -> Chiller {
+  readings = sheet.map(((output, power)) => Reading { output, power })
+  Chiller { name, lowest: sheet[0].0, highest: sheet[sheet.size - 1].0, readings }
+}
+
 pub fn Sketch.chiller(self, name: Str) -> Chiller {
   least = Power.units(@idle_power)
   most = Power.units(@idle_power + @extra_power)

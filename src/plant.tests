@@ -1,5 +1,6 @@
 import ./example
-import ./helpers { Sketch }
+import ./chiller { Power }
+import ./helpers { Sketch, curved, plain, sloped }
 
 test "a plant is the same after it's saved and read back" (sketches: List<Sketch>, tuning: Tuning) {
   var plant = Plant { ..example.hall(), tuning }
@@ -27,4 +28,32 @@ test "a file that was edited to break a rule is refused, with the reason" {
   }
 
   panic("it was accepted")
+}
+
+// B is at its best at 300 kW, so stage 1 is wasteful around 600 kW, far from any step or limit.
+fn plant_with_sweet_spot(power_at_best: Power) -> Plant {
+  var plant = Plant {}
+  plant.lineup.add(sloped("A", 100, 1000, 50, 500))
+  plant.lineup.add(curved("B", [(100, 60), (300, power_at_best), (1000, 500)]))
+  plant
+}
+
+fn Study.verdict_at(self, load: Int) -> survey.Verdict {
+  @bands.first_where(band => band.has(load))?.verdict else panic("{load} is in no band")
+}
+
+test "one hour far beyond the plant doesn't hide a band of waste" {
+  var plant = plant_with_sweet_spot(134)
+  expect plant.study().verdict_at(600) == :wasteful(1, 2)
+  plant.loads[0] = 1_000_000
+  expect plant.study().verdict_at(600) == :wasteful(1, 2)
+}
+
+test "a wasteful hour isn't listed as steady, however thin its band" {
+  var plant = plant_with_sweet_spot(135.7)
+  plant.lineup.add(plain("C", 1000, 5000))
+  plant.loads[0] = 600
+  study = plant.study()
+  expect study.hours[0].condition == :wasteful(2)
+  expect study.verdict_at(600) == :wasteful(1, 2)
 }
