@@ -26,6 +26,13 @@ pub fn Plant.study(self) -> Study {
     load == 0 or any band in result.bands { band.first <= load <= band.last }
   }
 
+  // **Waste.** No band is called steady while an hour in it is wasteful.
+  claim every hour in result.hours {
+    every band in result.bands {
+      if hour.condition is :wasteful(_) and band.has(hour.load) { band.verdict is not :steady }
+    }
+  }
+
   // **Spare.** Going by the machines as they were entered, an hour has a spare only if the rest can
   // carry its load when any one fails.
   claim every at, hour in result.hours {

@@ -1,6 +1,7 @@
 import ./example
 import ./chiller { Power }
 import ./helpers { Sketch, curved, plain, sloped }
+import ./week { Load }
 
 test "a plant is the same after it's saved and read back" (sketches: List<Sketch>, tuning: Tuning) {
   var plant = Plant { ..example.hall(), tuning }
@@ -56,4 +57,27 @@ test "a wasteful hour isn't listed as steady, however thin its band" {
   study = plant.study()
   expect study.hours[0].condition == :wasteful(2)
   expect study.verdict_at(600) == :wasteful(1, 2)
+}
+
+// A machine of 20 to 600 kW, which draws less than usual at one output in between.
+data Dip { best: BestOutput, saving: SavingPercent }
+type BestOutput = Int where 20 < it < 600
+type SavingPercent = Int where 0 <= it <= 60
+
+fn Dip.chiller(self) -> chiller.Chiller {
+  curved("M", [(20, 4), (@best, Power.units(@best * (100 - @saving) / 50)), (600, 120)])
+}
+
+test "up to 2,000 kW of plant, every load is marked truly, whatever the week holds" (
+  dips: [Dip; 3],
+  tuning: Tuning,
+  below_limit: Load,
+) {
+  var plant = Plant { tuning }
+  for dip in dips { plant.lineup.add(dip.chiller()) }
+  plant.loads[0] = chiller.max_kw - below_limit
+  study = plant.study()
+  for load in 1..=study.ladder.capacity() {
+    expect study.verdict_at(load) == survey.judge(study.ladder, load)
+  }
 }
