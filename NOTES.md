@@ -43,9 +43,9 @@
 - A spare is judged on capacity alone, so a cycling hour can have one. An hour with no load isn't
   counted as being without one.
 - The week begins with the plant already running, in the stage that a rising load would reach.
-- Bands of cycling are exact to 1 kW. Waste is searched for at 2,000 evenly spaced loads and at
-  every limit and step point, so a thinner band of waste can be missed. Each hour of the replay is
-  judged at its own load.
+- Bands of cycling are exact to 1 kW. Waste is searched for at every load of the week, at every
+  limit and step point, and at 2,000 loads spread evenly over the plant's capacity. So a band of
+  waste can be missed only if it's thinner than that spacing, and no hour of the week falls in it.
 - Stages are renumbered so that none is empty. A new machine, or one that's put back in service,
   starts last. The form refuses a name that another machine has, whatever its case.
 - If a save finds that something else has changed the plant's file, or it fails, the screen says so.

@@ -92,11 +92,11 @@ screen and to the table's file.
   it. Any other load at which the plant could be left cycling lies in a band that says so, and no
   load in a steady or wasteful band makes it cycle.
 - An hour that's neither cycling nor short is wasteful exactly when its stage draws over 5% more
-  than another that could hold the load. Which bands are wasteful is only tested.
+  than another that could hold the load. A wasteful hour never lies in a band that's marked steady.
 
 ## What's only tested
-- Where bands of waste begin and end, which is compared with trying every load on small plants. On a
-  large one they're sampled, as NOTES.md says.
+- Which loads are marked wasteful, apart from the week's own. That's compared with trying every load
+  on plants of up to 2,000 kW. On a larger one they're sampled, as NOTES.md says.
 - How a load is divided among the running machines, within their ranges.
 - The screen: which key does what, and that each figure and mark is drawn in its place.
 - The forms, `--help` and reading loads.

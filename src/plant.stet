@@ -19,7 +19,7 @@ pub fn Plant.study(self) -> Study {
   claim result.ladder == @lineup.ladder(@tuning)
   claim result.hours == replay.replay(result.ladder, @loads)
   claim result.totals.adds_up(result.hours)
-  claim result.bands == survey.bands(result.ladder, week.peak(@loads))
+  claim result.bands == survey.bands(result.ladder, @loads)
 
   // Every load of the week is in a band.
   claim every load in @loads {
@@ -52,11 +52,31 @@ pub fn Plant.study(self) -> Study {
   ladder = @lineup.ladder(@tuning)
   hours = replay.replay(ladder, @loads)
   proof lineup.capacity_is_what_is_in_service(ladder, @lineup.machines)
-  Study {
-    ladder,
-    bands: survey.bands(ladder, week.peak(@loads)),
-    hours,
-    totals: replay.totals(hours),
+  bands = survey.bands(ladder, @loads)
+  proof waste_is_marked(ladder, @loads, hours, bands)
+  Study { ladder, bands, hours, totals: replay.totals(hours) }
+}
+
+proof fn waste_is_marked(ladder: Ladder, loads: Week, hours: [Hour], bands: [Band]) {
+  require hours == replay.replay(ladder, loads), bands == survey.bands(ladder, loads)
+
+  claim every hour in hours {
+    every band in bands {
+      if hour.condition is :wasteful(_) and band.has(hour.load) { band.verdict is not :steady }
+    }
+  }
+
+  prove every hour in hours { loads.has(hour.load) }
+  prove every hour in hours {
+    if hour.condition is :wasteful(_) {
+      every band in bands {
+        if band.has(hour.load) { band.verdict is not :steady }
+      }
+    }
+  } by {
+    if hour.condition is :wasteful(better) {
+      survey.waste_is_not_steady(ladder, bands, loads, hour.stage, hour.load, better)
+    }
   }
 }
 

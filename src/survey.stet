@@ -2,11 +2,12 @@
 part proofs/survey
 
 import ./ladder { Ladder }
+import ./week { Load }
 
 // A stage is wasteful if it draws more than this much above another that could hold the load.
 pub const waste_percent = 5
 
-// How many evenly spaced loads are tried in the search for waste.
+// How many loads, evenly spaced over the ladder's capacity, are tried in the search for waste.
 const sample_count = 2000
 
 // The numbers are those of stages.
@@ -137,17 +138,35 @@ pub spec fn is_marked_truly(ladder: Ladder, band: Band) -> Bool {
   every load in band.first..=band.last { is_true_of(ladder, band.verdict, load) }
 }
 
-// Divides the loads from 1 kW to the ladder's capacity, or to `peak` if that's higher, into bands
-// that each have one verdict.
-pub fn bands(ladder: Ladder, peak: Size) -> List<Band> {
+spec fn is_judged(ladder: Ladder, load: Size, verdict: Verdict) -> Bool {
+  judge(ladder, load) returns _ and judge(ladder, load) == verdict
+}
+
+// Returns true if each of these loads that's in the band has the band's verdict, waste included.
+pub spec fn is_exact_at(ladder: Ladder, band: Band, loads: [Load]) -> Bool {
+  opaque
+
+  every load in loads {
+    if band.has(load) { is_judged(ladder, load, band.verdict) }
+  }
+}
+
+// Divides the loads from 1 kW to the ladder's capacity, or to the highest of `hourly` if that's
+// higher, into bands that each have one verdict.
+pub fn bands(ladder: Ladder, hourly: [Load]) -> List<Band> {
+  spec limit = max(ladder.capacity(), hourly.max() else 0)
+
   // **Covered.** The bands run from 1 kW to the limit, with no load left out or in two of them.
-  claim covers(result, max(ladder.capacity(), peak))
+  claim covers(result, limit)
 
   // **Marked.** A band's verdict is true of every load in it.
   claim every band in result { is_marked_truly(ladder, band) }
 
+  // **Waste.** Sampling can miss some, but never at a load that the plant meets.
+  claim every band in result { is_exact_at(ladder, band, hourly) }
+
   // A load that no stage can hold is never missed, however thin its band.
-  claim every load in 1..=max(ladder.capacity(), peak) {
+  claim every load in 1..=limit {
     any band in result {
       band.first <= load <= band.last
         and (band.verdict is :gap | :overload)
@@ -155,20 +174,25 @@ pub fn bands(ladder: Ladder, peak: Size) -> List<Band> {
     }
   }
 
+  edges = edges_of(ladder, hourly)
   var found = List<Band>()
-  edges = edges_of(ladder)
-  loads = probes(edges, max(ladder.capacity(), peak))
+  loads = probes(edges, ladder.capacity(), max(ladder.capacity(), hourly.max() else 0))
   for at, probe in loads {
     invariant covers(found, if at == 0 { 0 } else { loads[at - 1] })
     invariant every band in found { is_marked_truly(ladder, band) }
+    invariant every band in found { is_exact_at(ladder, band, hourly) }
 
     verdict = judge(ladder, probe)
-    if found.is_empty() { found.push(Band { first: probe, last: probe, verdict }) }
+    if found.is_empty() {
+      proof begins_exact(ladder, hourly, probe, verdict)
+      found.push(Band { first: probe, last: probe, verdict })
+    }
 
     // There may be several changes of verdict on the way to this probe.
     loop {
       invariant found.size > 0 and covers(found, reach(found))
       invariant every each in found { is_marked_truly(ladder, each) }
+      invariant every each in found { is_exact_at(ladder, each, hourly) }
 
       // No edge lies between the last band and the probe, so one judged load speaks for the rest.
       invariant if reach(found) < probe {
@@ -180,23 +204,29 @@ pub fn bands(ladder: Ladder, peak: Size) -> List<Band> {
       edit band = found[found.size - 1]
       if band.verdict == verdict {
         proof holds_throughout(ladder, edges, verdict, band.last + 1, probe)
+        proof stays_exact(ladder, edges, hourly, band, probe, probe)
         band.last = probe
         break
       }
 
       end = end_of_band(ladder, band, probe)
       proof holds_throughout(ladder, edges, band.verdict, band.last + 1, end)
+      proof stays_exact(ladder, edges, hourly, band, end, probe)
       band.last = end
       next = band.last + 1
-      found.push(Band { first: next, last: next, verdict: judge(ladder, next) })
+      next_verdict = judge(ladder, next)
+      proof begins_exact(ladder, hourly, next, next_verdict)
+      found.push(Band { first: next, last: next, verdict: next_verdict })
     }
   }
 
+  proof each_load_is_in_one_band(found, limit)
   found
 }
 
-// Returns rising loads from 1 to `limit`. They include both sides of every edge.
-fn probes(edges: [Int], limit: Int) -> List<Int> {
+// Returns rising loads from 1 to `limit`. They include both sides of every edge, and samples up to
+// `capacity`, beyond which nothing is wasteful.
+fn probes(edges: [Int], capacity: Int, limit: Int) -> List<Int> {
   claim if limit < 1 {
     result.is_empty()
   } else {
@@ -210,7 +240,7 @@ fn probes(edges: [Int], limit: Int) -> List<Int> {
   var loads: List<Int> = [1, limit]
   loads.extend(edges)
   loads.extend(edges.map(edge => edge + 1))
-  for sample in 1..sample_count { loads.push(limit * sample / sample_count) }
+  for sample in 1..sample_count { loads.push(capacity * sample / sample_count) }
   loads.retain(load => 1 <= load <= limit)
   loads.sort()
   loads.dedup()
@@ -219,8 +249,10 @@ fn probes(edges: [Int], limit: Int) -> List<Int> {
 }
 
 // Cycling can begin or end only just after one of these loads, at a stage's limit or a step point.
-fn edges_of(ladder: Ladder) -> List<Int> {
+// The hourly loads count as edges too, so that each is judged for itself.
+fn edges_of(ladder: Ladder, hourly: [Load]) -> List<Int> {
   claim has_every_edge(result, ladder)
+  claim every load in hourly { result.has(load) }
 
   var edges = List<Int>()
   for stage in ladder.stages { edges.extend([stage.lowest - 1, stage.highest]) }
@@ -229,6 +261,7 @@ fn edges_of(ladder: Ladder) -> List<Int> {
     edges.extend([step.down - 1, step.up])
   }
 
+  edges.extend(hourly.map(load => Int(load)))
   edges
 }
 

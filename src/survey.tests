@@ -1,8 +1,8 @@
 import ./helpers { Sketch, ladder_of, plain, sketched_ladder, sloped }
 import ./ladder { Tuning }
 
-fn listed(ladder: Ladder, peak: Size = 0) -> List<(Int, Int, Verdict)> {
-  bands(ladder, peak).map(band => (band.first, band.last, band.verdict))
+fn listed(ladder: Ladder, peak: Load = 0) -> List<(Int, Int, Verdict)> {
+  bands(ladder, [peak]).map(band => (band.first, band.last, band.verdict))
 }
 
 test "a small machine before a large one leaves a gap, and a trap just below it" {
@@ -49,7 +49,7 @@ test "the edge of a wasteful band is exact between samples" {
     sloped("B", 10_000, 100_000, 9000, 10_000),
   ])
   band =
-    bands(ladder, 0).first_where(each => each.verdict is :wasteful(_, _)) else panic("no waste")
+    bands(ladder, []).first_where(each => each.verdict is :wasteful(_, _)) else panic("no waste")
   expect judge(ladder, band.first - 1) == :steady and judge(ladder, band.first) == band.verdict
 }
 
@@ -66,12 +66,12 @@ test "the bands agree with trying every load" (sketches: List<Sketch>, tuning: T
   ladder = sketched_ladder(sketches, tuning)
   limit = max(ladder.capacity(), peak % 8000)
   var next = 1
-  for band in bands(ladder, peak % 8000) {
+  for band in bands(ladder, [peak % 8000]) {
     expect band.first == next and band.first <= band.last
     for load in band.first..=band.last {
       verdict = judge(ladder, load)
       expect without_waste(verdict) == without_waste(band.verdict)
-      if limit <= sample_count { expect verdict == band.verdict }
+      if ladder.capacity() <= sample_count { expect verdict == band.verdict }
     }
 
     next = band.last + 1

@@ -13,6 +13,46 @@ proof fn holds_throughout(ladder: Ladder, edges: [Int], verdict: Verdict, first:
   claim every load in first..=last { is_true_of(ladder, verdict, load) }
 }
 
+proof fn begins_exact(ladder: Ladder, hourly: [Load], load: Size, verdict: Verdict) {
+  require is_judged(ladder, load, verdict)
+
+  claim is_exact_at(ladder, Band { first: load, last: load, verdict }, hourly)
+}
+
+// A band that grows to `last`, on its way to `probe`, meets no hourly load but the probe itself.
+proof fn stays_exact(
+  ladder: Ladder,
+  edges: [Int],
+  hourly: [Load],
+  band: Band,
+  last: Size,
+  probe: Size,
+) {
+  require every load in hourly { edges.has(load) }
+  require is_exact_at(ladder, band, hourly), band.last <= last <= probe
+  require band.last == probe or has_no_edge(edges, band.last + 1, probe)
+  require last < probe or is_judged(ladder, probe, band.verdict)
+
+  claim is_exact_at(ladder, Band { ..band, last }, hourly)
+}
+
+pub proof fn waste_is_not_steady(
+  ladder: Ladder,
+  found: [Band],
+  hourly: [Load],
+  running: Size,
+  load: Load,
+  better: Size,
+) {
+  require hourly.has(load), every band in found { is_exact_at(ladder, band, hourly) }
+  require running <= ladder.top(), ladder.stages[running].can_hold(load)
+  require ladder.stays_in(running, load), better_stage(ladder, running, load) == some(better)
+
+  claim every band in found {
+    if band.has(load) { band.verdict is not :steady }
+  }
+}
+
 spec fn has_every_edge(edges: [Int], ladder: Ladder) -> Bool {
   every number, stage in ladder.stages {
     edges.has(stage.lowest - 1)
