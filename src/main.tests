@@ -238,3 +238,12 @@ fn screen_text() -> Text {
   _ = pane.push(Stdout.out)
   pane.frame(0).text()
 }
+
+test "the table never takes a new plant's file through a link" {
+  run_as_written()
+  file_details.make_symlink("hall.json", "steps.csv")
+  Stdin.after(1s, "xs")
+  Stdin.after(2s, "q")
+  expect main() == 0 and Stdout.out.contains("would replace an input")
+  expect saved_plant() == example.hall()
+}
