@@ -247,3 +247,22 @@ test "the table never takes a new plant's file through a link" {
   expect main() == 0 and Stdout.out.contains("would replace an input")
   expect saved_plant() == example.hall()
 }
+
+test "however the two names lead to one file, it ends up holding the plant" {
+  run_as_written()
+  io.make_folders("site")
+  file_details.make_symlink("site", "alias")
+
+  // Each name is the file itself, or reaches it through a linked folder, a link or two links.
+  file_details.make_symlink("site/hall.json", "near")
+  file_details.make_symlink("near", "far")
+  plant_name = each("site/hall.json", "alias/hall.json", "near", "far")
+  table_name = each("site/hall.json", "alias/hall.json", "near", "far")
+  with_arguments("{plant_name} --table {table_name}")
+
+  if each(true, false) { io.save("site/hall.json", Plant {}.to_json()) }
+  Stdin.after(1s, "xs")
+  Stdin.after(2s, "q")
+  expect main() == 0 and Stdout.out.contains("would replace an input")
+  expect Plant.from_json(io.read("site/hall.json")) == example.hall()
+}
