@@ -59,7 +59,7 @@ fn read_loads(source: cli.File) -> Week {
   }
 }
 
-// `is_same_file` alone would miss a new plant, whose file isn't there until its first save.
+// `is_same_file` alone would miss a new plant whose first save has failed.
 fn would_replace(output: Path, input: Path) -> Bool {
   io.is_same_file(output, input) or io.is_within(output, input)
 }
@@ -87,12 +87,16 @@ fn save_table(options: Options, app: App) -> Notice {
 }
 
 // After a failure the work goes on, with a warning, and the save is tried again.
+fn save_plant(options: Options, edit state: State) {
+  state.app.warning.clear()
+  state.file.save(options.plant.path(), state.app.plant) catch e {
+    state.app.warning = "The plant isn't saved: {e}"
+  }
+}
+
 fn autosave(options: Options, edit state: State) {
   if not state.file.holds(state.app.plant) and ui.every("save", save_interval) {
-    state.app.warning.clear()
-    state.file.save(options.plant.path(), state.app.plant) catch e {
-      state.app.warning = "The plant isn't saved: {e}"
-    }
+    save_plant(options, edit state)
   }
 }
 
@@ -102,6 +106,8 @@ fn run(options: Options) -> ui.Ending {
     ui.run(edit state, (edit draft, edit provider) => with ui.View = edit provider {
       view.show(edit draft.app)
       if replace(edit draft.app.wants_table, false) {
+        // The plant goes first, since a link to its file can't be recognized until the file exists.
+        save_plant(options, edit draft)
         draft.app.notice = save_table(options, draft.app)
       }
 
