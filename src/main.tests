@@ -266,3 +266,11 @@ test "however the two names lead to one file, it ends up holding the plant" {
   expect main() == 0 and Stdout.out.contains("would replace an input")
   expect Plant.from_json(io.read("site/hall.json")) == example.hall()
 }
+
+test "a table that wasn't saved is reported, even if q comes before the screen is drawn" {
+  run_as_written()
+  with_arguments("hall.json --table missing/points.csv")
+  Stdin.after(1s, "xsq")
+  expect main() == 0
+  expect Stdout.out.contains("The table isn't saved") or has_logged("The table isn't saved")
+}
