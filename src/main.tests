@@ -274,3 +274,26 @@ test "a table that wasn't saved is reported, even if q comes before the screen i
   expect main() == 0
   expect Stdout.out.contains("The table isn't saved") or has_logged("The table isn't saved")
 }
+
+test "whenever the last s wrote no table, the reason is left on the terminal" {
+  run_as_written()
+  Fs.files["hall.json"] = example.hall().to_json().into_bytes()
+  Fs.files["folder/inside"] = []
+  (table_name, keys, reason) = each(
+    ("missing/points.csv", "s", "The table isn't saved"),
+    ("folder", "s", "The table isn't saved"),
+    ("hall.json", "s", "would replace an input"),
+    ("points.csv", "sddds", "There's no table"),
+  )
+  with_arguments("hall.json --table {table_name}")
+  Stdin.after(1s, keys + each("", "-", "2"))
+  Stdin.after(each(1s, 10s), each("q", "\x03"))
+  _ = main()
+  expect Log.lines.size == 1 and has_logged(reason)
+}
+
+test "a table that's saved at a second try leaves no complaint" {
+  run_as_written()
+  Stdin.after(1s, "sxsq")
+  expect main() == 0 and Fs.files.has("steps.csv") and Log.lines.is_empty()
+}
