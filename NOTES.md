@@ -52,4 +52,6 @@
   If that's still so at the end, the plant is printed and the program exits with 1.
 - `s` refuses to write the table over the plant's file or the loads' file, even if the plant is new
   and hasn't been saved yet.
+- If the last `s` wrote no table, the reason is printed again at the end. The exit code doesn't
+  change.
 - Undo goes back as far as the start of the run, and includes `--loads`.

@@ -32,7 +32,9 @@ const save_interval = 250ms
 const time_to_stop = 5s
 
 type Failure { message: LogLine }
-type State { app: App, file: PlantFile }
+
+// `last_table` is how the latest `s` went.
+type State { app: App, file: PlantFile, last_table: Notice? = none }
 
 fn open(options: Options) -> State {
   (file, found) = plant_file.open(options.plant.path()) catch e {
@@ -108,7 +110,8 @@ fn run(options: Options) -> ui.Ending {
       if replace(edit draft.app.wants_table, false) {
         // The plant goes first, since a link to its file can't be recognized until the file exists.
         save_plant(options, edit draft)
-        draft.app.notice = save_table(options, draft.app)
+        draft.last_table = save_table(options, draft.app)
+        draft.app.notice = draft.last_table
       }
 
       autosave(options, edit draft)
@@ -119,6 +122,11 @@ fn run(options: Options) -> ui.Ending {
 
   // If a signal stopped the program, it exits by that signal once main has returned.
   if received is some(signal) { Signals.exit_with_signal(signal) }
+
+  // The notice may have gone before it could be read, or even drawn.
+  if state.last_table is some(:problem(reason)) {
+    Log.line("chillers: {system.unquoted_line(reason)}")
+  }
 
   state.file.save(options.plant.path(), state.app.plant) catch e {
     Console.print(state.app.plant.to_json())
