@@ -14,6 +14,14 @@ test "the table has a row for each step, and warns of cycling" {
   ]
 }
 
+test "the table doesn't warn of cycling at 0 kW, where the plant is off" {
+  ladder =
+    ladder_of([plain("A", 100, 500), plain("B", 600, 1500)], Tuning { deadband_percent: 100 })
+  expect replay.replay(ladder, [900, 1, 0]).map(hour => hour.condition)
+    == [:steady, :cycling, :steady]
+  expect to_csv(ladder).lines()[1] == "1,2,500,0,B,cycles from 1 to 699 kW"
+}
+
 test "a name can't run as a formula" {
   expect to_csv(ladder_of([plain("A", 1, 9), plain("=1+1", 1, 9)])).contains("'=1+1")
 }
