@@ -24,9 +24,9 @@ pub fn rows(ladder: Ladder) -> List<Row> {
 
   // It warns of just the loads that keep the upper stage running, and are too low for it.
   claim every i, row in result {
-    every load: Int {
+    every load: Size {
       (row.cycles is some((first, last)) and first <= load <= last)
-        == (row.down <= load < ladder.stages[i + 2].lowest)
+        == (ladder.stays_in(i + 2, load) and load < ladder.stages[i + 2].lowest)
     }
   }
 
