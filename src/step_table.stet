@@ -34,12 +34,15 @@ pub fn rows(ladder: Ladder) -> List<Row> {
   for from in 1..ladder.top() {
     step = ladder.step(from)
     lowest = ladder.stages[from + 1].lowest
+
+    // With no load the plant stops, even if the step-down point is 0.
+    stays_from = max(step.down, 1)
     table_rows.push(Row {
       from,
       up: step.up,
       down: step.down,
       starters: ladder.starters(from + 1).map(chiller => chiller.name),
-      cycles: if step.down < lowest { (step.down, lowest - 1) } else { none },
+      cycles: if stays_from < lowest { (stays_from, lowest - 1) } else { none },
     })
   }
 
