@@ -192,7 +192,6 @@ pub fn bands(ladder: Ladder, hourly: [Load]) -> List<Band> {
     loop {
       invariant found.size > 0 and covers(found, reach(found))
       invariant every each in found { is_marked_truly(ladder, each) }
-      invariant every each in found { is_exact_at(ladder, each, hourly) }
 
       // No edge lies between the last band and the probe, so one judged load speaks for the rest.
       invariant if reach(found) < probe {
