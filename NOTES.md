@@ -10,6 +10,14 @@
   change: how full a stage gets before the next one starts, and the deadband.
 - **What is wasteful?** Taken as using over 5% more power than another stage that could hold the
   same load.
+- **Should quitting check that the plant's file is still mine?** Taken as no. If something else
+  overwrites or deletes the file after the last save, `q` says nothing, and that work is gone. A
+  check would print the plant, but also whenever a second run had rightly carried on from it.
+- **Where should a plant go if it can't be saved?** It's printed at the end, so it's lost if the
+  terminal has been closed. A rescue file would keep it, but the program may only write the plant
+  and the table.
+- **Is an empty cell in pasted loads a mistake?** Taken as no, since it looks like an extra space.
+  It's skipped, so each later load lands an hour early. `--loads` refuses a week that comes up short.
 
 ## Rules that must always hold
 1. No running chiller is credited with output below its lowest or above its highest.
