@@ -172,6 +172,45 @@ test "loads are typed or pasted into the week, and replayed at once" {
   expect rig.app.plant.loads[3..5] == [10, 20] and rig.app.dialog is none
 }
 
+fn pasted(text: Str) -> Text { "\x1b[200~{text}\x1b[201~" }
+
+test "a pasted week that lacks a reading is refused, and the hour is named" {
+  var rig = Rig(), cells = example.hall().loads.map(load => "{load}\r\n")
+  cells[2] = "\r\n"
+  screen = rig.press("4e{pasted(cells.join(""))}\r")
+  expect shows(screen, "Not accepted: there's no load for Mon 02:00.")
+
+  _ = rig.press(escape)
+  expect rig.app.plant == example.hall() and rig.app.dialog is none
+  expect rig.app.study.totals.starts == 24 and rig.app.study.totals.kwh == 52_448
+}
+
+test "pasted rows fill the hours across and then down" {
+  var rig = Rig()
+  _ = rig.press("4e{pasted("1000\t1100\r\n1200\t1300\r\n")}\r")
+  expect rig.app.plant.loads[..5] == [1000, 1100, 1200, 1300, 1150]
+  expect rig.app.study.totals.kwh == 52_400
+}
+
+test "an empty cell at the end of a row, or before the first load, is refused" {
+  (text, hour) = each(("1000\t\r\n1200\t1300\r\n", "Mon 01:00"), ("\n1100\n1200", "Mon 00:00"))
+  var rig = Rig()
+  expect shows(rig.press("4e{pasted(text)}\r"), "Not accepted: there's no load for {hour}.")
+  expect rig.app.plant == example.hall()
+}
+
+test "a doubled space is an empty cell, which takes up an hour, and stays to be corrected" {
+  var rig = Rig()
+  expect shows(rig.press("4{left}{left}{left}e700  800\r"), "there's no load for Sun 22:00.")
+  _ = rig.press(escape)
+  screen = rig.press("{right}e700  800\r")
+  expect shows(screen, "that's 3 loads, and the week has room for 2.")
+  expect screen.contains("700  800") and rig.app.plant == example.hall()
+
+  _ = rig.press("{left}{left}{left}\x7f{right}{right}{right}  \r")
+  expect rig.app.plant.loads == example.hall().loads[..166] + [700, 800]
+}
+
 test "an empty week says how to fill it, and the example doesn't replace it once it's filled" {
   var rig = Rig(Plant {})
   expect shows(rig.press(""), "no loads to replay")
