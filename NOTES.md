@@ -16,8 +16,6 @@
 - **Where should a plant go if it can't be saved?** It's printed at the end, so it's lost if the
   terminal has been closed. A rescue file would keep it, but the program may only write the plant
   and the table.
-- **Is an empty cell in pasted loads a mistake?** Taken as no, since it looks like an extra space.
-  It's skipped, so each later load lands an hour early. `--loads` refuses a week that comes up short.
 
 ## Rules that must always hold
 1. No running chiller is credited with output below its lowest or above its highest.
@@ -31,10 +29,14 @@
 8. A stage holds just the machines that I put in it or below it, and none that's out of service.
 9. What the screen shows is worked out from my plant as it is now, and the week's totals are what
    its hours add up to.
+10. Each load that I type, paste or import lands in the hour that its place gives it, or the whole
+    entry is refused and my week is as it was.
 
 ## Other rules that a user would notice
 - Outputs and loads are whole kW, and power has one decimal place. None may be above 1,000,000, and
   a load's fraction is rounded up.
+- An entry of loads that runs past Sun 23:00, counting its empty cells, is refused as too long.
+  Otherwise the message is about the first cell that's empty or isn't a load.
 - Power between two readings lies on a straight line. It's never guessed beyond them, so they have
   to span the machine's range.
 - Running machines share a load by each going the same fraction of the way from its lowest output

@@ -38,6 +38,12 @@ A stage runs its own machines and those of every stage below it. ← and → alt
 to the neighboring stage and give it a stage of its own. Power use is typed as `load=power` pairs in
 kW, such as `450=88 900=131.5 1500=238`.
 
+When you type or paste loads, one space, tab or line break parts each from the next, and CR LF is
+one line break. Each further one, and each one before the first load, is an empty cell, while any
+after the last load are ignored. An entry with an empty cell is refused whole, with the hour named,
+and stays there to be corrected. An empty cell can't be told from an extra space, so a doubled space
+that you type by hand is refused too.
+
 ## Files
     seq 400 10 2070 > week.txt
     tmp/main hall.json --loads week.txt --table points.csv

@@ -53,7 +53,7 @@ fn loads_dialog(edit app: App, take entry: LoadsEntry) {
       ui.text_input("typed", edit entry.typed, placeholder: "{app.plant.loads[app.hour]}")
     ui.label("")
     ui.text(
-      "Type or paste more numbers, with spaces between, to fill the next hours.",
+      "Type or paste more numbers, with one space between, to fill the next hours.",
       style: muted,
     )
     ui.text(entry.mistake, style: mistake_style)

@@ -30,18 +30,33 @@ fn read_load(text: Str) -> Load? {
 
 fn not_a_load(text: Str) -> Text { "\"{text}\" isn't a load from 0 to {max_kw} kW" }
 
+// One space, tab or line break parts each cell from the next. This writes each of them as a space.
+fn with_spaces(typed: Str) -> Text {
+  typed.replace("\r\n", " ").split_in(ascii_set("\t\r\n")).join(" ")
+}
+
+// Returns a cell for each hour that the text covers. The last one isn't empty, but others may be.
+pub fn typed_cells(typed: Str) -> List<Text> {
+  if typed.is_blank() { return [] }
+  with_spaces(typed.trim_end()).split(' ').map(cell => Text(cell))
+}
+
 // Returns the week with the typed loads put in, one for each hour from `start` on.
 pub fn with_typed(take loads: Week, start: HourOfWeek, typed: Str) -> Week {
-  words = typed.words().list()
-  if words.is_empty() { fail BadLoads { message: "there's no load here" } }
-  if words.size > hours_per_week - start {
+  cells = typed_cells(typed)
+  if cells.is_empty() { fail BadLoads { message: "there's no load here" } }
+  if cells.size > hours_per_week - start {
     fail BadLoads {
-      message: "that's {words.size} loads, and the week has room for {hours_per_week - start}",
+      message: "that's {cells.size} loads, and the week has room for {hours_per_week - start}",
     }
   }
 
-  for i, word in words {
-    loads[start + i] = read_load(word) else fail BadLoads { message: not_a_load(word) }
+  for i, cell in cells {
+    if cell.is_empty() {
+      fail BadLoads { message: "there's no load for {hour_name(start + i)}" }
+    }
+
+    loads[start + i] = read_load(cell) else fail BadLoads { message: not_a_load(cell) }
   }
 
   loads

@@ -7,7 +7,8 @@ test "a fraction is rounded up, and nothing out of range is read" {
 }
 
 test "typed loads fill the hours from the chosen one, up to the end of the week" {
-  expect with_typed(idle(), 165, "7  8")[164..] == [0, 7, 8, 0]
+  expect with_typed(idle(), 165, "7 8")[164..] == [0, 7, 8, 0]
+  expect with_typed(idle(), 165, "7  8") fails BadLoads { message: "there's no load for Sun 22:00" }
   expect with_typed(idle(), 166, "7 8")[167] == 8
   expect with_typed(idle(), 166, each("7 8 9", " ", "7 x")) fails BadLoads { .. }
 }
