@@ -211,6 +211,18 @@ test "a doubled space is an empty cell, which takes up an hour, and stays to be 
   expect rig.app.plant.loads == example.hall().loads[..166] + [700, 800]
 }
 
+test "two columns that are pasted one after the other stay apart" {
+  var rig = Rig()
+  _ = rig.press("4e{pasted("600\r\n700\r\n")}{pasted("800\r\n900\r\n")}\r")
+  expect rig.app.plant.loads[..5] == [600, 700, 800, 900, 1150]
+}
+
+test "the Tab key parts two loads" {
+  var rig = Rig()
+  _ = rig.press("4e700\t800\r")
+  expect rig.app.plant.loads[..3] == [700, 800, 1196]
+}
+
 test "an empty week says how to fill it, and the example doesn't replace it once it's filled" {
   var rig = Rig(Plant {})
   expect shows(rig.press(""), "no loads to replay")
