@@ -223,6 +223,37 @@ test "the Tab key parts two loads" {
   expect rig.app.plant.loads[..3] == [700, 800, 1196]
 }
 
+test "a separator counts once, however it arrives and wherever the cursor is" {
+  // The keys are Space, Tab, Ctrl-J and Alt-Enter.
+  separator = if each(true, false) {
+    each(" ", "\t", "\n", "\x1b\r")
+  } else {
+    pasted(each(" ", "\t", "\n", "\r", "\r\n"))
+  }
+
+  (keys, outcome) = each(
+    ("70{separator}80", "Mon 02:00, "),
+    ("0{left}7{right}0{left}{separator}8", "Mon 02:00, "),
+    ("70{separator}80{separator}{separator}", "Mon 02:00, "),
+    ("70{separator}{separator}80", "there's no load for Mon 01:00."),
+    ("{separator}70 80", "there's no load for Mon 00:00."),
+  )
+
+  var expected = example.hall().loads, rig = Rig(Plant { loads: expected })
+  expect shows(rig.press("4e{keys}\r"), outcome)
+  if rig.app.dialog is none { (expected[0], expected[1]) = (70, 80) }
+  expect rig.app.plant.loads == expected
+}
+
+test "an entry means the same, wherever it's cut into two pastes" {
+  text = each("1\t2\n3\n", "1\n\n3\n", "\n2\t3")
+  cut = each(0..=text.size)
+  var whole = Rig(Plant {}), in_two = Rig(Plant {})
+  expect in_two.press("4e{pasted(text[..cut])}{pasted(text[cut..])}\r")
+    == whole.press("4e{pasted(text)}\r")
+  expect in_two.app.plant == whole.app.plant
+}
+
 test "an empty week says how to fill it, and the example doesn't replace it once it's filled" {
   var rig = Rig(Plant {})
   expect shows(rig.press(""), "no loads to replay")
