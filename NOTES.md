@@ -37,6 +37,8 @@
   a load's fraction is rounded up.
 - An entry of loads that runs past Sun 23:00, counting its empty cells, is refused as too long.
   Otherwise the message is about the first cell that's empty or isn't a load.
+- The field for loads shows each tab or line break as a space, even at the end of a paste. Tab,
+  Ctrl-J and Alt-Enter type one, and Enter accepts the entry.
 - Power between two readings lies on a straight line. It's never guessed beyond them, so they have
   to span the machine's range.
 - Running machines share a load by each going the same fraction of the way from its lowest output

@@ -1,4 +1,5 @@
 // The state of the interface, and what the user can do to it. There are no ports here.
+import extra/tui { Editor }
 import ./chiller_form { ChillerForm }
 import ./example
 import ./ladder { DeadbandPercent, StepUpPercent }
@@ -19,7 +20,7 @@ pub type Dialog = chiller(ChillerEntry) | loads(LoadsEntry)
 // `row` is the machine that's being edited, or none for a new one.
 pub data ChillerEntry { form: ChillerForm, row: Size? = none, mistake: Text = "" }
 
-pub data LoadsEntry { typed: Text = "", mistake: Text = "" }
+pub data LoadsEntry { typed: Editor = Editor.new([]), mistake: Text = "" }
 
 pub type Notice = done(Text) | problem(Text)
 

@@ -49,18 +49,14 @@ fn chiller_fields(edit form: ChillerForm) -> Bool {
 
 fn loads_dialog(edit app: App, take entry: LoadsEntry) {
   ui.dialog("loads", "Load from {week.hour_name(app.hour)}, in kW", width: :fixed(76), () => {
-    is_submitted =
-      ui.text_input("typed", edit entry.typed, placeholder: "{app.plant.loads[app.hour]}")
+    is_submitted = loads_field(edit entry.typed, "{app.plant.loads[app.hour]}")
     ui.label("")
-    ui.text(
-      "Type or paste more numbers, with one space between, to fill the next hours.",
-      style: muted,
-    )
+    ui.text("Type or paste more numbers, one space apart, to fill the next hours.", style: muted)
     ui.text(entry.mistake, style: mistake_style)
     ui.label("enter accept  esc cancel", style: muted)
     if ui.is_pressed(:escape) { return }
     if is_submitted {
-      app.submit_loads(entry.typed) catch e {
+      app.submit_loads(entry.typed.text()) catch e {
         app.dialog = :loads(LoadsEntry { ..entry, mistake: "Not accepted: {e.message}." })
       }
 
@@ -69,4 +65,19 @@ fn loads_dialog(edit app: App, take entry: LoadsEntry) {
 
     app.dialog = :loads(entry)
   })
+}
+
+// Returns true at Enter. Every separator is put in as a space, since the widget by itself would
+// drop a typed tab, or a line break at the end of a paste, and run two loads together.
+fn loads_field(edit typed: Editor, placeholder: Str) -> Bool {
+  ui.intercept_keys(event => match event {
+    :paste(text) => typed.handle_event(:paste(week.with_spaces(text)))
+    :key(:tab, :plain) | :key(:char('j'), :ctrl) | :key(:enter, :alt) => {
+      typed.handle_event(:key(:char(' '), :plain))
+    }
+    :key(:char('r' | 's'), :ctrl) => true  // There's no history to search.
+    else => false
+  })
+
+  ui.command_input("typed", edit typed, placeholder: placeholder, max_rows: 4)
 }

@@ -2,7 +2,7 @@
 part machine_list, band_list, step_list, week_page, dialogs
 
 import extra/term_ui as ui
-import extra/tui { Frame, Run, Style }
+import extra/tui { Editor, Frame, Run, Style }
 import ./app { App, ChillerEntry, LoadsEntry, Page }
 import ./chiller_form { ChillerForm, Field }
 import ./chiller { Tenths }

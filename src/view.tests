@@ -254,6 +254,17 @@ test "an entry means the same, wherever it's cut into two pastes" {
   expect in_two.app.plant == whole.app.plant
 }
 
+test "a missing reading is filled in where it belongs, in a whole pasted week" {
+  var rig = Rig(Plant {}), cells = example.hall().loads.map(load => "{load}\r\n")
+  cells[2] = "\r\n"
+  _ = rig.press("4e{pasted(cells.join(""))}\r")
+
+  // Ctrl-R does nothing here, and Ctrl-A goes to the start.
+  expect rig.press("\x12\x01").contains("1336 1258  1150 1150")
+  _ = rig.press(right.repeat(10) + pasted("1196") + "\r")
+  expect rig.app.plant.loads == example.hall().loads
+}
+
 test "an empty week says how to fill it, and the example doesn't replace it once it's filled" {
   var rig = Rig(Plant {})
   expect shows(rig.press(""), "no loads to replay")

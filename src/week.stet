@@ -31,7 +31,7 @@ fn read_load(text: Str) -> Load? {
 fn not_a_load(text: Str) -> Text { "\"{text}\" isn't a load from 0 to {max_kw} kW" }
 
 // One space, tab or line break parts each cell from the next. This writes each of them as a space.
-fn with_spaces(typed: Str) -> Text {
+pub fn with_spaces(typed: Str) -> Text {
   typed.replace("\r\n", " ").split_in(ascii_set("\t\r\n")).join(" ")
 }
 
