@@ -154,6 +154,30 @@ test "bad loads stop the program before it changes anything" {
   expect main() == 1 and has_logged("line 2") and not Fs.files.has("hall.json")
 }
 
+fn rising_lines(count: Size) -> List<Text> { List.filled_by(count, hour => "{400 + hour * 10}\n") }
+
+test "an empty line among the loads is refused, though the others would fill a week" {
+  run_as_written()
+  with_arguments("hall.json --loads week.csv")
+  (heading, empty_line) = each(("", 3), ("load_kw\n", 4))
+  var lines = rising_lines(169)
+  lines[2] = "\n"
+  Fs.files["week.csv"] = (heading + lines.join("")).into_bytes()
+  Fs.files["hall.json"] = example.hall().to_json().into_bytes()
+  Stdin.after(1s, "q")
+  expect main() == 1 and has_logged("line {empty_line}:")
+  expect Fs.files["hall.json"] == example.hall().to_json()
+}
+
+test "empty lines after the last load are ignored" {
+  run_as_written()
+  with_arguments("hall.json --loads week.csv")
+  Fs.files["week.csv"] = (rising_lines(168).join("") + "\n\n").into_bytes()
+  Fs.files["hall.json"] = example.hall().to_json().into_bytes()
+  Stdin.after(1s, "q")
+  expect main() == 0 and saved_plant().loads[2] == 420 and saved_plant().loads[167] == 2070
+}
+
 test "--help says how to run it" {
   run_as_written()
   with_arguments(each("--help", "-h"))
