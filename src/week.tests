@@ -97,6 +97,44 @@ test "a file with a missing, extra or unreadable hour is refused" {
   expect from_csv(`"5`) fails BadLoads { .. }
 }
 
+data Layout { has_heading: Bool, has_byte_order_mark: Bool, ends_lines_in_cr_lf: Bool }
+
+// Puts an empty line in at each of the places, which may be before the first line or after the
+// last.
+fn with_empty_lines(take lines: List<Text>, places: [u8]) -> List<Text> {
+  for place in places { lines.insert(min(place, lines.size), "") }
+  lines
+}
+
+fn Layout.file(self, lines: [Text]) -> Text {
+  ending = if @ends_lines_in_cr_lf { "\r\n" } else { "\n" }
+  (if @has_byte_order_mark { "\u{feff}" } else { "" }) + lines.join(ending) + ending
+}
+
+test "in one column, each load's line gives its hour, or the first empty line is named" (
+  layout: Layout,
+  empty_places: List<u8>,
+) {
+  loads = List.filled_by(168, hour => Load(hour * 10))
+  var full = loads.map(load => "{load}")
+  if layout.has_heading { full.insert(0, "load_kw") }
+  lines = with_empty_lines(full, empty_places)
+
+  if lines[..full.size].find("") is some(at) {
+    expect from_csv(layout.file(lines)) fails BadLoads {
+      message: "line {at + 1}: there's no load here",
+    }
+  } else {
+    expect from_csv(layout.file(lines)) == loads
+  }
+}
+
+test "in several columns, empty lines are skipped" (layout: Layout, empty_places: List<u8>) {
+  loads = List.filled_by(168, hour => Load(hour * 10))
+  lines = with_empty_lines(["time,load_kw"] + loads.map(load => "noon,{load}"), empty_places)
+  expect from_csv(layout.file(lines)) == loads
+}
+
 test "no file causes a panic" (text: Text) {
   _ = from_csv(text) catch BadLoads(_) { return }
 }
