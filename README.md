@@ -49,9 +49,12 @@ that you type by hand is refused too.
     tmp/main hall.json --loads week.txt --table points.csv
 
 `--loads` replaces the plant's week with 168 loads in kW, from midnight on Monday. The file has one
-on each line, or is CSV with a column headed `load_kw`. `s` writes the table as CSV to the `--table`
-file, or to steps.csv, and replaces what was there. [NOTES.md](NOTES.md) says how the figures are
-worked out.
+on each line, or is CSV with a column headed `load_kw`. A file of one column is refused if a line
+before its last load is empty, and the first such line is named. Other empty lines are ignored,
+including all those in a file of several columns.
+
+`s` writes the table as CSV to the `--table` file, or to steps.csv, and replaces what was there.
+[NOTES.md](NOTES.md) says how the figures are worked out.
 
 ## What's proved
 These hold for any plant and any loads, whenever the calculation finishes. They start from the

@@ -135,6 +135,19 @@ test "in several columns, empty lines are skipped" (layout: Layout, empty_places
   expect from_csv(layout.file(lines)) == loads
 }
 
+test "a file's first fault is named, and an empty line is one only if a load comes after it" {
+  (text, message) = each(
+    ("5\n\nn/a\n6\n", "line 2: there's no load here"),
+    ("\"5\n\"\n\n\"6\"", "line 3: there's no load here"),
+    ("n/a\n\n6\n", `line 1: "n/a" isn't a load from 0 to 1000000 kW`),
+    ("5\n\ntotal\n", `line 3: "total" isn't a load from 0 to 1000000 kW`),
+    ("5\n \n6\n", `line 2: " " isn't a load from 0 to 1000000 kW`),
+    ("\n0,5\n1,6\n", "line 2: expected one number, or a column headed load_kw"),
+    ("time,load_kw\nnoon,\n", `line 2: "" isn't a load from 0 to 1000000 kW`),
+  )
+  expect from_csv(text) fails BadLoads { message: message }
+}
+
 test "no file causes a panic" (text: Text) {
   _ = from_csv(text) catch BadLoads(_) { return }
 }
