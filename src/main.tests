@@ -272,6 +272,36 @@ test "the table never takes a new plant's file through a link" {
   expect saved_plant() == example.hall()
 }
 
+// The example's table fits in a file of this size, and its plant doesn't.
+const too_small_for_plant = 1000
+
+test "the table never takes the file of a new plant that can't be saved" {
+  run_as_written()
+  file_details.make_symlink("hall.json", "steps.csv")
+  Fs.max_file_size = too_small_for_plant
+  Stdin.after(1s, "xs")
+  Stdin.after(2s, "q")
+  expect main() == 1 and not io.exists("hall.json")
+  expect Stdout.out.contains("The table isn't saved") and has_logged("The table isn't saved")
+  expect Stdout.out.contains(example.hall().to_json())
+}
+
+test "the table never takes the place of a plant's file that was deleted" {
+  run_as_written()
+  Fs.files["hall.json"] = example.hall().to_json().into_bytes()
+  file_details.make_symlink("hall.json", "steps.csv")
+  Stdin.after(2s, "s")
+  Stdin.after(3s, "q")
+  tasks.each_index(2, turn => if turn == 0 {
+    expect main() == 0
+  } else {
+    _ = tasks.sleep(1s)
+    io.remove("hall.json")
+  })
+
+  expect Stdout.out.contains("would replace an input") and saved_plant() == example.hall()
+}
+
 test "however the two names lead to one file, it ends up holding the plant" {
   run_as_written()
   io.make_folders("site")
