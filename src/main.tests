@@ -292,14 +292,20 @@ test "the table never takes the place of a plant's file that was deleted" {
   file_details.make_symlink("hall.json", "steps.csv")
   Stdin.after(2s, "s")
   Stdin.after(3s, "q")
-  tasks.each_index(2, turn => if turn == 0 {
-    expect main() == 0
-  } else {
+  expect run_and_delete("hall.json") == 0
+  expect Stdout.out.contains("would replace an input") and saved_plant() == example.hall()
+}
+
+// Runs the program, and deletes the file after a second. Returns the exit code.
+fn run_and_delete(path: Path) -> u8 {
+  codes = tasks.map([true, false], is_program => {
+    if is_program { return main() }
     _ = tasks.sleep(1s)
-    io.remove("hall.json")
+    io.remove(path)
+    0
   })
 
-  expect Stdout.out.contains("would replace an input") and saved_plant() == example.hall()
+  codes[0]
 }
 
 test "however the two names lead to one file, it ends up holding the plant" {
@@ -319,6 +325,36 @@ test "however the two names lead to one file, it ends up holding the plant" {
   Stdin.after(2s, "q")
   expect main() == 0 and Stdout.out.contains("would replace an input")
   expect Plant.from_json(io.read("site/hall.json")) == example.hall()
+}
+
+test "whatever has become of the plant's file, and whatever it's called, it never gets the table" {
+  run_as_written()
+  set_time_limit(120s)
+  Fs.ignores_case = true
+  io.make_folders("site")
+  file_details.make_symlink("site", "alias")
+  file_details.make_symlink("site/hall.json", "near")
+  file_details.make_symlink("near", "far")
+  plant_name = each("site/hall.json", "alias/hall.json", "near", "far")
+  table_name = each("site/hall.json", "alias/hall.json", "near", "far", "site/HALL.JSON")
+  with_arguments("{plant_name} --table {table_name}")
+
+  // The plant is new, or its file is there at first. The file may be deleted, and saves may fail.
+  (is_new, is_deleted) = each((true, false), (false, true), (false, false))
+  if not is_new { io.save("site/hall.json", example.hall().to_json()) }
+  can_save = each(true, false)
+  if not can_save { Fs.max_file_size = too_small_for_plant }
+
+  Stdin.after(2s, "xs")
+  Stdin.after(3s, "q")
+  _ = if is_deleted { run_and_delete("site/hall.json") } else { main() }
+  if io.exists("site/hall.json") {
+    expect io.read("site/hall.json") == example.hall().to_json()
+  } else {
+    expect is_deleted or (is_new and not can_save)
+  }
+
+  expect has_logged("The table isn't saved") and not Stdout.out.contains("Saved the step points")
 }
 
 test "a table that wasn't saved is reported, even if q comes before the screen is drawn" {
