@@ -31,6 +31,7 @@
    its hours add up to.
 10. Each load that I type, paste or import lands in the hour that its place gives it, or the whole
     entry is refused and my week is as it was.
+11. Saving the table never writes to the plant's file.
 
 ## Other rules that a user would notice
 - Outputs and loads are whole kW, and power has one decimal place. None may be above 1,000,000, and
@@ -62,8 +63,8 @@
   starts last. The form refuses a name that another machine has, whatever its case.
 - If a save finds that something else has changed the plant's file, or it fails, the screen says so.
   If that's still so at the end, the plant is printed and the program exits with 1.
-- `s` refuses to write the table over the plant's file or the loads' file, even if the plant is new
-  and hasn't been saved yet.
+- `s` refuses to write the table over the loads' file.
+- Before it writes a table, `s` saves the plant, and makes its file again if that was deleted or moved.
 - If the last `s` wrote no table, the reason is printed again at the end. The exit code doesn't
   change.
 - Undo goes back as far as the start of the run, and includes `--loads`.

@@ -53,7 +53,10 @@ on each line, or is CSV with a column headed `load_kw`. A file of one column is 
 before its last load is empty, and the first such line is named. Other empty lines are ignored,
 including all those in a file of several columns.
 
-`s` writes the table as CSV to the `--table` file, or to steps.csv, and replaces what was there.
+`s` writes the table as CSV to the `--table` file, or to steps.csv, and replaces what was there. It
+never writes to the plant's file, under any name. It can't tell where a name leads until that file
+exists, so it refuses every table while the plant has no file and can't be saved.
+
 [NOTES.md](NOTES.md) says how the figures are worked out.
 
 ## What's proved

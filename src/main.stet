@@ -61,26 +61,35 @@ fn read_loads(source: cli.File) -> Week {
   }
 }
 
-// `is_same_file` alone would miss a new plant whose first save has failed.
+// `is_same_file` alone would miss an input that has no file now.
 fn would_replace(output: Path, input: Path) -> Bool {
   io.is_same_file(output, input) or io.is_within(output, input)
 }
 
 // Returns what to tell the technician.
-fn save_table(options: Options, app: App) -> Notice {
-  if app.study.ladder.top() < 2 {
+fn save_table(options: Options, edit state: State) -> Notice {
+  if state.app.study.ladder.top() < 2 {
     return :problem("There's no table until there are two stages.")
   }
 
   path: Path = if options.table is some(named) { named.path() } else { "steps.csv" }
+  plant_path = options.plant.path()
   {
-    is_input = would_replace(path, options.plant.path())
+    // The plant goes first, since another name for its file can't be recognized unless it exists.
+    if io.stat(plant_path) is none { state.file.mark_missing() }
+    save_plant(options, edit state)
+
+    is_input = would_replace(path, plant_path)
       or (options.loads is some(source) and would_replace(path, source.path()))
     if is_input {
       return :problem("The table isn't saved, since it would replace an input file.")
     }
 
-    io.save(path, step_table.to_csv(app.study.ladder))
+    if io.stat(plant_path) is none {
+      return :problem("The table isn't saved, since the plant has no file and can't be saved.")
+    }
+
+    io.save(path, step_table.to_csv(state.app.study.ladder))
   } catch e {
     return :problem("The table isn't saved: {e}")
   }
@@ -108,9 +117,7 @@ fn run(options: Options) -> ui.Ending {
     ui.run(edit state, (edit draft, edit provider) => with ui.View = edit provider {
       view.show(edit draft.app)
       if replace(edit draft.app.wants_table, false) {
-        // The plant goes first, since a link to its file can't be recognized until the file exists.
-        save_plant(options, edit draft)
-        draft.last_table = save_table(options, draft.app)
+        draft.last_table = save_table(options, edit draft)
         draft.app.notice = draft.last_table
       }
 

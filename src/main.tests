@@ -357,6 +357,21 @@ test "whatever has become of the plant's file, and whatever it's called, it neve
   expect has_logged("The table isn't saved") and not Stdout.out.contains("Saved the step points")
 }
 
+test "a table of its own is refused only while the plant has no file and can't be saved" {
+  run_as_written()
+  Fs.files["hall.json"] = example.hall().to_json().into_bytes()
+  Fs.files["steps.csv"] = copy "earlier".bytes
+  (is_deleted, can_save) = (each(true, false), each(true, false))
+  if not can_save { Fs.max_file_size = too_small_for_plant }
+  Stdin.after(2s, each("s", "-+s", "-s+"))
+  Stdin.after(3s, "q")
+  _ = if is_deleted { run_and_delete("hall.json") } else { main() }
+
+  is_refused = is_deleted and not can_save
+  expect has_logged("the plant has no file and can't be saved") == is_refused
+  expect (Fs.files["steps.csv"] == "earlier") == is_refused
+}
+
 test "a table that wasn't saved is reported, even if q comes before the screen is drawn" {
   run_as_written()
   with_arguments("hall.json --table missing/points.csv")

@@ -6,7 +6,7 @@ import ./plant { Plant }
 const lock_wait = 2s
 
 pub type PlantFile {
-  // What the file holds, or none after a failed save, which may or may not have replaced it.
+  // What the file holds, or none if it has gone, or a failed save may or may not have replaced it.
   plant: Plant?,
   // The bytes that this run last read or saved, and any that it has tried to save since.
   own_versions: List<List<u8>>,
@@ -29,6 +29,9 @@ pub fn open(path: Path) -> (PlantFile, Plant) {
 }
 
 pub fn PlantFile.holds(self, current: Plant) -> Bool { @plant is some(saved) and saved == current }
+
+// Has the next save write the file again, even if the plant hasn't changed.
+pub fn PlantFile.mark_missing(edit self) { @plant = none }
 
 // Leaves the file alone if an editor or another run has changed it, so that their work isn't lost.
 pub fn PlantFile.save(edit self, path: Path, current: Plant) {
