@@ -106,12 +106,22 @@ screen and to the table's file.
 - An hour that's neither cycling nor short is wasteful exactly when its stage draws over 5% more
   than another that could hold the load. A wasteful hour never lies in a band that's marked steady.
 
+**Entering loads and saving the table**
+
+These two start from an entry's cells, and from what the file system says of the two names.
+- An entry of loads is accepted exactly when it has a cell, it fits in the week and every cell is a
+  load. Each then lands in the hour that its place gives it, and no other hour changes. A refused
+  entry leaves the plant as it was.
+- `s` writes the table only after finding that the plant's file exists, and that the table's name
+  leads somewhere else. That doesn't cover another program's changing those files in that instant.
+
 ## What's only tested
 - Which loads are marked wasteful, apart from the week's own. That's compared with trying every load
   on plants of up to 2,000 kW. On a larger one they're sampled, as NOTES.md says.
 - How a load is divided among the running machines, within their ranges.
 - The screen: which key does what, and that each figure and mark is drawn in its place.
-- The forms, `--help` and reading loads.
+- The forms and `--help`.
+- Splitting an entry into cells, reading the number in each, and reading a file of loads.
 - The text of the table. A separate controller is given that text, and has to agree with the replay.
 - Reading and saving files, which includes crashes, a failing disk and two runs at once.
 

@@ -165,6 +165,12 @@ pub fn App.replace_loads(edit self, loads: Week) { @change((edit plant) => plant
 
 // Moves on to the hour after the last one that was typed, ready for the next.
 pub fn App.submit_loads(edit self, typed: Str) {
+  claim if succeeds {
+    @plant.loads == week.with_typed((old @plant).loads, old @hour, typed)
+  } else {
+    @plant == old @plant
+  }
+
   @replace_loads(week.with_typed(@plant.loads, @hour, typed))
   @move_hour(week.typed_cells(typed).size)
 }

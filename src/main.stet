@@ -68,6 +68,13 @@ fn would_replace(output: Path, input: Path) -> Bool {
 
 // Returns what to tell the technician.
 fn save_table(options: Options, edit state: State) -> Notice {
+  // **The table.** It's written only once the plant's file is found to exist, and to be another
+  // file.
+  claim before io.save(written, _) {
+    last io.stat(options.plant.path()) returned some(_)
+      and last io.is_same_file(written, options.plant.path()) returned false
+  }
+
   if state.app.study.ladder.top() < 2 {
     return :problem("There's no table until there are two stages.")
   }

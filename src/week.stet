@@ -43,6 +43,22 @@ pub fn typed_cells(typed: Str) -> List<Text> {
 
 // Returns the week with the typed loads put in, one for each hour from `start` on.
 pub fn with_typed(take loads: Week, start: HourOfWeek, typed: Str) -> Week {
+  // **Loads.** Each cell's load lands in the hour that its place gives it, and no other hour
+  // changes.
+  spec entered = typed_cells(typed)
+  claim succeeds
+    == (1 <= entered.size <= hours_per_week - start
+      and every cell in entered { not cell.is_empty() and read_load(cell) is not none })
+  claim if succeeds {
+    every hour, load in result {
+      if start <= hour < start + entered.size {
+        read_load(entered[hour - start]) == load
+      } else {
+        load == (old loads)[hour]
+      }
+    }
+  }
+
   cells = typed_cells(typed)
   if cells.is_empty() { fail BadLoads { message: "there's no load here" } }
   if cells.size > hours_per_week - start {
