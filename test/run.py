@@ -88,6 +88,22 @@ def keep_the_table_off_a_new_plant():
     assert len(json.load(open("new.json"))["machines"]) == 4
 
 
+def paste_a_whole_week():
+    def pasted(cells):
+        return "\x1b[200~" + "".join(f"{cell}\r\n" for cell in cells) + "\x1b[201~"
+
+    loads = [1_000_000 - hour for hour in range(168)]
+    with Session("pasted.json") as session:
+        session.press("", "Chillers")
+        session.press("4e" + pasted(loads[:2] + [""] + loads[3:]) + "\r", "no load for Mon 02:00")
+
+        # Ctrl-U clears the field.
+        session.press("\x15" + pasted(loads[:84]) + pasted(loads[84:]) + "\r")
+        session.quit()
+
+    assert json.load(open("pasted.json"))["hourly_loads"] == loads
+
+
 def work_on_a_huge_plant():
     """It has far more machines than a real plant, each nearly as large as the program allows."""
     count = 100
@@ -114,4 +130,5 @@ def work_on_a_huge_plant():
 
 enter_a_plant_and_resume_it_after_a_kill()
 keep_the_table_off_a_new_plant()
+paste_a_whole_week()
 work_on_a_huge_plant()
