@@ -1,21 +1,7 @@
 # Notes
 
 ## Open questions about the spec
-- **Does a stage keep the machines of the stages below it?** Taken as yes, since the plant "starts
-  more chillers as the heat load rises". So a ladder can't stop a small machine when a large one
-  starts.
-- **Is an idle machine a spare?** Taken as no. Only the stage's running machines count, which is
-  the cautious reading: a standby machine takes minutes to start.
-- **Who chooses the step points?** The program does, from two settings that the technician can
-  change: how full a stage gets before the next one starts, and the deadband.
-- **What is wasteful?** Taken as using over 5% more power than another stage that could hold the
-  same load.
-- **Should quitting check that the plant's file is still mine?** Taken as no. If something else
-  overwrites or deletes the file after the last save, `q` says nothing, and that work is gone. A
-  check would print the plant, but also whenever a second run had rightly carried on from it.
-- **Where should a plant go if it can't be saved?** It's printed at the end, so it's lost if the
-  terminal has been closed. A rescue file would keep it, but the program may only write the plant
-  and the table.
+None.
 
 ## Rules that must always hold
 1. No running chiller is credited with output below its lowest or above its highest.
@@ -44,6 +30,7 @@
   to span the machine's range.
 - Running machines share a load by each going the same fraction of the way from its lowest output
   to its highest.
+- The program chooses the step points, from two settings that the technician can change.
 - The step-up setting (90% at first) and the deadband (10%) are shares of the lower stage's
   capacity. A step is put off until the next stage can hold the whole deadband, but never beyond
   that capacity. The deadband is never narrowed, and the table warns where that means cycling.
@@ -53,18 +40,23 @@
 - Inside a deadband, a load is marked by the worse of the stages that the plant could be in.
 - A stage that can't turn down to the load cycles: all its machines run at their lowest output for
   just enough of the hour, and each counts one start. A real plant may start more often than that.
+- An idle machine isn't a spare. Only the stage's running machines count.
 - A spare is judged on capacity alone, so a cycling hour can have one. An hour with no load isn't
   counted as being without one.
 - The week begins with the plant already running, in the stage that a rising load would reach.
+- A load is wasteful if its stage uses over 5% more power than another stage that could hold it.
 - Bands of cycling are exact to 1 kW. Waste is searched for at every load of the week, at every
   limit and step point, and at 2,000 loads spread evenly over the plant's capacity. So a band of
   waste can be missed only if it's thinner than that spacing, and no hour of the week falls in it.
 - Stages are renumbered so that none is empty. A new machine, or one that's put back in service,
   starts last. The form refuses a name that another machine has, whatever its case.
 - If a save finds that something else has changed the plant's file, or it fails, the screen says so.
-  If that's still so at the end, the plant is printed and the program exits with 1.
+  If that's still so at the end, the plant is printed and the program exits with 1. There's no
+  rescue file.
+- Quitting doesn't check the plant's file again, so it says nothing if something else has
+  overwritten or deleted the file since the last save.
 - `s` refuses to write the table over the loads' file.
-- Before it writes a table, `s` saves the plant, and makes its file again if that was deleted or moved.
+- Before it writes a table, `s` saves the plant, and makes its file again if that has gone.
 - If the last `s` wrote no table, the reason is printed again at the end. The exit code doesn't
   change.
 - Undo goes back as far as the start of the run, and includes `--loads`.

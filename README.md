@@ -42,7 +42,8 @@ When you type or paste loads, one space, tab or line break parts each from the n
 one line break. Each further one, and each one before the first load, is an empty cell, while any
 after the last load are ignored. An entry with an empty cell is refused whole, with the hour named,
 and stays there to be corrected. An empty cell can't be told from an extra space, so a doubled space
-that you type by hand is refused too.
+that you type by hand is refused too. Pasting several lines needs a terminal that marks its pastes
+(bracketed paste), as most do. In any other, each line break arrives as the Enter key.
 
 ## Files
     seq 400 10 2070 > week.txt
