@@ -1,7 +1,10 @@
 # Notes
 
 ## Open questions about the spec
-None.
+- Should a stage that the plant always passes straight through count against a load? The program
+  takes it that it shouldn't. No run of loads can leave the plant there, so such a stage causes no
+  `~`, no `$` and no warning in the table. A real controller that pauses between steps would run it
+  briefly.
 
 ## Rules that must always hold
 1. No running chiller is credited with output below its lowest or above its highest.
@@ -12,12 +15,19 @@ None.
 6. Moving a machine never loses one, changes its figures or reorders the others, and it goes the
    way that I asked.
 7. What I entered isn't lost, and a file that the program can't read is left alone.
-8. A stage holds just the machines that I put in it or below it, and none that's out of service.
+8. A stage of the starting order holds just the machines that I put in it or below it, and none
+   that's out of service.
 9. What the screen shows is worked out from my plant as it is now, and the week's totals are what
    its hours add up to.
 10. Each load that I type, paste or import lands in the hour that its place gives it, or the whole
     entry is refused and my week is as it was.
 11. Saving the table never writes to the plant's file.
+12. An extra stage runs exactly the machines that I picked, all of them in service, or it isn't used
+    at all.
+13. Each stage has more capacity than the one below it, and the top one runs every machine in
+    service.
+14. From stage 1, starting and stopping what the table says gives just the machines that the replay
+    runs.
 
 ## Other rules that a user would notice
 - Outputs and loads are whole kW, and power has one decimal place. None may be above 1,000,000, and
@@ -36,7 +46,8 @@ None.
   that capacity. The deadband is never narrowed, and the table warns where that means cycling.
 - The plant steps up when the load is above a step-up point, and down when it's below a step-down
   point, through as many stages in an hour as it needs. Stage 1 runs at any load above 0.
-- Stages stop in order, even where rounding puts a step-down point just below the one before it.
+- Steps are taken in order, even where a step's points lie below those of the one before it. The
+  plant may then pass straight through a stage, which starts nothing.
 - Inside a deadband, a load is marked by the worse of the stages that the plant could be in.
 - A stage that can't turn down to the load cycles: all its machines run at their lowest output for
   just enough of the hour, and each counts one start. A real plant may start more often than that.
@@ -48,8 +59,14 @@ None.
 - Bands of cycling are exact to 1 kW. Waste is searched for at every load of the week, at every
   limit and step point, and at 2,000 loads spread evenly over the plant's capacity. So a band of
   waste can be missed only if it's thinner than that spacing, and no hour of the week falls in it.
-- Stages are renumbered so that none is empty. A new machine, or one that's put back in service,
-  starts last. The form refuses a name that another machine has, whatever its case.
+- The starting order is renumbered so that no stage is empty. A new machine, or one that's put back
+  in service, starts last. The form refuses a name that another machine has, whatever its case.
+- A new machine is in no extra stage. One that's out of service can be ticked, and the stage waits.
+- Waiting stages are listed oldest first. If one has both reasons to wait, it gives the machines
+  that are out of service.
+- An extra stage may be given the machines of a stage of the starting order, and then waits.
+- A stage's hours include those in which it cycles or is short.
+- A row of the table warns of cycling only up to the load at which its upper stage steps up again.
 - If a save finds that something else has changed the plant's file, or it fails, the screen says so.
   If that's still so at the end, the plant is printed and the program exits with 1. There's no
   rescue file.
