@@ -1,6 +1,7 @@
 // Machines for tests.
 import ./chiller { Chiller, Output, Power, Reading }
 import ./ladder { Ladder, Tuning }
+import ./stage { Stage }
 
 // Small figures, so that generated ranges often touch, overlap and tie.
 pub data Sketch { lowest: Small, room: u8, idle_power: Small, extra_power: Small }
@@ -29,11 +30,26 @@ pub fn Sketch.chiller(self, name: Str) -> Chiller {
   sloped(name, @lowest, @lowest + @room, least, most)
 }
 
-// Puts each machine in a stage of its own.
-pub fn ladder_of(chillers: [Chiller], tuning: Tuning = Tuning {}) -> Ladder {
+// Each stage is given as the rows of its machines.
+pub fn ladder_with(
+  chillers: [Chiller],
+  stages: [List<Size>],
+  tuning: Tuning = Tuning {},
+) -> Ladder {
   var ladder = Ladder.new(tuning)
-  for chiller in chillers { ladder.add_stage([chiller]) }
+  for rows in stages {
+    var stage = Stage.off()
+    for row in rows { stage.add(row, chillers[row]) }
+    ladder.add(stage)
+  }
+
   ladder
+}
+
+// Each stage starts one more machine.
+pub fn ladder_of(chillers: [Chiller], tuning: Tuning = Tuning {}) -> Ladder {
+  stages = List.filled_by(chillers.size, last => List.filled_by(last + 1, row => Size(row)))
+  ladder_with(chillers, stages, tuning)
 }
 
 // Five machines are enough for every way in which stages can meet.

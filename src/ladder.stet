@@ -1,5 +1,4 @@
 // The numbered stages, and the loads at which the plant steps from one to the next.
-import ./chiller { Chiller }
 import ./stage { Stage }
 
 // Both are percentages of the capacity of the stage below a step.
@@ -16,44 +15,31 @@ pub type Step { pub readonly up: Int, pub readonly down: Int }
 pub type Ladder { pub readonly stages: List<Stage>, pub readonly tuning: Tuning }
   claim @stages.size >= 1
   claim @stages[0].highest == 0 and @stages[0].chillers.is_empty()
+  // **Rising.** Each stage has more capacity than the one below it.
   claim every above in 0..@stages.size {
-    every below in 0..above {
-      @stages[below].lowest < @stages[above].lowest
-        and @stages[below].highest < @stages[above].highest
-    }
-  }
-  // A machine has the same place in the list of every stage that runs it.
-  claim every above in 0..@stages.size {
-    every below in 0..above {
-      @stages[below].chillers.is_prefix_of(@stages[above].chillers)
-    }
+    every below in 0..above { @stages[below].highest < @stages[above].highest }
   }
 
 pub fn Ladder.new(tuning: Tuning) -> Ladder { Ladder { stages: [Stage.off()], tuning } }
 
-// Adds a stage that runs these machines as well as all the earlier ones.
-pub fn Ladder.add_stage(edit self, starters: [Chiller]) {
-  require starters.size > 0
+// Puts the stage where its capacity belongs, which renumbers those above it.
+pub fn Ladder.add(edit self, take stage: Stage) {
+  require @number_with_capacity(stage.highest) is none
 
-  claim @stages.size == (old @stages).size + 1 and (old @stages).is_prefix_of(@stages)
-  claim @stages[@top()].chillers == @stages[@top() - 1].chillers + starters
+  claim @stages.has(stage) and every each in old @stages { @stages.has(each) }
+  claim every each in @stages { each == stage or (old @stages).has(each) }
   claim @tuning == old @tuning
 
-  var stage = @stages[@top()]
-  for chiller in starters { stage.add(chiller) }
-  @stages.push(stage)
+  @stages.insert(@stages.partition_point(each => each.highest < stage.highest), stage)
+}
+
+pub fn Ladder.number_with_capacity(self, capacity: Int) -> Size? {
+  @stages.find_where(stage => stage.highest == capacity)
 }
 
 pub fn Ladder.top(self) -> Size { @stages.size - 1 }
 
 pub fn Ladder.capacity(self) -> Int { @stages[@top()].highest }
-
-// Returns the machines that start on the way up to this stage.
-pub fn Ladder.starters(self, number: Size) -> [Chiller] {
-  require 1 <= number <= @top()
-
-  @stages[number].chillers[@stages[number - 1].chillers.size..]
-}
 
 // Returns the step between this stage and the next. It comes later than the tuning asks if that
 // keeps the next stage above its lowest output, but never later than this stage can carry.

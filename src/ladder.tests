@@ -1,4 +1,5 @@
-import ./helpers { Sketch, ladder_of, plain, sketched_ladder }
+import ./helpers { Sketch, ladder_of, ladder_with, plain, sketched_ladder }
+import ./chiller
 
 // Returns the step from a machine of 100 to 1,000 kW to a second one with this lowest output.
 fn points(next_lowest: chiller.Output, tuning: Tuning = Tuning {}) -> (Int, Int) {
@@ -34,11 +35,13 @@ test "inside the deadband the plant stays where it is" {
   expect ladder.settle(0, 1700) == 2 and ladder.settle(3, 1700) == 3
 }
 
-test "a stage runs its own machines and those below it" {
-  var ladder = ladder_of([plain("A", 100, 500)])
-  ladder.add_stage([plain("B", 200, 600), plain("C", 300, 700)])
-  expect ladder.stages[2].lowest == 600 and ladder.capacity() == 1800
-  expect ladder.starters(2).map(chiller => chiller.name) == ["B", "C"]
+test "stages are numbered by capacity, and needn't keep the machines below them" {
+  chillers = [plain("A", 100, 500), plain("B", 200, 600), plain("C", 300, 700)]
+  ladder = ladder_with(chillers, [[0], [2, 1, 0], [1]])
+  expect ladder.stages.map(stage => stage.highest) == [0, 500, 600, 1800]
+  expect ladder.stages[3].lowest == 600 and ladder.capacity() == 1800
+  expect ladder.stages[3].members_not_in(ladder.stages[1]).map(member => member.name) == ["B", "C"]
+  expect ladder.stages[1].members_not_in(ladder.stages[2]).map(member => member.name) == ["A"]
 }
 
 test "a steady load never makes a second step" (sketches: List<Sketch>, tuning: Tuning, load: u16) {

@@ -3,6 +3,7 @@ part proofs/lineup
 
 import ./chiller { Chiller }
 import ./ladder { Ladder, Tuning }
+import ./stage { Stage }
 
 // A machine with no stage is out of service.
 pub data Machine { chiller: Chiller, stage: StageNumber? = none }
@@ -207,12 +208,6 @@ pub spec fn running_in(machines: [Machine], number: Int) -> [Chiller] {
   machines.filter(machine => machine.runs_in(number)).map(machine => machine.chiller)
 }
 
-spec fn starting_in(machines: [Machine], number: Int) -> [Chiller] {
-  machines
-    .filter(machine => machine.stage is some(own) and own == number)
-    .map(machine => machine.chiller)
-}
-
 // Returns true if every machine in service has its stage on the ladder, and each stage has just the
 // machines that run in it, each once.
 pub spec fn is_ladder_of(built: Ladder, machines: [Machine]) -> Bool {
@@ -227,45 +222,19 @@ pub fn Lineup.ladder(self, tuning: Tuning) -> Ladder {
   claim is_ladder_of(result, @machines)
   claim result.tuning == tuning
 
-  // Those that start together are listed in the lineup's order, which `place` relies on.
-  claim every number in 1..result.stages.size {
-    result.stages[number].chillers
-      == result.stages[number - 1].chillers + starting_in(@machines, number)
-  }
-
-  var built = Ladder.new(tuning)
+  var built = Ladder.new(tuning), stage = Stage.off()
   for number in 1..=@stage_count() {
-    invariant built.stages.size == number and built.tuning == tuning
-    invariant every done, stage in built.stages {
-      is_permutation(stage.chillers, running_in(@machines, done))
-    }
-
-    invariant every done in 1..built.stages.size {
-      built.stages[done].chillers == built.stages[done - 1].chillers + starting_in(@machines, done)
-    }
-
-    proof stage_adds_its_starters(@machines, number)
-    starters = @machines.filter(machine => machine.stage == some(number))
-    prove identical(starters.map(machine => machine.chiller), starting_in(@machines, number))
-    built.add_stage(starters.map(machine => machine.chiller))
-    prove is_permutation(
-      built.stages[number].chillers,
-      running_in(@machines, number - 1) + starting_in(@machines, number),
-    )
-    prove is_permutation(built.stages[number].chillers, running_in(@machines, number))
+    add_ticked(edit stage, @machines, @machines.map(machine => machine.stage == some(number)))
+    built.add(stage)
   }
 
   built
 }
 
-// Returns where a machine that's in service comes in the list of each stage that runs it.
-pub fn Lineup.place(self, index: Size) -> Size {
-  require index < @machines.size
+fn add_ticked(edit stage: Stage, machines: [Machine], ticks: [Bool]) {
+  require ticks.size == machines.size
 
-  claim @machines[index].stage is some(own)
-    and result == running_in(@machines, own - 1).size + starting_in(@machines[..index], own).size
-
-  own = @machines[index].stage else panic("the machine is in service")
-  earlier_stages = @machines.count(machine => machine.stage is some(number) and number < own)
-  earlier_stages + @machines[..index].count(machine => machine.stage == some(own))
+  for row, machine in machines {
+    if ticks[row] { stage.add(row, machine.chiller) }
+  }
 }

@@ -9,7 +9,8 @@ fn lineup_of(names: Str) -> Lineup {
 // Returns the starting order, such as "A B+C".
 fn starting_order(lineup: Lineup) -> Text {
   built = lineup.ladder(Tuning {})
-  List.filled_by(built.top(), i => built.starters(i + 1).map(each => each.name).join("+")).join(" ")
+  steps = List.filled_by(built.top(), i => built.stages[i + 1].members_not_in(built.stages[i]))
+  steps.map(starters => starters.map(each => each.name).join("+")).join(" ")
 }
 
 test "a machine moves through the ladder by joining and leaving each stage" {
@@ -67,7 +68,8 @@ test "each stage runs just the machines that start in it or before it" (actions:
 
   for index, machine in lineup.machines {
     if machine.stage is some(own) {
-      expect built.stages[own].chillers[lineup.place(index)] == machine.chiller
+      place = built.stages[own].rows.find(index) else panic("it isn't in its own stage")
+      expect built.stages[own].chillers[place] == machine.chiller
     }
   }
 }

@@ -56,7 +56,7 @@ fn machine_cell(app: App, row: Size, column: Size) -> Text {
   }
 
   stage = machine.stage else return if column == 6 { "out of service" } else { "" }
-  usage = replay.usage(app.study.hours, app.plant.lineup.place(row))
+  usage = replay.usage(app.study.hours, row)
   match column {
     2 => usage.starts.with_commas()
     3 => "{usage.hours_run}"

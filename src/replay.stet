@@ -13,8 +13,9 @@ pub type Condition =
   // The stage is at its highest output, and that isn't enough.
   | short
 
-// What one machine did in an hour. `output` is in watts, for the time that it was running.
-pub data Run { output: Int, watt_hours: Int, has_started: Bool }
+// What the machine in that row did in an hour. `output` is in watts, for the time that it was
+// running.
+pub data Run { row: Size, output: Int, watt_hours: Int, has_started: Bool }
 
 // `runs` has an item for each of the stage's machines.
 pub data Hour { load: Load, stage: Size, condition: Condition, runs: List<Run>, has_spare: Bool }
@@ -25,7 +26,8 @@ pub fn Hour.watt_hours(self) -> Int { @runs.sum(run => run.watt_hours) }
 
 spec fn is_in_range(stage: Stage, runs: [Run]) -> Bool {
   runs.size == stage.chillers.size and every i, chiller in stage.chillers {
-    chiller.lowest * 1000 <= runs[i].output <= chiller.highest * 1000
+    runs[i].row == stage.rows[i]
+      and chiller.lowest * 1000 <= runs[i].output <= chiller.highest * 1000
   }
 }
 
@@ -69,10 +71,9 @@ spec fn is_sound(ladder: Ladder, hour: Hour) -> Bool {
     and (hour.condition is :cycling) == (hour.load < ladder.stages[hour.stage].lowest)
 }
 
-// A machine has the same place in every stage, so those that were running are the first ones.
-spec fn counts_starts(hour: Hour, running_before: Int) -> Bool {
-  every place, run in hour.runs {
-    run.has_started == (hour.condition is :cycling or place >= running_before)
+spec fn counts_starts(hour: Hour, before: Stage) -> Bool {
+  every run in hour.runs {
+    run.has_started == (hour.condition is :cycling or not before.rows.has(run.row))
   }
 }
 
@@ -88,7 +89,9 @@ pub fn replay(ladder: Ladder, loads: [Load]) -> List<Hour> {
   }
 
   // **Starts.** A machine has started if it cycles, or wasn't running in the hour before.
-  claim every i, hour in result { counts_starts(hour, result[max(i - 1, 0)].runs.size) }
+  claim every i, hour in result {
+    counts_starts(hour, ladder.stages[result[max(i - 1, 0)].stage])
+  }
 
   // An hour that's neither cycling nor short is judged for waste in the stage that it ran in.
   claim every hour in result {
@@ -120,12 +123,11 @@ fn run_hour(ladder: Ladder, previous: Size, load: Load) -> Hour {
 
   claim result.load == load and is_sound(ladder, result)
   claim result.stage == ladder.settle(previous, load)
-  claim counts_starts(result, ladder.stages[previous].chillers.size)
+  claim counts_starts(result, ladder.stages[previous])
 
   number = ladder.settle(previous, load)
   stage = ladder.stages[number]
   condition = condition_of(ladder, number, load)
-  was_running = if condition is :cycling { 0 } else { ladder.stages[previous].chillers.size }
 
   var runs = List<Run>()
   outputs = stage.share(load.clamp(stage.lowest, stage.highest))
@@ -136,7 +138,9 @@ fn run_hour(ladder: Ladder, previous: Size, load: Load) -> Hour {
 
     watts = stage.chillers[i].power_at(output)
     watt_hours = if condition is :cycling { watts * load / stage.lowest } else { watts }
-    runs.push(Run { output, watt_hours, has_started: i >= was_running })
+    row = stage.rows[i]
+    has_started = condition is :cycling or not ladder.stages[previous].runs(row)
+    runs.push(Run { row, output, watt_hours, has_started })
   }
 
   Hour { load, stage: number, condition, runs, has_spare: stage.has_spare(load) }
@@ -189,14 +193,16 @@ pub fn totals(hours: [Hour]) -> Totals {
 
 pub data Usage { starts: Int, hours_run: Int, kwh: Int }
 
-// Returns the totals for the machine at that place in the starting order.
-pub fn usage(hours: [Hour], place: Size) -> Usage {
-  claim result.hours_run == hours.count(hour => place < hour.runs.size)
+// Returns the totals for the machine in that row.
+pub fn usage(hours: [Hour], row: Size) -> Usage {
+  claim result.hours_run == hours.sum(hour => hour.runs.count(run => run.row == row))
   claim result.starts
-    == hours.count(hour => place < hour.runs.size and hour.runs[place].has_started)
-  claim -500 <= hours.sum(hour => hour.runs.get(place)?.watt_hours else 0) - result.kwh * 1000 < 500
+    == hours.sum(hour => hour.runs.count(run => run.row == row and run.has_started))
+  spec watt_hours =
+    hours.sum(hour => hour.runs.filter(run => run.row == row).sum(run => run.watt_hours))
+  claim -500 <= watt_hours - result.kwh * 1000 < 500
 
-  runs = hours.filter(hour => place < hour.runs.size).map(hour => hour.runs[place])
+  runs = hours.flat_map(hour => hour.runs.filter(run => run.row == row))
   Usage {
     starts: runs.count(run => run.has_started),
     hours_run: runs.size,

@@ -1,4 +1,4 @@
-import ./helpers { Sketch, ladder_of, plain, sketched_ladder, sloped }
+import ./helpers { Sketch, ladder_of, ladder_with, plain, sketched_ladder, sloped }
 import ./ladder { Tuning }
 
 fn three_alike() -> Ladder {
@@ -22,6 +22,25 @@ test "a day that was worked out by hand" {
   }
 
   expect usage(hours, 2) == Usage { starts: 2, hours_run: 3, kwh: 493 }
+}
+
+test "a swap starts a machine in either direction, and a stage that's passed through starts none" {
+  ladder = ladder_with([plain("A", 100, 500), plain("B", 100, 1500)], [[0], [1], [0, 1]])
+  hours = replay(ladder, [200, 1000, 200, 1900, 200, 1900, 1000])
+  expect hours.map(hour => hour.stage) == [1, 2, 1, 3, 1, 3, 2]
+  expect hours.map(hour => hour.starts()) == [0, 1, 1, 1, 0, 1, 0]
+
+  // At 1,900 kW, A gives 477.8 kW and B gives 1,422.2.
+  expect usage(hours, 0) == Usage { starts: 1, hours_run: 5, kwh: 311 }
+  expect usage(hours, 1) == Usage { starts: 3, hours_run: 4, kwh: 969 }
+}
+
+test "a machine isn't mistaken for its twin" {
+  twin = plain("Twin", 100, 1000)
+  ladder = ladder_with([twin, twin, plain("Small", 1, 100)], [[0], [1, 2]])
+  hours = replay(ladder, [500, 1050, 500])
+  expect hours.map(hour => hour.starts()) == [0, 2, 1]
+  expect usage(hours, 0).hours_run == 2 and usage(hours, 1).hours_run == 1
 }
 
 test "a load in a gap restarts the stage's machines every hour, at their lowest output" {

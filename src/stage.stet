@@ -3,12 +3,18 @@ import ./chiller { Chiller, watts_per_kw }
 
 pub type Stage {
   pub readonly chillers: List<Chiller>,
+  // Which machine each of those is, as its row on the Chillers page. Two may be alike in all else.
+  pub readonly rows: List<Size>,
   // The range of loads that the stage can hold, in kW.
   pub readonly lowest: Int,
   pub readonly highest: Int,
   // The highest output of its largest machine.
   largest: Int,
 }
+  claim @rows.size == @chillers.size
+  claim every later in 0..@rows.size {
+    every earlier in 0..later { @rows[earlier] != @rows[later] }
+  }
   claim @lowest == @chillers.sum(chiller => chiller.lowest)
   claim @highest == @chillers.sum(chiller => chiller.highest)
   claim 0 <= @lowest <= @highest
@@ -20,15 +26,47 @@ pub type Stage {
   }
 
 // The stage in which nothing runs.
-pub fn Stage.off() -> Stage { Stage { chillers: [], lowest: 0, highest: 0, largest: 0 } }
+pub fn Stage.off() -> Stage {
+  Stage { chillers: [], rows: [], lowest: 0, highest: 0, largest: 0 }
+}
 
-pub fn Stage.add(edit self, take chiller: Chiller) {
-  claim @chillers == old @chillers + [chiller]
+pub fn Stage.add(edit self, row: Size, take chiller: Chiller) {
+  require not @runs(row)
+
+  claim @chillers == old @chillers + [chiller] and @rows == old @rows + [row]
 
   @lowest += chiller.lowest
   @highest += chiller.highest
   @largest = max(@largest, chiller.highest)
   @chillers.push(chiller)
+  @rows.push(row)
+}
+
+pub fn Stage.runs(self, row: Int) -> Bool { @rows.any(own => own == row) }
+
+pub data Member { row: Size, name: Text }
+
+// Returns the machines that this stage runs and the other doesn't, in the Chillers page's order.
+pub fn Stage.members_not_in(self, other: Stage) -> List<Member> {
+  claim lists_difference(result, self, other)
+
+  var members = List<Member>()
+  for place, row in @rows {
+    if not other.runs(row) { members.push(Member { row, name: @chillers[place].name }) }
+  }
+
+  members.sort_by(member => member.row)
+  members
+}
+
+pub spec fn lists_difference(members: [Member], stage: Stage, other: Stage) -> Bool {
+  (every member in members {
+    not other.runs(member.row) and any place, row in stage.rows {
+      row == member.row and stage.chillers[place].name == member.name
+    }
+  })
+    and (every row in stage.rows { other.runs(row) or members.any(member => member.row == row) })
+    and every i in 1..members.size { members[i - 1].row < members[i].row }
 }
 
 pub fn Stage.can_hold(self, load: Int) -> Bool { @lowest <= load <= @highest }

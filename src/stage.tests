@@ -2,7 +2,7 @@ import ./helpers { Sketch, plain, sloped }
 
 fn stage_of(chillers: [Chiller]) -> Stage {
   var stage = Stage.off()
-  for chiller in chillers { stage.add(chiller) }
+  for row, chiller in chillers { stage.add(row, chiller) }
   stage
 }
 

@@ -30,7 +30,7 @@ fn step_cell(row: step_table.Row, column: Size) -> Text {
     0 => "{row.from} ↔ {row.from + 1}"
     1 => row.up.with_commas()
     2 => row.down.with_commas()
-    3 => row.starters.join(", ")
+    3 => row.starters.map(member => member.name).join(", ")
     else => if row.cycles is some((first, last)) { kw_range(first, last) } else { "" }
   }
 }

@@ -1,10 +1,11 @@
 // The table of step-up and step-down points, which is what the technician takes to the controller.
 import csv
 import ./ladder { Ladder }
+import ./stage { Member, lists_difference }
 
 // The step between stage `from` and the next, in kW. `cycles` is the first and last load at which
 // the upper stage would be running but can't turn down far enough.
-pub data Row { from: Size, up: Int, down: Int, starters: List<Text>, cycles: (Int, Int)? }
+pub data Row { from: Size, up: Int, down: Int, starters: List<Member>, cycles: (Int, Int)? }
 
 pub fn rows(ladder: Ladder) -> List<Row> {
   // There's a row for every step, with the points that the replay uses.
@@ -18,8 +19,7 @@ pub fn rows(ladder: Ladder) -> List<Row> {
 
   // A row names the machines that its step starts.
   claim every i, row in result {
-    ladder.stages[i + 1].chillers.map(chiller => chiller.name) + row.starters
-      == ladder.stages[i + 2].chillers.map(chiller => chiller.name)
+    lists_difference(row.starters, ladder.stages[i + 2], ladder.stages[i + 1])
   }
 
   // It warns of just the loads that keep the upper stage running, and are too low for it.
@@ -41,7 +41,7 @@ pub fn rows(ladder: Ladder) -> List<Row> {
       from,
       up: step.up,
       down: step.down,
-      starters: ladder.starters(from + 1).map(chiller => chiller.name),
+      starters: ladder.stages[from + 1].members_not_in(ladder.stages[from]),
       cycles: if stays_from < lowest { (stays_from, lowest - 1) } else { none },
     })
   }
@@ -74,7 +74,7 @@ pub fn to_csv(ladder: Ladder) -> Text {
       "{row.from + 1}",
       "{row.up}",
       "{row.down}",
-      row.starters.join(" & "),
+      row.starters.map(member => member.name).join(" & "),
       warning,
     ])
   }

@@ -1,11 +1,13 @@
-import ./helpers { Sketch, ladder_of, plain, sketched_ladder }
+import ./helpers { Sketch, ladder_of, ladder_with, plain, sketched_ladder }
 import ./ladder { Tuning }
 import ./replay
 import ./week { Load }
 
 test "the table has a row for each step, and warns of cycling" {
-  var ladder = ladder_of([plain("A", 100, 500), plain("B", 600, 1500)])
-  ladder.add_stage([plain("C, east", 100, 500), plain("D", 100, 500)])
+  ladder = ladder_with(
+    [plain("A", 100, 500), plain("B", 600, 1500), plain("C, east", 100, 500), plain("D", 100, 500)],
+    [[0], [0, 1], [0, 1, 2, 3]],
+  )
   expect to_csv(ladder).starts_with("\u{feff}")
   expect to_csv(ladder).lines() == [
     "lower_stage,upper_stage,step_up_above_kw,step_down_below_kw,machines_started,warning",

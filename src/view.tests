@@ -360,7 +360,7 @@ test "each machine is listed with its own starts, hours and energy" {
   for machine in rig.app.plant.lineup.machines {
     stage = machine.stage else continue
 
-    // The screen finds a machine's runs by its place, and this finds them by its name.
+    // The screen finds a machine's runs by its row, and this finds them by its name.
     var starts = 0, hours = 0, watt_hours = 0
     for hour in study.hours {
       running = study.ladder.stages[hour.stage].chillers

@@ -24,50 +24,6 @@ pub proof fn capacity_is_what_is_in_service(built: Ladder, machines: [Machine]) 
   filter_same(machines, machine => machine.runs_in(top), machine => machine.stage is not none)
 }
 
-// The figures that are listed beside a machine are looked up by its place.
-pub proof fn place_finds_the_machine(lineup: Lineup, tuning: Tuning, index: Size) {
-  require index < lineup.machines.size, lineup.machines[index].stage is not none
-
-  claim if lineup.ladder(tuning) returns built and lineup.place(index) returns place {
-    every number, stage in built.stages {
-      if lineup.machines[index].runs_in(number) {
-        place < stage.chillers.size and stage.chillers[place] == lineup.machines[index].chiller
-      } else {
-        place >= stage.chillers.size
-      }
-    }
-  }
-
-  machines = lineup.machines
-  if machines[index].stage is some(own) and lineup.ladder(tuning) returns built {
-    starter_is_at(machines, index, own)
-    permutation_size(built.stages[own - 1].chillers, running_in(machines, own - 1))
-    prove built.stages[own].chillers == built.stages[own - 1].chillers + starting_in(machines, own)
-  }
-}
-
-proof fn starter_is_at(machines: [Machine], index: Size, number: Int) {
-  require index < machines.size, machines[index].stage is some(own) and own == number
-
-  claim identical(
-    starting_in(machines, number),
-    starting_in(machines[..index], number)
-      + [machines[index].chiller]
-      + starting_in(machines[index + 1..], number),
-  )
-}
-
-proof fn stage_adds_its_starters(machines: [Machine], number: Int) {
-  spec joined = running_in(machines, number - 1) + starting_in(machines, number)
-  claim is_permutation(joined, running_in(machines, number))
-
-  running = machines.filter(machine => machine.runs_in(number))
-  earlier = machines.filter(machine => machine.runs_in(number - 1))
-  starters = machines.filter(machine => machine.stage is some(own) and own == number)
-  prove is_permutation(earlier + starters, running)
-  prove identical((earlier + starters).map(machine => machine.chiller), joined)
-}
-
 proof fn stages_below_are_filled(machines: [Machine], number: Int) {
   require has_no_empty_stage(machines)
 
