@@ -56,3 +56,18 @@ pub fn ladder_of(chillers: [Chiller], tuning: Tuning = Tuning {}) -> Ladder {
 pub fn sketched_ladder(sketches: [Sketch], tuning: Tuning) -> Ladder {
   ladder_of(sketches.first_items(5).map(sketch => sketch.chiller("M")), tuning)
 }
+
+// Each stage runs the machines whose bits are set in its mask, unless its capacity is taken.
+pub fn swapping_ladder(sketches: [Sketch; 4], masks: [u8], tuning: Tuning) -> Ladder {
+  var ladder = Ladder.new(tuning)
+  for mask in masks.first_items(8) {
+    var stage = Stage.off()
+    for row, sketch in sketches {
+      if (mask >> row) % 2 == 1 { stage.add(row, sketch.chiller("M{row}")) }
+    }
+
+    if ladder.number_with_capacity(stage.highest) is none { ladder.add(stage) }
+  }
+
+  ladder
+}

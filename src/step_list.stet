@@ -5,7 +5,8 @@ const step_columns = [
   ui.TableColumn { title: "Stages", width: :fixed(7) },
   ui.TableColumn { title: "Up above", width: :fixed(9), align: :right },
   ui.TableColumn { title: "Down below", width: :fixed(10), align: :right },
-  ui.TableColumn { title: "Starts" },
+  ui.TableColumn { title: "Up starts" },
+  ui.TableColumn { title: "Up stops" },
   ui.TableColumn { title: "Cycles at", width: :fixed(15), align: :right },
 ]
 
@@ -17,8 +18,8 @@ fn steps_page(edit app: App, rows: Size) {
     }
 
     app.step_row = ui.table_list("steps", step_columns, steps.size, app.step_row, (row, column) => {
-      style = if column == 4 { Mark.gap.style() } else { Style {} }
-      ui.label(step_cell(steps[row], column), style: style, align: step_columns[column].align)
+      style = if column == 5 { Mark.gap.style() } else { Style {} }
+      ui.text(step_cell(steps[row], column), style: style, align: step_columns[column].align)
     })
   })
 
@@ -30,7 +31,8 @@ fn step_cell(row: step_table.Row, column: Size) -> Text {
     0 => "{row.from} ↔ {row.from + 1}"
     1 => row.up.with_commas()
     2 => row.down.with_commas()
-    3 => row.starters.map(member => member.name).join(", ")
+    3 => row.started.map(member => member.name).join(", ")
+    4 => row.stopped.map(member => member.name).join(", ")
     else => if row.cycles is some((first, last)) { kw_range(first, last) } else { "" }
   }
 }

@@ -3,9 +3,17 @@ import csv
 import ./ladder { Ladder }
 import ./stage { Member, lists_difference }
 
-// The step between stage `from` and the next, in kW. `cycles` is the first and last load at which
-// the upper stage would be running but can't turn down far enough.
-pub data Row { from: Size, up: Int, down: Int, starters: List<Member>, cycles: (Int, Int)? }
+// The step between stage `from` and the next, in kW. `started` and `stopped` are for the step up,
+// and the step down does the reverse. `cycles` is the first and last load at which the upper stage
+// would be running but can't turn down far enough.
+pub data Row {
+  from: Size,
+  up: Int,
+  down: Int,
+  started: List<Member>,
+  stopped: List<Member>,
+  cycles: (Int, Int)?,
+}
 
 pub fn rows(ladder: Ladder) -> List<Row> {
   // There's a row for every step, with the points that the replay uses.
@@ -17,9 +25,10 @@ pub fn rows(ladder: Ladder) -> List<Row> {
   // **Deadband.** Each step-down point lies below the matching step-up point.
   claim every row in result { row.down < row.up }
 
-  // A row names the machines that its step starts.
+  // A row names the machines that its step starts and stops.
   claim every i, row in result {
-    lists_difference(row.starters, ladder.stages[i + 2], ladder.stages[i + 1])
+    lists_difference(row.started, ladder.stages[i + 2], ladder.stages[i + 1])
+      and lists_difference(row.stopped, ladder.stages[i + 1], ladder.stages[i + 2])
   }
 
   // It warns of just the loads that keep the upper stage running, and are too low for it.
@@ -33,20 +42,29 @@ pub fn rows(ladder: Ladder) -> List<Row> {
   var table_rows = List<Row>()
   for from in 1..ladder.top() {
     step = ladder.step(from)
-    lowest = ladder.stages[from + 1].lowest
-
-    // With no load the plant stops, even if the step-down point is 0.
-    stays_from = max(step.down, 1)
     table_rows.push(Row {
       from,
       up: step.up,
       down: step.down,
-      starters: ladder.stages[from + 1].members_not_in(ladder.stages[from]),
-      cycles: if stays_from < lowest { (stays_from, lowest - 1) } else { none },
+      started: ladder.stages[from + 1].members_not_in(ladder.stages[from]),
+      stopped: ladder.stages[from].members_not_in(ladder.stages[from + 1]),
+      cycles: cycling_loads(ladder, from + 1),
     })
   }
 
   table_rows
+}
+
+fn cycling_loads(ladder: Ladder, number: Size) -> (Int, Int)? {
+  require 2 <= number <= ladder.top()
+
+  // With no load the plant stops, even if the step-down point is 0.
+  first = max(ladder.step(number - 1).down, 1)
+  var last = ladder.stages[number].lowest - 1
+
+  // The plant may step up again before this stage can hold the load.
+  if number < ladder.top() { last = min(last, ladder.step(number).up) }
+  if first <= last { (first, last) } else { none }
 }
 
 const headings: List<Text> = [
@@ -55,6 +73,7 @@ const headings: List<Text> = [
   "step_up_above_kw",
   "step_down_below_kw",
   "machines_started",
+  "machines_stopped",
   "warning",
 ]
 
@@ -74,7 +93,8 @@ pub fn to_csv(ladder: Ladder) -> Text {
       "{row.from + 1}",
       "{row.up}",
       "{row.down}",
-      row.starters.map(member => member.name).join(" & "),
+      row.started.map(member => member.name).join(" & "),
+      row.stopped.map(member => member.name).join(" & "),
       warning,
     ])
   }

@@ -75,7 +75,9 @@ def enter_a_plant_and_resume_it_after_a_kill():
         session.press("s", "Saved")
         session.quit()
 
-    assert read_table("steps.csv") == [["1", "2", "500", "450", "Large", "cycles from 450 to 699 kW"]]
+    assert read_table("steps.csv") == [
+        ["1", "2", "500", "450", "Large", "", "cycles from 450 to 699 kW"]
+    ]
     assert json.load(open("hall.json"))["hourly_loads"][:2] == [301, 306]
 
 
