@@ -80,10 +80,10 @@ fn draw_stage(edit frame: Frame, row: Int, axis: Axis, ladder: Ladder, number: S
   last = up else stage.highest
 
   fill(edit frame, row, axis, stage.lowest, stage.highest, "─", muted)
-  fill(edit frame, row, axis, first, min(last, stage.spare_limit()), "█", spare_style)
-  fill(edit frame, row, axis, max(first, stage.spare_limit() + 1), last, "▒", Style {
-    color: :blue,
-  })
+  if not ladder.skips(number) {
+    fill(edit frame, row, axis, first, min(last, stage.spare_limit()), "█", spare_style)
+    fill(edit frame, row, axis, max(first, stage.spare_limit() + 1), last, "▒", no_spare_style)
+  }
 
   if down is some(load) {
     frame.put(label_width + axis.column_of(load), row, "▼", Style {})

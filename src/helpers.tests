@@ -71,3 +71,10 @@ pub fn swapping_ladder(sketches: [Sketch; 4], masks: [u8], tuning: Tuning) -> La
 
   ladder
 }
+
+// Stage 2 would stay on from 450 to 480 kW, and cycle. But the load that starts it is past 480, and
+// the one that stops stage 3 is below 450.
+pub fn ladder_that_skips() -> Ladder {
+  chillers = [plain("A", 100, 500), plain("B", 700, 1200), plain("C", 100, 1500)]
+  ladder_with(chillers, [[0], [1], [2]], Tuning { step_up_percent: 40 })
+}

@@ -75,6 +75,35 @@ pub fn Ladder.stays_in(self, number: Size, load: Size) -> Bool {
     and (number == 1 or load >= @step(number - 1).down)
 }
 
+// Returns true if no run of loads can leave the plant in this stage, because it always passes
+// straight through.
+pub fn Ladder.skips(self, number: Size) -> Bool {
+  require number <= @top()
+
+  any below in 1..number {
+    number < @top()
+      and @step(number).up <= @step(below).up
+      and any above in number + 1..@top() + 1 { @jumps_between(below, above) }
+  }
+}
+
+// Returns true if any load that takes the plant from either stage toward the other takes it all the
+// way. A step-down point of 1 is never crossed, just like one of 0, since no load stops the plant.
+fn Ladder.jumps_between(self, below: Size, above: Size) -> Bool {
+  require 1 <= below < above <= @top()
+
+  every number in below..above {
+    @step(number).up <= @step(below).up and max(@step(number).down, 1) >= @step(above - 1).down
+  }
+}
+
+// Returns true if some run of loads that ends with this one leaves the plant in this stage.
+pub fn Ladder.can_be_in(self, number: Size, load: Size) -> Bool {
+  require number <= @top()
+
+  @stays_in(number, load) and not @skips(number)
+}
+
 // Returns the stage that a plant in stage `from` steps to when it meets this load.
 pub fn Ladder.settle(self, from: Size, load: Size) -> Size {
   require from <= @top()
@@ -92,6 +121,8 @@ pub fn Ladder.settle(self, from: Size, load: Size) -> Size {
   claim if 1 <= result < @top() { load <= @step(result).up }
   claim if result > 1 { load >= @step(result - 1).down }
   claim (result == 0) == (load == 0 or @top() == 0)
+
+  claim if not @skips(from) { not @skips(result) }
 
   // It's never short of cooling while a machine on the ladder stands idle.
   claim load <= @stages[result].highest or result == @top()

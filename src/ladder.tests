@@ -1,4 +1,4 @@
-import ./helpers { Sketch, ladder_of, ladder_with, plain, sketched_ladder }
+import ./helpers { Sketch, ladder_of, ladder_with, plain, sketched_ladder, swapping_ladder }
 import ./chiller
 
 // Returns the step from a machine of 100 to 1,000 kW to a second one with this lowest output.
@@ -50,4 +50,19 @@ test "a steady load never makes a second step" (sketches: List<Sketch>, tuning: 
     reached = ladder.settle(from, load)
     expect ladder.settle(reached, load) == reached
   }
+}
+
+test "a stage is skipped exactly when no run of loads leaves the plant in it" (
+  sketches: [Sketch; 4],
+  masks: [u8; 8],
+  tuning: Tuning,
+) {
+  ladder = swapping_ladder(sketches, masks, tuning)
+  var reached: List<Size> = [0], next = 0
+  while next < reached.size {
+    for load in 0..=ladder.capacity() { reached.push_unique(ladder.settle(reached[next], load)) }
+    next += 1
+  }
+
+  for number in 0..=ladder.top() { expect ladder.skips(number) == not reached.has(number) }
 }

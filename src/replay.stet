@@ -88,6 +88,9 @@ pub fn replay(ladder: Ladder, loads: [Load]) -> List<Hour> {
     hour.stage == ladder.settle(if i == 0 { 0 } else { result[i - 1].stage }, loads[i])
   }
 
+  // The marks allow for every stage that an hour can end up in.
+  claim every hour in result { ladder.can_be_in(hour.stage, hour.load) }
+
   // **Starts.** A machine has started if it cycles, or wasn't running in the hour before.
   claim every i, hour in result {
     counts_starts(hour, ladder.stages[result[max(i - 1, 0)].stage])

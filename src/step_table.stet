@@ -35,7 +35,7 @@ pub fn rows(ladder: Ladder) -> List<Row> {
   claim every i, row in result {
     every load: Size {
       (row.cycles is some((first, last)) and first <= load <= last)
-        == (ladder.stays_in(i + 2, load) and load < ladder.stages[i + 2].lowest)
+        == (ladder.can_be_in(i + 2, load) and load < ladder.stages[i + 2].lowest)
     }
   }
 
@@ -64,7 +64,7 @@ fn cycling_loads(ladder: Ladder, number: Size) -> (Int, Int)? {
 
   // The plant may step up again before this stage can hold the load.
   if number < ladder.top() { last = min(last, ladder.step(number).up) }
-  if first <= last { (first, last) } else { none }
+  if first <= last and not ladder.skips(number) { (first, last) } else { none }
 }
 
 const headings: List<Text> = [

@@ -37,6 +37,11 @@ test "a warning ends where the upper stage steps up again" {
     == ["1,2,500,450,B,A,cycles from 450 to 590 kW", "2,3,590,450,C,B,"]
 }
 
+test "there's no warning about a stage that the plant always passes through" {
+  expect to_csv(helpers.ladder_that_skips()).lines()[1..]
+    == ["1,2,500,450,B,A,", "2,3,480,360,C,B,"]
+}
+
 test "a name can't run as a formula" {
   expect to_csv(ladder_of([plain("A", 1, 9), plain("=1+1", 1, 9)])).contains("'=1+1")
   expect to_csv(ladder_with([plain("=1+1", 1, 9), plain("B", 1, 10)], [[0], [1]])).contains("'=1+1")

@@ -14,7 +14,7 @@ const sample_count = 2000
 pub type Verdict =
   | steady
   | wasteful(running: Size, better: Size)
-  // A falling load is too low for this stage before it reaches the step-down point.
+  // The plant can be left in this stage, which can't turn down to a load that another could hold.
   | trapped(running: Size)
   // No stage can hold the load.
   | gap
@@ -71,15 +71,15 @@ pub spec fn is_true_of(ladder: Ladder, verdict: Verdict, load: Size) -> Bool {
     :gap => not is_held and not is_too_much
     :trapped(running) => is_held
       and running < ladder.stages.size
-      and ladder.stays_in(running, load)
+      and ladder.can_be_in(running, load)
       and load < ladder.stages[running].lowest
     :steady | :wasteful(_, _) => is_held and every number, stage in ladder.stages {
-      if ladder.stays_in(number, load) { stage.lowest <= load <= stage.highest }
+      if ladder.can_be_in(number, load) { stage.lowest <= load <= stage.highest }
     }
   }
 }
 
-// Inside a deadband the plant may be in either stage, so a load is judged by the worse of them.
+// Inside a deadband the plant may be in more than one stage, so a load is judged by the worst.
 pub fn judge(ladder: Ladder, load: Size) -> Verdict {
   // **Marked.** A load is a gap or an overload exactly when no stage can hold it.
   claim (result is :gap | :overload)
@@ -90,19 +90,19 @@ pub fn judge(ladder: Ladder, load: Size) -> Verdict {
   // A load that isn't marked as cycling never makes a machine cycle, however it was reached.
   claim if result is :steady | :wasteful(_, _) {
     every number, stage in ladder.stages {
-      if ladder.stays_in(number, load) { stage.lowest <= load <= stage.highest }
+      if ladder.can_be_in(number, load) { stage.lowest <= load <= stage.highest }
     }
   }
 
   claim if result is :wasteful(running, better) {
     running < ladder.stages.size
-      and ladder.stays_in(running, load)
+      and ladder.can_be_in(running, load)
       and better_stage(ladder, running, load) == some(better)
   }
 
   claim if result is :steady {
     every number in 0..ladder.stages.size {
-      if ladder.stays_in(number, load) { better_stage(ladder, number, load) is none }
+      if ladder.can_be_in(number, load) { better_stage(ladder, number, load) is none }
     }
   }
 
@@ -113,11 +113,11 @@ pub fn judge(ladder: Ladder, load: Size) -> Verdict {
   if not ladder.stages.any(stage => stage.can_hold(load)) { return :gap }
 
   for number, stage in ladder.stages {
-    if ladder.stays_in(number, load) and not stage.can_hold(load) { return :trapped(number) }
+    if ladder.can_be_in(number, load) and not stage.can_hold(load) { return :trapped(number) }
   }
 
   for number in 0..ladder.stages.size {
-    if ladder.stays_in(number, load) and better_stage(ladder, number, load) is some(better) {
+    if ladder.can_be_in(number, load) and better_stage(ladder, number, load) is some(better) {
       return :wasteful(number, better)
     }
   }

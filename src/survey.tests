@@ -1,4 +1,4 @@
-import ./helpers { Sketch, ladder_of, plain, sketched_ladder, sloped }
+import ./helpers { Sketch, ladder_of, ladder_with, plain, sketched_ladder, sloped, swapping_ladder }
 import ./ladder { Tuning }
 
 fn listed(ladder: Ladder, peak: Load = 0) -> List<(Int, Int, Verdict)> {
@@ -19,6 +19,17 @@ test "a small machine before a large one leaves a gap, and a trap just below it"
 test "stages that overlap by less than the deadband leave a trap and no gap" {
   expect listed(ladder_of([plain("A", 1, 500), plain("B", 479, 1500)]))
     == [(1, 449, :steady), (450, 479, :trapped(2)), (480, 2000, :steady)]
+}
+
+test "a rising load can be trapped in a stage, below one that turns down further" {
+  ladder = ladder_with([plain("A", 700, 1400), plain("B", 450, 1500)], [[0], [1]])
+  expect listed(ladder) == [(1, 449, :gap), (450, 699, :trapped(1)), (700, 1500, :steady)]
+}
+
+test "a stage that the plant always passes through marks no load" {
+  ladder = helpers.ladder_that_skips()
+  expect ladder.stays_in(2, 460) and ladder.settle(1, 501) == 3 and ladder.settle(3, 359) == 1
+  expect listed(ladder) == [(1, 99, :gap), (100, 1500, :steady)]
 }
 
 test "starting a thirsty machine is wasteful for as long as the stage below could cope" {
@@ -63,7 +74,18 @@ fn without_waste(verdict: Verdict) -> Verdict {
 }
 
 test "the bands agree with trying every load" (sketches: List<Sketch>, tuning: Tuning, peak: u16) {
-  ladder = sketched_ladder(sketches, tuning)
+  expect_bands_agree(sketched_ladder(sketches, tuning), peak)
+}
+
+test "the bands agree with trying every load, where stages swap machines" (
+  sketches: [Sketch; 4],
+  masks: List<u8>,
+  tuning: Tuning,
+) {
+  expect_bands_agree(swapping_ladder(sketches, masks, tuning), 0)
+}
+
+fn expect_bands_agree(ladder: Ladder, peak: u16) {
   limit = max(ladder.capacity(), peak % 8000)
   var next = 1
   for band in bands(ladder, [peak % 8000]) {

@@ -46,7 +46,7 @@ pub proof fn waste_is_not_steady(
 ) {
   require hourly.has(load), every band in found { is_exact_at(ladder, band, hourly) }
   require running <= ladder.top(), ladder.stages[running].can_hold(load)
-  require ladder.stays_in(running, load), better_stage(ladder, running, load) == some(better)
+  require ladder.can_be_in(running, load), better_stage(ladder, running, load) == some(better)
 
   claim every band in found {
     if band.has(load) { band.verdict is not :steady }
