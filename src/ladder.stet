@@ -1,5 +1,5 @@
 // The numbered stages, and the loads at which the plant steps from one to the next.
-import ./stage { Stage }
+import ./stage { Origin, Stage }
 
 // Both are percentages of the capacity of the stage below a step.
 pub data Tuning { step_up_percent: StepUpPercent = 90, deadband_percent: DeadbandPercent = 10 }
@@ -35,6 +35,10 @@ pub fn Ladder.add(edit self, take stage: Stage) {
 
 pub fn Ladder.number_with_capacity(self, capacity: Int) -> Size? {
   @stages.find_where(stage => stage.highest == capacity)
+}
+
+pub fn Ladder.number_of(self, origin: Origin) -> Size? {
+  @stages.find_where(stage => stage.origin == origin)
 }
 
 pub fn Ladder.top(self) -> Size { @stages.size - 1 }

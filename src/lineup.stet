@@ -1,17 +1,31 @@
-// The technician's machines, and the stage in which each one starts.
+// The technician's machines, the order in which they start, and the extra stages.
 part proofs/lineup
 
 import ./chiller { Chiller }
 import ./ladder { Ladder, Tuning }
 import ./stage { Stage }
 
-// A machine with no stage is out of service.
+// `stage` is its number in the starting order. A machine with none is out of service.
 pub data Machine { chiller: Chiller, stage: StageNumber? = none }
 pub type StageNumber = Int where it >= 1
 
-pub type Lineup { pub readonly machines: List<Machine> = [] }
-  // Stages are numbered from 1, and each one starts a machine.
+// `extras` has the extra stages, oldest first. Each has a tick or none for every machine.
+pub type Lineup {
+  pub readonly machines: List<Machine> = [],
+  pub readonly extras: List<List<Bool>> = [],
+}
+  // The starting order is numbered from 1, and each of its stages starts a machine.
   claim has_no_empty_stage(@machines)
+  // Every extra stage has a machine, and no two have the same ones.
+  claim every ticks in @extras { ticks.size == @machines.size and ticks.has(true) }
+  claim every later in 0..@extras.size {
+    every earlier in 0..later { @extras[earlier] != @extras[later] }
+  }
+
+pub table Refusal | message: Str {
+  no_machines     | "An extra stage needs at least one machine."
+  repeated        | "Another extra stage has the same machines."
+}
 
 pub type Direction = earlier | later
 
@@ -86,7 +100,7 @@ pub fn Lineup.new() -> Lineup { Lineup {} }
 // Returns none if the stage numbers leave one out.
 pub fn Lineup.of(take machines: List<Machine>) -> Lineup? {
   claim (result is none) != has_no_empty_stage(machines)
-  claim if result is some(lineup) { lineup.machines == machines }
+  claim if result is some(lineup) { lineup.machines == machines and lineup.extras.is_empty() }
 
   if has_no_empty_stage(machines) { Lineup { machines } } else { none }
 }
@@ -100,8 +114,10 @@ pub fn Lineup.add(edit self, take chiller: Chiller) {
   spec added = (old @machines).size
   claim @machines.size == added + 1 and @machines[..added] == old @machines
   claim @machines[added].chiller == chiller and starts_last(@machines, added)
+  claim @extras == (old @extras).map(ticks => ticks + [false])
 
   @machines.push(Machine { chiller, stage: @stage_count() + 1 })
+  for edit ticks in @extras { ticks.push(false) }
 }
 
 pub fn Lineup.replace(edit self, index: Size, take chiller: Chiller) {
@@ -109,6 +125,7 @@ pub fn Lineup.replace(edit self, index: Size, take chiller: Chiller) {
 
   claim @machines
     == (old @machines).with_item_at(index, Machine { ..(old @machines)[index], chiller })
+  claim @extras == old @extras
 
   @machines[index].chiller = chiller
 }
@@ -119,15 +136,21 @@ pub fn Lineup.remove(edit self, index: Size) {
   // Only that machine goes, and the others keep their order.
   claim keeps_others((old @machines).without(index), @machines, none)
 
+  // The extra stages that name it go too, and the rest keep their machines and their ages.
+  claim @extras
+    == (old @extras).filter(ticks => not ticks[index]).map(ticks => ticks.without(index))
+
   reassign(edit @machines, index, none)
   @machines.remove(index)
+  @extras.retain(ticks => not ticks[index])
+  for edit ticks in @extras { ticks.remove(index) }
 }
 
 // Takes a machine out of service, or puts it back as the last to start.
 pub fn Lineup.toggle_service(edit self, index: Size) {
   require index < @machines.size
 
-  claim keeps_others(old @machines, @machines, index)
+  claim keeps_others(old @machines, @machines, index) and @extras == old @extras
   claim if (old @machines)[index].stage is none {
     starts_last(@machines, index)
   } else {
@@ -144,7 +167,7 @@ pub fn Lineup.move(edit self, index: Size, direction: Direction) {
   require index < @machines.size
 
   // **Moves.** No machine is lost or changed, and the others keep their order.
-  claim keeps_others(old @machines, @machines, index)
+  claim keeps_others(old @machines, @machines, index) and @extras == old @extras
   claim (@machines[index].stage is none) == ((old @machines)[index].stage is none)
 
   claim has_stepped(old @machines, @machines, index, direction)
@@ -201,7 +224,40 @@ fn shift_stages(edit machines: List<Machine>, first: Int, change: Int) {
   }
 }
 
-// A machine runs in its own stage and every later one, unless it's out of service.
+// Changes the extra stage at `index`, which keeps its age, or adds one if that's none.
+pub fn Lineup.set_extra(edit self, index: Size?, ticks: [Bool]) {
+  require ticks.size == @machines.size, index is not some(at) or at < @extras.size
+
+  claim succeeds
+    == (ticks.has(true)
+      and every other, taken in old @extras { some(other) == index or taken != ticks })
+  claim @machines == old @machines
+  claim if fails {
+    @extras == old @extras
+  } else if index is some(at) {
+    @extras == (old @extras).with_item_at(at, ticks)
+  } else {
+    @extras == old @extras + [ticks]
+  }
+
+  if not ticks.has(true) { fail Refusal.no_machines }
+  if @extras.find_where(taken => taken == ticks) is some(other) and some(other) != index {
+    fail Refusal.repeated
+  }
+
+  if index is some(at) { @extras[at] = ticks } else { @extras.push(ticks) }
+}
+
+pub fn Lineup.remove_extra(edit self, index: Size) {
+  require index < @extras.size
+
+  claim @extras == (old @extras).without(index) and @machines == old @machines
+
+  @extras.remove(index)
+}
+
+// In the starting order, a machine runs in its own stage and every later one, unless it's out of
+// service.
 pub spec fn Machine.runs_in(self, number: Int) -> Bool { @stage is some(own) and own <= number }
 
 pub spec fn running_in(machines: [Machine], number: Int) -> [Chiller] {
@@ -225,10 +281,36 @@ pub fn Lineup.ladder(self, tuning: Tuning) -> Ladder {
   var built = Ladder.new(tuning), stage = Stage.off()
   for number in 1..=@stage_count() {
     add_ticked(edit stage, @machines, @machines.map(machine => machine.stage == some(number)))
+    stage.origin = :order(number)
     built.add(stage)
   }
 
+  for index in 0..@extras.size {
+    extra = @extra_stage(index)
+    if @reason_to_wait(extra, built) is none { built.add(extra) }
+  }
+
   built
+}
+
+// Returns the stage as it would be if it were in use.
+pub fn Lineup.extra_stage(self, index: Size) -> Stage {
+  require index < @extras.size
+
+  var stage = Stage.off()
+  stage.origin = :extra(index)
+  add_ticked(edit stage, @machines, @extras[index])
+  stage
+}
+
+// These are the rows of machines, and a number on the ladder.
+pub type Wait = out_of_service(List<Size>) | same_capacity(Size)
+
+// Returns why a stage that isn't on the ladder can't join it.
+pub fn Lineup.reason_to_wait(self, stage: Stage, built: Ladder) -> Wait? {
+  missing = stage.rows.filter(row => @machines[row].stage is none)
+  if not missing.is_empty() { return :out_of_service(missing) }
+  :same_capacity(try built.number_with_capacity(stage.highest))
 }
 
 fn add_ticked(edit stage: Stage, machines: [Machine], ticks: [Bool]) {

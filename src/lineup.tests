@@ -73,3 +73,77 @@ test "each stage runs just the machines that start in it or before it" (actions:
     }
   }
 }
+
+// The machines are A, B, C and so on, with these highest outputs. Each word is an extra stage.
+fn with_extras(highest: [chiller.Output], extras: Str) -> Lineup {
+  var lineup = Lineup.new()
+  for row, output in highest { lineup.add(plain("ABCD"[row..row + 1], 1, output)) }
+  for names in extras.words() {
+    lineup.set_extra(none, ticks_for(lineup, names)) catch _ { panic("refused") }
+  }
+
+  lineup
+}
+
+fn ticks_for(lineup: Lineup, names: Str) -> List<Bool> {
+  lineup.machines.map(machine => names.contains(machine.chiller.name))
+}
+
+// Returns the ladder, such as "A B* AB", with a star on each extra stage.
+fn stages_in_use(lineup: Lineup) -> Text {
+  words = lineup.ladder(Tuning {}).stages[1..].map(stage => {
+    star = if stage.origin is :extra(_) { "*" } else { "" }
+    stage.chillers.map(each => each.name).join("") + star
+  })
+
+  words.join(" ")
+}
+
+fn wait_of(lineup: Lineup, index: Size) -> Wait? {
+  lineup.reason_to_wait(lineup.extra_stage(index), lineup.ladder(Tuning {}))
+}
+
+test "extra stages join the ladder by capacity" {
+  expect stages_in_use(with_extras([200, 400, 100], "BC C B")) == "C* A B* BC* AB ABC"
+}
+
+test "an extra stage waits for a machine that's out of service" {
+  var lineup = with_extras([100, 200, 400], "BC")
+  lineup.toggle_service(1)
+  expect stages_in_use(lineup) == "A AC" and wait_of(lineup, 0) == :out_of_service([1])
+  lineup.toggle_service(1)
+  expect stages_in_use(lineup) == "A AC BC* ACB"
+}
+
+test "the starting order wins a tie, and then the oldest extra stage that can run" {
+  var lineup = with_extras([100, 300, 300, 400], "D C B")
+  expect stages_in_use(lineup) == "A C* AB ABC ABCD"
+  expect wait_of(lineup, 0) == :same_capacity(3) and wait_of(lineup, 2) == :same_capacity(2)
+  lineup.toggle_service(2)
+  expect stages_in_use(lineup) == "A B* AB ABD"
+}
+
+test "a changed stage keeps its age" {
+  var lineup = with_extras([100, 300, 300], "A B")
+  lineup.set_extra(0, ticks_for(lineup, "C"))
+  expect stages_in_use(lineup) == "A C* AB ABC"
+}
+
+test "no machines, or those of another extra stage, are refused" {
+  var lineup = with_extras([100, 300, 300], "A B")
+  index: Size? = each(none, some(Size(1)))
+  expect lineup.set_extra(index, ticks_for(lineup, "")) fails :no_machines
+  expect lineup.set_extra(index, ticks_for(lineup, "A")) fails :repeated
+  lineup.set_extra(1, ticks_for(lineup, "B"))
+  expect lineup == with_extras([100, 300, 300], "A B")
+}
+
+test "an extra stage follows its machines, and goes when one of them does" {
+  var lineup = with_extras([100, 200, 400, 800], "B BC D")
+  lineup.replace(3, plain("E", 1, 50))
+  lineup.move(3, :earlier)
+  expect stages_in_use(lineup) == "E* A B* AB BC* ABCE"
+  lineup.remove(1)
+  lineup.add(plain("B", 1, 200))
+  expect stages_in_use(lineup) == "E* A ACE ACEB" and lineup.extras.size == 1
+}

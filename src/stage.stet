@@ -1,7 +1,12 @@
 // A stage is a set of chillers that run together, and share the load.
 import ./chiller { Chiller, watts_per_kw }
 
+// A stage's number in the starting order, or its index among the extra stages. Neither need be its
+// number on the ladder.
+pub type Origin = order(Size) | extra(Size)
+
 pub type Stage {
+  pub origin: Origin = :order(0),
   pub readonly chillers: List<Chiller>,
   // Which machine each of those is, as its row on the Chillers page. Two may be alike in all else.
   pub readonly rows: List<Size>,
@@ -34,6 +39,7 @@ pub fn Stage.add(edit self, row: Size, take chiller: Chiller) {
   require not @runs(row)
 
   claim @chillers == old @chillers + [chiller] and @rows == old @rows + [row]
+  claim @origin == old @origin
 
   @lowest += chiller.lowest
   @highest += chiller.highest
