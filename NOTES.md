@@ -65,6 +65,8 @@
 - Waiting stages are listed oldest first. If one has both reasons to wait, it gives the machines
   that are out of service.
 - An extra stage may be given the machines of a stage of the starting order, and then waits.
+- The plant's file gives an extra stage's machines by their exact names, each once. If a file that
+  was edited by hand gives several machines one name, `namesake` says which is meant.
 - A stage's hours include those in which it cycles or is short.
 - A row of the table warns of cycling only up to the load at which its upper stage steps up again.
 - If a save finds that something else has changed the plant's file, or it fails, the screen says so.

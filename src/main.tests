@@ -69,6 +69,14 @@ test "a file that isn't a plant is left alone" {
   expect Fs.files["hall.json"] == before
 }
 
+test "a file with an extra stage that names no known machine is left alone" {
+  run_as_written()
+  extras = `"extra_stages": [[{"name": "West"}]], "tuning"`
+  file = example.hall().to_json().replace(`"tuning"`, extras)
+  Fs.files["hall.json"] = copy file.bytes
+  expect main() == 1 and has_logged("isn't a known machine") and Fs.files["hall.json"] == file
+}
+
 test "it says so if there's no terminal" {
   Terminal.attached = false
   expect main() == 1 and has_logged("can't use the terminal")

@@ -80,20 +80,70 @@ proof fn waste_is_marked(ladder: Ladder, loads: Week, hours: [Hour], bands: [Ban
   }
 }
 
-data Saved { machines: List<Machine>, tuning: Tuning, hourly_loads: Week }
+// The extra stages are oldest first. They're left out if there are none, so that an earlier version
+// of the program can still open the file.
+data Saved {
+  machines: List<Machine>,
+  extra_stages: List<List<Pick>>? = none,
+  tuning: Tuning,
+  hourly_loads: Week,
+}
+
 Saved is Json { is_saved = true }
+
+// A machine of an extra stage. It goes by name, so that reordering the file's machines by hand
+// can't change the stage. Such a file can also give several one name, and `namesake` counts those
+// from 1.
+data Pick { name: Text, namesake: Int? = none }
+
+fn picks_for(machines: [Machine]) -> List<Pick> {
+  List.filled_by(machines.size, row => {
+    name = machines[row].chiller.name
+    is_shared = machines.count(machine => machine.chiller.name == name) > 1
+    namesake = machines[..row + 1].count(machine => machine.chiller.name == name)
+    Pick { name, namesake: if is_shared { namesake } else { none } }
+  })
+}
 
 pub data Unreadable { reason: Text }
 
 pub fn Plant.to_json(self) -> Text {
-  saved = Saved { machines: @lineup.machines, tuning: @tuning, hourly_loads: @loads }
+  var saved = Saved { machines: @lineup.machines, tuning: @tuning, hourly_loads: @loads }
+  if not @lineup.extras.is_empty() {
+    picks = picks_for(@lineup.machines)
+    saved.extra_stages = List.filled_by(
+      @lineup.extras.size,
+      index => @lineup.extra_stage(index).rows.map(row => picks[row]),
+    )
+  }
+
   json.pretty(json.encode(saved)) + "\n"
 }
 
 // An unknown field is refused, because the next save would drop it.
 pub fn Plant.from_json(bytes: [u8]) -> Plant {
   saved = json.decode_saved<Saved>(bytes) catch e { fail Unreadable { reason: "{e}" } }
-  lineup = Lineup.of(saved.machines)
+  var lineup = Lineup.of(saved.machines)
     else fail Unreadable { reason: "stages must be numbered from 1, with none left out" }
+  if saved.extra_stages is some(extras) { read_extras(edit lineup, extras) }
   Plant { lineup, tuning: saved.tuning, loads: saved.hourly_loads }
+}
+
+fn read_extras(edit lineup: Lineup, extras: [List<Pick>]) {
+  known = picks_for(lineup.machines)
+  for index, picks in extras {
+    place = "extra_stages[{index}]"
+    var ticks = List.filled(known.size, false)
+    for pick in picks {
+      row = known.find(pick)
+        else fail Unreadable { reason: "{place}: \"{pick.name}\" isn't a known machine" }
+      if ticks[row] {
+        fail Unreadable { reason: "{place}: \"{pick.name}\" is there twice" }
+      }
+
+      ticks[row] = true
+    }
+
+    lineup.set_extra(none, ticks) catch e { fail Unreadable { reason: "{place}: {e.message}" } }
+  }
 }

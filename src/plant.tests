@@ -31,6 +31,56 @@ test "a file that was edited to break a rule is refused, with the reason" {
   panic("it was accepted")
 }
 
+test "extra stages are read back in their order, even where machines share a name" (
+  sketches: [Sketch; 3],
+  choices: List<[Bool; 7]>,
+) {
+  var plant = example.hall()
+  for sketch in sketches { plant.lineup.add(sketch.chiller("South")) }
+  plant.lineup.toggle_service(1)
+  for ticks in choices {
+    plant.lineup.set_extra(none, ticks) catch _ {}
+  }
+
+  expect Plant.from_json(plant.to_json()) == plant
+}
+
+// The example's file, with these extra stages written in by hand.
+fn file_with_extras(extras: Str) -> Text {
+  example.hall().to_json().replace(`"tuning"`, "\"extra_stages\": {extras}, \"tuning\"")
+}
+
+test "a file names the machines of an extra stage, in any order" {
+  plant = Plant.from_json(file_with_extras(`[[{"name": "Veteran"}, {"name": "North"}]]`))
+  expect plant.lineup.extras == [[false, true, false, true]]
+  expect not example.hall().to_json().contains("extra_stages")
+}
+
+test "a file with a bad extra stage is refused, with the reason" {
+  (extras, reason) = each(
+    (`[[]]`, "at least one machine"),
+    (`[[{"name": "West"}]]`, `"West" isn't a known machine`),
+    (`[[{"name": "Pony"}, {"name": "West"}]]`, `"West" isn't a known machine`),
+    (`[[{"name": "Pony", "namesake": 2}]]`, `"Pony" isn't a known machine`),
+    (`[[{"name": "Pony"}, {"name": "Pony"}]]`, "twice"),
+    (
+      `[[{"name": "Pony"}, {"name": "South"}], [{"name": "South"}, {"name": "Pony"}]]`,
+      "extra_stages[1]: Another extra stage has the same machines.",
+    ),
+  )
+  _ = Plant.from_json(file_with_extras(extras)) catch e {
+    expect e.reason.contains(reason)
+    return
+  }
+
+  panic("it was accepted")
+}
+
+test "a name that two machines have doesn't pick either by itself" {
+  file = file_with_extras(`[[{"name": "South"}]]`).replace(`"North"`, `"South"`)
+  expect Plant.from_json(file) fails Unreadable { .. }
+}
+
 // B is at its best at 300 kW, so stage 1 is wasteful around 600 kW, far from any step or limit.
 fn plant_with_sweet_spot(power_at_best: Power) -> Plant {
   var plant = Plant {}
