@@ -6,6 +6,7 @@ import ./ladder { DeadbandPercent, StepUpPercent }
 import ./lineup { Direction, Machine }
 import ./plant { Plant, Study }
 import ./replay { Totals }
+import ./stage { Origin }
 import ./week { HourOfWeek, Week, hours_per_week }
 
 pub table Page | key: Char | title: Str {
@@ -13,6 +14,7 @@ pub table Page | key: Char | title: Str {
   loads        | '2'       | "Loads"
   steps        | '3'       | "Steps"
   week         | '4'       | "Week"
+  stages       | '5'       | "Stages"
 }
 
 pub type Dialog = chiller(ChillerEntry) | loads(LoadsEntry)
@@ -41,6 +43,7 @@ pub type App {
   pub machine_row: Size = 0,
   pub band_row: Size = 0,
   pub step_row: Size = 0,
+  pub stage_row: Size = 0,
   pub readonly hour: HourOfWeek = 0,
 }
   // **My plant.** What the screen shows is never out of date.
@@ -138,6 +141,13 @@ pub fn App.submit_chiller(edit self, entry: ChillerEntry) {
 
   @change((edit plant) => plant.lineup.add(entered))
   @machine_row = @plant.lineup.machines.size - 1
+}
+
+// The stages in use come first, in the ladder's order, and then those that wait, oldest first.
+pub fn App.listed_stages(self) -> List<Origin> {
+  var listed = @study.ladder.stages[1..].map(stage => stage.origin)
+  for index in 0..@plant.lineup.extras.size { listed.push_unique(:extra(index)) }
+  listed
 }
 
 pub fn App.adjust_step_up(edit self, change: Int) {

@@ -31,8 +31,8 @@ fn step_cell(row: step_table.Row, column: Size) -> Text {
     0 => "{row.from} ↔ {row.from + 1}"
     1 => row.up.with_commas()
     2 => row.down.with_commas()
-    3 => row.started.map(member => member.name).join(", ")
-    4 => row.stopped.map(member => member.name).join(", ")
+    3 => names_of(row.started)
+    4 => names_of(row.stopped)
     else => if row.cycles is some((first, last)) { kw_range(first, last) } else { "" }
   }
 }

@@ -1,5 +1,5 @@
 // What the screen shows, and what each key does.
-part machine_list, band_list, step_list, week_page, dialogs
+part machine_list, band_list, step_list, week_page, stage_list, dialogs
 
 import extra/term_ui as ui
 import extra/tui { Editor, Frame, Run, Style }
@@ -8,6 +8,7 @@ import ./chiller_form { ChillerForm, Field }
 import ./chiller { Tenths }
 import ./ladder { Ladder }
 import ./chart { Mark }
+import ./stage { Member, Stage }
 import ./step_table
 import ./week
 import ./survey { Band }
@@ -27,6 +28,7 @@ pub fn show(edit app: App) {
     :loads => loads_page(edit app, rows)
     :steps => steps_page(edit app, rows)
     :week => week_page(edit app)
+    :stages => stages_page(edit app)
   })
 
   status_lines(edit app)

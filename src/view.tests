@@ -278,6 +278,7 @@ const gestures: List<Text> = [
   "2",
   "3",
   "4",
+  "5",
   "x",
   "o",
   "d",
@@ -348,7 +349,7 @@ test "each of the week's totals is under its own heading" {
     hours_short: 3,
   }
 
-  lines = rig.press(each("1", "2", "3", "4")).lines()
+  lines = rig.press(each("1", "2", "3", "4", "5")).lines()
   expect shows(lines[1], "Starts Energy, kWh No spare, h Cycling, h Wasteful, h Short, h")
   expect shows(lines[2], "20 53,757 135 5 11 3")
 }
@@ -444,4 +445,85 @@ test "each hour of a day says whether it has a spare, and which machines started
       expect line.contains("started") == hour.runs[place].has_started
     }
   }
+}
+
+// The example, with an extra stage of each of these machines alone.
+fn hall_with(names: [Str]) -> Plant {
+  var plant = example.hall()
+  for name in names {
+    ticks = plant.lineup.machines.map(machine => machine.chiller.name == name)
+    plant.lineup.set_extra(none, ticks) catch _ { panic("it was refused") }
+  }
+
+  plant
+}
+
+// Returns the lines of the page's first panel that lie below its headings and aren't blank.
+fn listed_lines(screen: Str) -> List<Text> {
+  inside = screen.lines()[6..].split_where(line => not line.starts_with("│"))[0]
+  inside
+    .map(line => line.replace("│", "").words().list().join(" "))
+    .filter(line => not line.is_empty())
+}
+
+test "a stage of South alone ends the example's cycling" {
+  var rig = Rig(hall_with(["South"]))
+  screen = rig.press("5")
+  expect listed_lines(screen) == [
+    "1 order Pony 120–500 4",
+    "2 extra South 450–1,500 38",
+    "3 order Pony, North 620–2,000 40",
+    "4 order Pony, North, South 1,070–3,500 71",
+    "5 order Pony, North, South, Veteran 1,770–4,900 15",
+  ]
+  expect shows(screen, "22 51,281 137 0 26 0")
+    and shows(screen, "5 Stages s save table u undo q quit")
+
+  machines = rig.press("1")
+  expect shows(machines, "Pony 120–500 5 130") and shows(machines, "South 450–1,500 11 124")
+  expect listed_lines(rig.press("3")) == [
+    "1 ↔ 2 500 450 South Pony",
+    "2 ↔ 3 1,350 1,200 Pony, North South",
+    "3 ↔ 4 1,800 1,600 South",
+    "4 ↔ 5 3,150 2,800 Veteran",
+  ]
+}
+
+test "the stages that are passed through within an hour start nothing" {
+  var plant = hall_with(["South"])
+  plant.loads.fill(400)
+  (plant.loads[1], plant.loads[2]) = (2500, 1000)
+  var rig = Rig(plant)
+  expect rig.press("4").contains("Mon ▒1 ▒4 ▒2 ▒1 ") and rig.app.study.totals.starts == 3
+  for expected in ["North South", "", "Pony"] {
+    started = rig.press(right).lines().filter(line => line.contains("started"))
+    expect started.map(line => line.words().list()[1]).join(" ") == expected
+  }
+}
+
+test "a waiting stage is listed last with its reason, and comes into use when that has gone" {
+  var rig = Rig(hall_with(["South", "North"]))
+  at_first = listed_lines(rig.press("5"))
+  expect at_first[1] == "2 extra South 450–1,500 38"
+  expect at_first[5..] == ["extra North 500–1,500", "Waits: stage 2 has the same capacity"]
+  expect rig.app.study.totals == hall_with(["South"]).study().totals
+
+  lines = listed_lines(rig.press("1{down}{down}o5"))
+  expect lines[1].starts_with("2 extra North") and rig.app.study.ladder.top() == 4
+  expect lines[4..] == ["extra South 450–1,500", "Waits: South is out of service"]
+  expect rig.app.study.totals
+    is Totals { starts: 13, kwh: 58_472, hours_cycling: 1, hours_short: 7, .. }
+
+  again = listed_lines(rig.press("1o5"))
+  expect again[1].starts_with("2 extra South") and again[5..] == at_first[5..]
+  expect rig.app.study.totals.hours_cycling == 0
+}
+
+test "a list of machines that's too long for its column wraps" {
+  var plant = example.hall()
+  for name in ["Basement East", "Basement West"] { plant.lineup.add(helpers.plain(name, 1, 900)) }
+  plant.lineup.set_extra(none, [false, false, false, false, true, true])
+  var rig = Rig(plant, size: (80, 30))
+  expect listed_lines(rig.press("3"))[..2] == ["1 ↔ 2 450 400 Basement East, Pony", "Basement West"]
+  expect listed_lines(rig.press("5")).last() == "Basement East, Basement West"
 }

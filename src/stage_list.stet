@@ -1,0 +1,71 @@
+// The list of stages: those on the ladder, and then the extra ones that are waiting.
+part of view
+
+const stage_columns = [
+  ui.TableColumn { title: "Stage", width: :fixed(5), align: :right },
+  ui.TableColumn { title: "Kind", width: :fixed(5) },
+  ui.TableColumn { title: "Machines" },
+  ui.TableColumn { title: "Range, kW", width: :fit, align: :right },
+  ui.TableColumn { title: "Hours", width: :fixed(5), align: :right },
+]
+
+fn stages_page(edit app: App) {
+  ui.panel("Stages", height: :fill, padding: (1, 0), () => {
+    if app.plant.lineup.machines.is_empty() {
+      return ui.text("There are no chillers yet. Add them on page 1.")
+    }
+
+    listed = app.listed_stages()
+    if listed.is_empty() { return ui.text("There are no chillers in service.") }
+
+    app.stage_row = ui.table_list(
+      "stages",
+      stage_columns,
+      listed.size,
+      app.stage_row,
+      (row, column) => {
+        number = app.study.ladder.number_of(listed[row])
+        if number is some(at) {
+          ui.text(
+            stage_cell(app, app.study.ladder.stages[at], at, column),
+            align: stage_columns[column].align,
+          )
+        } else if listed[row] is :extra(index) {
+          text = stage_cell(app, app.plant.lineup.extra_stage(index), none, column)
+          ui.text(text, style: muted, align: stage_columns[column].align)
+        }
+      },
+    )
+  })
+}
+
+// A stage that's waiting has no number.
+fn stage_cell(app: App, stage: Stage, number: Size?, column: Size) -> Text {
+  match column {
+    0 => if number is some(own) { "{own}" } else { "" }
+    1 => if stage.origin is :extra(_) { "extra" } else { "order" }
+    2 => {
+      names = names_of(stage.members_not_in(Stage.off()))
+      if number is none { "{names}\n{why_waiting(app, stage)}" } else { names }
+    }
+    3 => kw_range(stage.lowest, stage.highest)
+    else => if number is some(own) {
+      "{app.study.hours.count(hour => hour.stage == own)}"
+    } else {
+      ""
+    }
+  }
+}
+
+fn why_waiting(app: App, stage: Stage) -> Text {
+  lineup = app.plant.lineup
+  match lineup.reason_to_wait(stage, app.study.ladder) else panic("a waiting stage has a reason") {
+    :out_of_service(rows) => {
+      names = rows.map(row => lineup.machines[row].chiller.name).join(", ")
+      "Waits: {names} {if rows.size == 1 { "is" } else { "are" }} out of service"
+    }
+    :same_capacity(number) => "Waits: stage {number} has the same capacity"
+  }
+}
+
+fn names_of(members: [Member]) -> Text { members.map(member => member.name).join(", ") }
