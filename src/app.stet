@@ -17,12 +17,16 @@ pub table Page | key: Char | title: Str {
   stages       | '5'       | "Stages"
 }
 
-pub type Dialog = chiller(ChillerEntry) | loads(LoadsEntry)
+pub type Dialog = chiller(ChillerEntry) | loads(LoadsEntry) | extra(ExtraEntry)
 
 // `row` is the machine that's being edited, or none for a new one.
 pub data ChillerEntry { form: ChillerForm, row: Size? = none, mistake: Text = "" }
 
 pub data LoadsEntry { typed: Editor = Editor.new([]), mistake: Text = "" }
+
+// `index` is the extra stage that's being changed, or none for a new one. `row` is the chosen
+// machine.
+pub data ExtraEntry { ticks: List<Bool>, index: Size? = none, row: Size = 0, mistake: Text = "" }
 
 pub type Notice = done(Text) | problem(Text)
 
@@ -118,7 +122,13 @@ pub fn App.toggle_service(edit self) {
 
 pub fn App.remove_machine(edit self) {
   row = @machine_row
+  extras_before = @plant.lineup.extras.size
   @change((edit plant) => plant.lineup.remove(row))
+
+  gone = extras_before - @plant.lineup.extras.size
+  if gone > 0 {
+    @notice = :done("{gone.with_noun("extra stage", "extra stages")} went with that machine.")
+  }
 }
 
 pub fn App.begin_new_chiller(edit self) {
@@ -148,6 +158,38 @@ pub fn App.listed_stages(self) -> List<Origin> {
   var listed = @study.ladder.stages[1..].map(stage => stage.origin)
   for index in 0..@plant.lineup.extras.size { listed.push_unique(:extra(index)) }
   listed
+}
+
+pub fn App.begin_new_extra(edit self) {
+  @dialog = :extra(ExtraEntry { ticks: List.filled(@plant.lineup.machines.size, false) })
+}
+
+// Returns the index of the chosen stage if it's an extra one, and otherwise says where to change
+// it.
+fn App.chosen_extra(edit self) -> Size? {
+  if @listed_stages()[@stage_row] is :extra(index) { return index }
+  @notice = :problem("This stage is part of the starting order, which is changed on page 1.")
+  none
+}
+
+pub fn App.begin_editing_extra(edit self) {
+  index = @chosen_extra() else return
+  @dialog = :extra(ExtraEntry { ticks: @plant.lineup.extras[index], index })
+}
+
+pub fn App.remove_extra(edit self) {
+  index = @chosen_extra() else return
+  @change((edit plant) => plant.lineup.remove_extra(index))
+}
+
+// Chooses the stage, wherever the list now has it.
+pub fn App.submit_extra(edit self, entry: ExtraEntry) {
+  var changed = @plant.lineup
+  changed.set_extra(entry.index, entry.ticks)
+  @change((edit plant) => plant.lineup = changed)
+
+  index = entry.index else @plant.lineup.extras.size - 1
+  @stage_row = @listed_stages().find(:extra(index)) else panic("every extra stage is listed")
 }
 
 pub fn App.adjust_step_up(edit self, change: Int) {

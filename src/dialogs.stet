@@ -1,4 +1,4 @@
-// The dialogs in which figures are typed.
+// The dialogs in which figures are typed, and machines are picked.
 part of view
 
 // Each dialog is handed its entry, and puts it back in the app to stay open.
@@ -7,6 +7,7 @@ fn open_dialog(edit app: App) {
   match dialog {
     :chiller(entry) => chiller_dialog(edit app, entry)
     :loads(entry) => loads_dialog(edit app, entry)
+    :extra(entry) => extra_dialog(edit app, entry)
   }
 }
 
@@ -80,4 +81,42 @@ fn loads_field(edit typed: Editor, placeholder: Str) -> Bool {
   })
 
   ui.command_input("typed", edit typed, placeholder: placeholder, max_rows: 4)
+}
+
+// A longer list of machines scrolls, so that the whole dialog fits in 24 rows.
+const most_ticks_shown = 14
+
+fn extra_dialog(edit app: App, take entry: ExtraEntry) {
+  title = if entry.index is none { "Add an extra stage" } else { "Edit an extra stage" }
+  ui.dialog("extra", title, width: :fixed(76), () => {
+    count = entry.ticks.size
+    height: ui.Length = :fixed(min(count, most_ticks_shown))
+    entry.row = ui.list("ticks", count, entry.row, height: height, row => {
+      tick_line(app.plant.lineup.machines[row], entry.ticks[row])
+    })
+
+    ui.label("")
+    ui.text(entry.mistake, style: mistake_style)
+    ui.label("↑ ↓ choose  space tick or untick  enter accept  esc cancel", style: muted)
+    if ui.is_pressed(:char(' ')) { entry.ticks[entry.row] = not entry.ticks[entry.row] }
+    if ui.is_pressed(:escape) { return }
+    if ui.is_pressed(:enter) {
+      app.submit_extra(entry) catch refusal {
+        app.dialog = :extra(ExtraEntry { ..entry, mistake: refusal.message })
+      }
+
+      return
+    }
+
+    app.dialog = :extra(entry)
+  })
+}
+
+fn tick_line(machine: Machine, is_ticked: Bool) {
+  ui.row(gap: 1, () => {
+    ui.label("[{if is_ticked { "x" } else { " " }}] {machine.chiller.name}", width: :fill)
+    if machine.stage is none { ui.label("out of service") }
+    range = kw_range(machine.chiller.lowest, machine.chiller.highest)
+    ui.label("{range} kW", align: :right, width: :fixed(20))
+  })
 }

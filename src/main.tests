@@ -7,6 +7,7 @@ import unix { FakeTerminal }
 import extra/tui
 import ./example
 import ./plant { Plant }
+import ./replay
 
 with Env = FakeEnv { vars: Map(), arguments: ["hall.json"] },
   Fs, Disk, FileInfo, FileControl = FakeDisk.new(),
@@ -29,6 +30,23 @@ test "a plant is saved, and the next run carries on from it" {
   Stdin.after(1s, "-q")
   expect main() == 0 and saved_plant().tuning.step_up_percent == 89
   expect saved_plant().lineup == example.hall().lineup
+}
+
+test "an extra stage is there in the next run, and in its table" {
+  run_as_written()
+  Stdin.after(1s, "x5a\x1b[B\x1b[B \rq")
+  expect main() == 0
+  expect saved_plant().study().totals is replay.Totals { starts: 22, kwh: 51_281, .. }
+
+  Stdin.after(1s, "sq")
+  expect main() == 0
+    and io.read_text("steps.csv").trim_prefix("\u{feff}").lines() == [
+      "lower_stage,upper_stage,step_up_above_kw,step_down_below_kw,machines_started,machines_stopped,warning",
+      "1,2,500,450,South,Pony,",
+      "2,3,1350,1200,Pony & North,South,",
+      "3,4,1800,1600,South,,",
+      "4,5,3150,2800,Veteran,,",
+    ]
 }
 
 test "a run that changes nothing makes no file" {

@@ -15,6 +15,8 @@ fn stages_page(edit app: App) {
       return ui.text("There are no chillers yet. Add them on page 1.")
     }
 
+    if ui.is_pressed(:char('a'), help: "add an extra stage") { app.begin_new_extra() }
+
     listed = app.listed_stages()
     if listed.is_empty() { return ui.text("There are no chillers in service.") }
 
@@ -36,6 +38,12 @@ fn stages_page(edit app: App) {
         }
       },
     )
+
+    if ui.is_pressed(:char('e'), help: "edit") or ui.is_pressed(:enter) {
+      app.begin_editing_extra()
+    }
+
+    if ui.is_pressed(:char('d'), help: "delete") { app.remove_extra() }
   })
 }
 

@@ -301,6 +301,10 @@ const gestures: List<Text> = [
   "1aTiny\r1\r1\r1=0.1\r",
   "1aHuge\r900000\r1000000\r1=1000000 1000000=0.1\r",
   "4e0 1 1000000\r",
+  " ",
+  "5a \r",
+  "5a\x1b[B\x1b[B \r",
+  "5a \x1b[F \r",
 ]
 
 test "whatever is pressed, at any size, the screen matches the plant and undo leads back" (
@@ -525,5 +529,96 @@ test "a list of machines that's too long for its column wraps" {
   plant.lineup.set_extra(none, [false, false, false, false, true, true])
   var rig = Rig(plant, size: (80, 30))
   expect listed_lines(rig.press("3"))[..2] == ["1 ↔ 2 450 400 Basement East, Pony", "Basement West"]
-  expect listed_lines(rig.press("5")).last() == "Basement East, Basement West"
+  expect listed_lines(rig.press("5")).last_items(2)
+    == ["7 order Pony, North, South, Veteran, Basement East, 1,772–6,700 0", "Basement West"]
+}
+
+// The keys that add an extra stage of the machine in that row alone.
+fn adding(row: Size) -> Text { "5a{down.repeat(row)} \r" }
+
+test "an extra stage is added by ticking its machines, and is then the chosen one" {
+  var rig = Rig()
+  screen = rig.press("5a {down}{down} {up}{up} ")
+  expect shows(screen, "[ ] Pony 120–500 kW") and shows(screen, "[x] South 450–1,500 kW")
+  _ = rig.press("\r")
+  expect rig.app.plant == hall_with(["South"]) and rig.app.dialog is none and rig.app.stage_row == 1
+}
+
+test "no machines, or the same as another extra stage, are refused with the reason" {
+  (keys, reason) =
+    each(("5a\r", "needs at least one machine"), (adding(2), "has the same machines"))
+  var rig = Rig(hall_with(["South"]))
+  expect shows(rig.press(keys), reason) and rig.app.dialog is not none
+  _ = rig.press(escape)
+  expect rig.app.plant == hall_with(["South"]) and rig.app.dialog is none
+}
+
+test "on a stage of the starting order, e and d only say where it's changed" {
+  var rig = Rig(hall_with(["South"]))
+  expect shows(rig.press("5" + each("", down + down) + each("e", "d")), "changed on page 1")
+  expect rig.app.plant == hall_with(["South"]) and rig.app.dialog is none
+}
+
+test "d deletes an extra stage, and u brings it back" {
+  var rig = Rig()
+  _ = rig.press("{adding(2)}d")
+  expect rig.app.plant == example.hall()
+  expect rig.app.study.totals is Totals { starts: 24, kwh: 52_448, .. }
+  expect step_table.to_csv(rig.app.study.ladder).lines()[1]
+    == "1,2,500,450,North,,cycles from 450 to 619 kW"
+  _ = rig.press("u")
+  expect rig.app.plant == hall_with(["South"])
+  _ = rig.press("u")
+  expect rig.app.plant == example.hall()
+}
+
+test "a waiting stage can be changed or deleted, and u takes each back" {
+  var rig = Rig(hall_with(["Pony", "South", "North"]))
+  expect shows(rig.press("5{down.repeat(5)}e"), "[x] Pony")
+
+  _ = rig.press(" {down}{down}{down} \r")
+  expect rig.app.plant == hall_with(["Veteran", "South", "North"]) and rig.app.stage_row == 1
+  _ = rig.press("{down.repeat(5)}d")
+  expect rig.app.plant == hall_with(["Veteran", "South"])
+  _ = rig.press("uu")
+  expect rig.app.plant == hall_with(["Pony", "South", "North"])
+}
+
+test "an extra stage follows a machine that's edited, and goes when it's deleted" {
+  var rig = Rig()
+  _ = rig.press("{adding(2)}{adding(1)}1{down}{down}e{erase_line}Main\r\r{erase_line}1400\r\r")
+  lines = listed_lines(rig.press("5"))
+  expect lines[1].starts_with("2 extra Main") and lines[2].starts_with("3 extra North")
+  expect shows(rig.press("3"), "2 ↔ 3 1,260 1,120 North Main") and rig.app.study.totals.starts == 21
+
+  before = rig.app.plant
+  expect shows(rig.press("1d"), "1 extra stage went with that machine.")
+  expect listed_lines(rig.press("5"))[1].starts_with("2 extra North")
+  _ = rig.press("u")
+  expect rig.app.plant == before
+}
+
+test "deleting a machine counts its extra stages, waiting or not, and says nothing of none" {
+  var rig = Rig()
+  _ = rig.press("{adding(0)}5a {down}{down} \r")
+  expect shows(rig.press("1d"), "2 extra stages went") and rig.app.plant.lineup.extras.is_empty()
+  expect not shows(rig.press("d"), "went")
+}
+
+test "a machine that's out of service can be ticked, even if they all are" {
+  var rig = Rig()
+  expect shows(rig.press("o{down}o{down}o{down}o5ed"), "no chillers in service")
+  expect shows(rig.press("a {down} "), "[x] North out of service")
+  expect shows(rig.press("\r"), "Waits: Pony, North are out of service")
+}
+
+test "at 80 by 24, the last of many machines can be ticked" {
+  var plant = example.hall()
+  for i in 0..30 { plant.lineup.add(helpers.plain("CH-{i}", 1, 900)) }
+  var rig = Rig(plant)
+  screen = rig.press("5a\r\x1b[F ")
+  expect shows(screen, "[x] CH-29")
+    and shows(screen, "at least one")
+    and shows(screen, "esc cancel")
+  expect shows(rig.press("\r"), "2 extra CH-29 1–900")
 }
