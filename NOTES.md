@@ -67,6 +67,8 @@
 - An extra stage may be given the machines of a stage of the starting order, and then waits.
 - The plant's file gives an extra stage's machines by their exact names, each once. If a file that
   was edited by hand gives several machines one name, `namesake` says which is meant.
+- While an extra stage is in use, the Chillers page gives each machine's stages by number, in place
+  of a bar.
 - A stage's hours include those in which it cycles or is short.
 - A row of the table warns of cycling only up to the load at which its upper stage steps up again.
 - If a save finds that something else has changed the plant's file, or it fails, the screen says so.

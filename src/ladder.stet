@@ -41,6 +41,13 @@ pub fn Ladder.number_of(self, origin: Origin) -> Size? {
   @stages.find_where(stage => stage.origin == origin)
 }
 
+// Returns the number that this stage of the starting order has on the ladder.
+pub fn Ladder.number_in_order(self, own: Size) -> Size {
+  @number_of(:order(own)) else panic("the whole starting order is on the ladder")
+}
+
+pub fn Ladder.has_extra_stage(self) -> Bool { @stages.any(stage => stage.origin is :extra(_)) }
+
 pub fn Ladder.top(self) -> Size { @stages.size - 1 }
 
 pub fn Ladder.capacity(self) -> Int { @stages[@top()].highest }

@@ -13,7 +13,7 @@ const machine_columns = [
 
 fn chillers_page(edit app: App, rows: Size) {
   machine_list(edit app)
-  ladder_chart(app, rows, app.selected_machine()?.stage else 0)
+  ladder_chart(app, rows, app.study.ladder.number_in_order(app.selected_machine()?.stage else 0))
 }
 
 fn machine_list(edit app: App) {
@@ -33,7 +33,11 @@ fn machine_list(edit app: App) {
       app.machine_row,
       (row, column) => {
         style = Style { dim: app.plant.lineup.machines[row].stage is none }
-        ui.label(machine_cell(app, row, column), style: style, align: machine_columns[column].align)
+        cell = machine_cell(app, row, column)
+
+        // A list of stages' numbers wraps, so that none is cut off.
+        if column == 6 and app.study.ladder.has_extra_stage() { return ui.text(cell, style: style) }
+        ui.label(cell, style: style, align: machine_columns[column].align)
       },
     )
 
@@ -55,15 +59,38 @@ fn machine_cell(app: App, row: Size, column: Size) -> Text {
     return kw_range(machine.chiller.lowest, machine.chiller.highest)
   }
 
-  stage = machine.stage else return if column == 6 { "out of service" } else { "" }
+  own = machine.stage else return if column == 6 { "out of service" } else { "" }
+  ladder = app.study.ladder
+  stage = ladder.number_in_order(own)
   usage = replay.usage(app.study.hours, row)
   match column {
     2 => usage.starts.with_commas()
     3 => "{usage.hours_run}"
     4 => usage.kwh.with_commas()
     5 => "{stage}"
-    else => "· ".repeat(stage - 1) + "●" + "━━".repeat(app.study.ladder.top() - stage)
+    _ if ladder.has_extra_stage() => stages_running(ladder, row, stage)
+    else => "· ".repeat(stage - 1) + "●" + "━━".repeat(ladder.top() - stage)
   }
+}
+
+// Lists the stages that run the machine, as in "1, ●4–6". The mark always begins a range.
+fn stages_running(ladder: Ladder, row: Size, marked: Size) -> Text {
+  var ranges = List<(Size, Size)>()
+  for number, stage in ladder.stages {
+    if not stage.runs(row) { continue }
+    if number != marked and edit ranges.last() is some(range) and range.1 == number - 1 {
+      range.1 = number
+    } else {
+      ranges.push((number, number))
+    }
+  }
+
+  parts = ranges.map(((first, last)) => {
+    mark = if first == marked { "●" } else { "" }
+    if first == last { "{mark}{first}" } else { "{mark}{first}–{last}" }
+  })
+
+  parts.join(", ")
 }
 
 fn kw_range(first: Int, last: Int) -> Text {

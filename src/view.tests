@@ -622,3 +622,40 @@ test "at 80 by 24, the last of many machines can be ticked" {
     and shows(screen, "esc cancel")
   expect shows(rig.press("\r"), "2 extra CH-29 1–900")
 }
+
+test "a machine is shown in every stage that runs it, and marked where the order brings it in" {
+  var rig = Rig()
+  expect shows(rig.press(adding(0)), "Waits: stage 1 has the same capacity")
+  expect rig.app.study.totals == example.hall().study().totals
+
+  machines = listed_lines(rig.press("1{right.repeat(4)}"))
+  for row, ending in [" 4 1, ●4–5", " 2 ●2–5", " 3 ●3–5", " 5 ●5"] {
+    expect machines[row].ends_with(ending)
+  }
+
+  expect rig.app.study.totals is Totals { starts: 13, kwh: 49_993, hours_cycling: 1, .. }
+  stages = listed_lines(rig.press("5"))
+  for row, start in [
+    "1 extra Pony 120",
+    "2 order North 500",
+    "3 order North, South 950",
+    "4 order Pony, North, South 1,070",
+    "5 order Pony, North, South, Veteran 1,770",
+  ] {
+    expect stages[row].starts_with(start)
+  }
+}
+
+test "none of a machine's stages is cut off, on a ladder of every choice of machines" {
+  var plant = example.hall()
+  for mask in 1..16 {
+    plant.lineup.set_extra(none, List.filled_by(4, row => (mask >> row) % 2 == 1))
+  }
+
+  // By capacity, the stages are P, V, N, PV, PN, NV, NS, PNV, PNS, NSV and PNSV.
+  var rig = Rig(plant, size: (80, 40))
+  lines = listed_lines(rig.press(""))
+  expect lines[0].ends_with(" 1 ●1, 4–5, 8–9,") and lines[1] == "11"
+  expect lines[2].ends_with(" 5 3, ●5–11") and lines[3].ends_with(" 9 7, ●9–11")
+  expect lines[4].ends_with(" 11 2, 4, 6, 8, 10,") and lines[5] == "●11"
+}
