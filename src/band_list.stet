@@ -36,7 +36,11 @@ fn explain(ladder: Ladder, band: Band) -> Text {
       excess = ladder.stages[running].power_at(middle) - ladder.stages[better].power_at(middle)
       "Stage {running} draws about {kw_text(excess)} kW more than stage {better}"
     }
-    :trapped(running) => "Stage {running} cycles before it steps down"
+    // Only a falling load is trapped within the capacity of the stage below.
+    :trapped(running) if band.last <= ladder.stages[running - 1].highest => {
+      "Stage {running} cycles before it steps down"
+    }
+    :trapped(running) => "Stage {running} cycles, but another stage could hold it"
     :gap => {
       above = ladder.settle(0, band.first)
       if above == 1 {

@@ -9,7 +9,7 @@ import ./survey { Band, Verdict }
 pub table Mark | symbol: Str | color: tui.Color | title: Str {
   steady       | "="         | :green           | "steady"
   wasteful     | "$"         | :yellow          | "wasteful"
-  trapped      | "~"         | :magenta         | "cycles if falling"
+  trapped      | "~"         | :magenta         | "can be left cycling"
   overload     | "!"         | :red             | "overload"
   gap          | "x"         | :red             | "no stage holds"
 }

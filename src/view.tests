@@ -659,3 +659,45 @@ test "none of a machine's stages is cut off, on a ladder of every choice of mach
   expect lines[2].ends_with(" 5 3, ●5–11") and lines[3].ends_with(" 9 7, ●9–11")
   expect lines[4].ends_with(" 11 2, 4, 6, 8, 10,") and lines[5] == "●11"
 }
+
+test "a rising load that's left cycling is marked, and explained without blaming a fall" {
+  var rig = Rig()
+  _ = rig.press(adding(2) + adding(3))
+  stages = listed_lines(rig.press(""))
+  expect stages[1].starts_with("2 extra Veteran") and stages[2].starts_with("3 extra South")
+  expect rig.app.study.totals is Totals { starts: 37, hours_cycling: 12, .. }
+  expect rig.app.study.bands.filter(band => band.verdict is :gap | :trapped(_)) == [
+    Band { first: 1, last: 119, verdict: :gap },
+    Band { first: 450, last: 699, verdict: :trapped(2) },
+  ]
+
+  screen = rig.press("2")
+  expect shows(screen, "450–699 12 ~ Stage 2 cycles, but another stage could hold it")
+  expect shows(screen, "~ can be left cycling ! overload x no stage holds")
+  expect step_table.to_csv(rig.app.study.ladder).lines()[1].ends_with(",cycles from 450 to 699 kW")
+
+  _ = rig.press("-".repeat(50))
+  expect step_table.to_csv(rig.app.study.ladder).lines()[1..3]
+    == ["1,2,500,450,Veteran,Pony,cycles from 450 to 590 kW", "2,3,590,450,South,Veteran,"]
+}
+
+test "what's said of a gap or a trap is true of every load in it" (
+  sketches: [helpers.Sketch; 4],
+  masks: [u8; 8],
+  tuning: ladder.Tuning,
+) {
+  built = helpers.swapping_ladder(sketches, masks, tuning)
+  for band in survey.bands(built, []) {
+    if band.verdict is not :gap | :trapped(_) { continue }
+    said = explain(built, band)
+    numbers = said.replace(",", "").words().filter_map(word => word.to_int())
+    named = numbers[numbers.size - 1]
+    for load in band.first..=band.last {
+      arrives_from = List.filled_by(built.stages.size, from => built.settle(from, load) == named)
+      expect load < built.stages[named].lowest and arrives_from.has(true)
+      expect built.stages.any(stage => stage.can_hold(load)) == said.starts_with("Stage")
+      if said.starts_with("Too much") { expect load > built.stages[numbers[0]].highest }
+      if said.ends_with("steps down") { expect not arrives_from[..named].has(true) }
+    }
+  }
+}
