@@ -147,3 +147,94 @@ test "an extra stage follows its machines, and goes when one of them does" {
   lineup.add(plain("B", 1, 200))
   expect stages_in_use(lineup) == "E* A ACE ACEB" and lineup.extras.size == 1
 }
+
+// The ladder as its owner describes it, with each stage as the sorted names of its machines.
+fn model_ladder(machines: [Machine], picked: [List<Text>]) -> List<List<Text>> {
+  var stages: List<List<Text>> = [[]]
+  for number in 1..=machines.size {
+    due = machines.filter(machine => machine.stage is some(own) and own <= number)
+    stages.push_unique(due.map(machine => machine.chiller.name).sorted())
+  }
+
+  for names in picked {
+    is_ready =
+      machines.all(machine => machine.stage is not none or not names.has(machine.chiller.name))
+    is_tied = stages.any(other => capacity_of(machines, other) == capacity_of(machines, names))
+    if is_ready and not is_tied { stages.push(names) }
+  }
+
+  stages.sorted_by(names => capacity_of(machines, names))
+}
+
+fn capacity_of(machines: [Machine], names: [Text]) -> Int {
+  machines
+    .filter(machine => names.has(machine.chiller.name))
+    .sum(machine => machine.chiller.highest)
+}
+
+// There are few sizes, so that capacities often tie.
+type Hundreds = Int where 1 <= it <= 4
+
+type Edit =
+  | add(Hundreds)
+  | resize(u8, Hundreds)
+  | remove(u8)
+  | toggle(u8)
+  | move(u8, Direction)
+  | add_extra(mask: u8)
+  | change_extra(u8, mask: u8)
+  | remove_extra(u8)
+
+test "after any edits, the ladder is the one that the picked names call for" (
+  masks: [u8; 5],
+  edits: List<Edit>,
+) {
+  var lineup = with_extras([100, 300, 300, 200], ""), picked = List<List<Text>>()
+  for serial, action in masks.map(mask => Edit.add_extra(mask)) + edits.first_items(25) {
+    names = lineup.machines.map(machine => machine.chiller.name)
+    count = names.size
+    match action {
+      :add(size) => lineup.add(plain("M{serial}", 1, size * 100))
+      :resize(at, size) if count > 0 =>
+        lineup.replace(at % count, plain(names[at % count], 1, size * 100))
+      :toggle(at) if count > 0 => lineup.toggle_service(at % count)
+      :move(at, direction) if count > 0 => lineup.move(at % count, direction)
+      :remove(at) if count > 0 => {
+        lineup.remove(at % count)
+        picked.retain(stage => not stage.has(names[at % count]))
+      }
+      :add_extra(mask) => pick_in_both(edit lineup, edit picked, none, mask)
+      :change_extra(at, mask) if picked.size > 0 => {
+        pick_in_both(edit lineup, edit picked, at % picked.size, mask)
+      }
+      :remove_extra(at) if picked.size > 0 => {
+        lineup.remove_extra(at % picked.size)
+        picked.remove(at % picked.size)
+      }
+      else => continue
+    }
+
+    stages = lineup.ladder(Tuning {}).stages
+    expect stages.map(stage => stage.chillers.map(each => each.name).sorted())
+      == model_ladder(lineup.machines, picked)
+    expect lineup.extras.size == picked.size
+  }
+}
+
+fn pick_in_both(edit lineup: Lineup, edit picked: List<List<Text>>, index: Size?, mask: u8) {
+  var ticks = List<Bool>(), names = List<Text>()
+  for row, machine in lineup.machines {
+    ticks.push((mask >> (row % 8)) % 2 == 1)
+    if ticks[row] { names.push(machine.chiller.name) }
+  }
+
+  names.sort()
+  is_allowed = not names.is_empty() and (not picked.has(names) or picked.find(names) == index)
+  lineup.set_extra(index, ticks) catch _ {
+    expect not is_allowed
+    return
+  }
+
+  expect is_allowed
+  if index is some(at) { picked[at] = names } else { picked.push(names) }
+}

@@ -106,9 +106,8 @@ def paste_a_whole_week():
     assert json.load(open("pasted.json"))["hourly_loads"] == loads
 
 
-def work_on_a_huge_plant():
+def huge_plant(count):
     """It has far more machines than a real plant, each nearly as large as the program allows."""
-    count = 100
     machines = []
     for i in range(count):
         lowest, highest = 1000 + i * 37, 1_000_000 - i * 101
@@ -116,8 +115,13 @@ def work_on_a_huge_plant():
         chiller = {"name": f"CH-{i}", "lowest": lowest, "highest": highest, "readings": readings}
         machines.append({"chiller": chiller, "stage": i + 1})
     loads = [1_000_000 - hour * 5000 for hour in range(168)]
+    return {"machines": machines, "tuning": {}, "hourly_loads": loads}
+
+
+def work_on_a_huge_plant():
+    count = 100
     with open("huge.json", "w") as file:
-        json.dump({"machines": machines, "tuning": {}, "hourly_loads": loads}, file)
+        json.dump(huge_plant(count), file)
 
     started = time.monotonic()
     with Session("huge.json", "--table", "huge.csv") as session:
@@ -130,7 +134,33 @@ def work_on_a_huge_plant():
     assert len(rows) == count - 2 and all(int(row[3]) < int(row[2]) for row in rows)
 
 
+def swap_machines_in_a_huge_plant():
+    """Each extra stage runs the last few machines, so nearly every step swaps many of them."""
+    count = 100
+    names = [f"CH-{i}" for i in range(count)]
+    extras = [[{"name": name} for name in names[first:]] for first in range(1, count)]
+    with open("swaps.json", "w") as file:
+        json.dump({**huge_plant(count), "extra_stages": extras}, file)
+
+    started = time.monotonic()
+    with Session("swaps.json", "--table", "swaps.csv") as session:
+        session.press("", "Chillers")
+        session.press("2345a\x1b[B \rs", "Saved")
+        session.quit()
+    print(f"{count} extra stages: opened, added one and saved in {time.monotonic() - started:.1f} s")
+
+    assert json.load(open("swaps.json"))["extra_stages"] == extras + [[{"name": "CH-1"}]]
+    rows = read_table("swaps.csv")
+    running = {"CH-99"}
+    for row in rows:
+        starting, stopping = (set(cell.split(" & ")) - {""} for cell in row[4:6])
+        assert not starting & running and stopping <= running
+        running = (running | starting) - stopping
+    assert len(rows) == 2 * count - 1 and running == set(names)
+
+
 enter_a_plant_and_resume_it_after_a_kill()
 keep_the_table_off_a_new_plant()
 paste_a_whole_week()
 work_on_a_huge_plant()
+swap_machines_in_a_huge_plant()
