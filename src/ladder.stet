@@ -24,7 +24,7 @@ pub fn Ladder.new(tuning: Tuning) -> Ladder { Ladder { stages: [Stage.off()], tu
 
 // Puts the stage where its capacity belongs, which renumbers those above it.
 pub fn Ladder.add(edit self, take stage: Stage) {
-  require @number_with_capacity(stage.highest) is none
+  proved require every each in @stages { each.highest != stage.highest }
 
   claim @stages.has(stage) and every each in old @stages { @stages.has(each) }
   claim every each in @stages { each == stage or (old @stages).has(each) }
@@ -42,7 +42,7 @@ pub fn Ladder.number_of(self, origin: Origin) -> Size? {
 }
 
 // Returns the number that this stage of the starting order has on the ladder.
-pub fn Ladder.number_in_order(self, own: Size) -> Size {
+pub fn Ladder.number_in_order(self, own: Int) -> Size {
   @number_of(:order(own)) else panic("the whole starting order is on the ladder")
 }
 
@@ -57,6 +57,7 @@ pub fn Ladder.capacity(self) -> Int { @stages[@top()].highest }
 pub fn Ladder.step(self, number: Size) -> Step {
   require 1 <= number < @top()
 
+  claim never panics
   claim result.up <= @stages[number].highest
   claim result.down >= @stages[number + 1].lowest or result.up == @stages[number].highest
 
@@ -69,11 +70,12 @@ pub fn Ladder.step(self, number: Size) -> Step {
   claim result.up * 100 <= full * @tuning.step_up_percent
     or result.down <= @stages[number + 1].lowest
 
-  capacity = @stages[number].highest
-  deadband = (capacity * @tuning.deadband_percent).ceil_div(100)
+  // This can't overflow, which the claims about `skips` rely on.
+  capacity = i128(@stages[number].highest)
+  deadband = (capacity * @tuning.deadband_percent + 99) / 100
   wanted = capacity * @tuning.step_up_percent / 100
-  up = min(max(wanted, @stages[number + 1].lowest + deadband), capacity)
-  Step { up, down: up - deadband }
+  up = min(max(wanted, deadband + @stages[number + 1].lowest), capacity)
+  Step { up: Int(up), down: Int(up - deadband) }
 }
 
 // Returns true if a plant that's in this stage has no reason to leave it.
@@ -133,6 +135,7 @@ pub fn Ladder.settle(self, from: Size, load: Size) -> Size {
   claim if result > 1 { load >= @step(result - 1).down }
   claim (result == 0) == (load == 0 or @top() == 0)
 
+  // It never stops in a stage that's skipped.
   claim if not @skips(from) { not @skips(result) }
 
   // It's never short of cooling while a machine on the ladder stands idle.

@@ -1,9 +1,9 @@
 // The technician's machines, the order in which they start, and the extra stages.
-part proofs/lineup
+part lineup_ladder, proofs/lineup
 
 import ./chiller { Chiller }
 import ./ladder { Ladder, Tuning }
-import ./stage { Stage }
+import ./stage { Origin, Stage }
 
 // `stage` is its number in the starting order. A machine with none is out of service.
 pub data Machine { chiller: Chiller, stage: StageNumber? = none }
@@ -106,6 +106,10 @@ pub fn Lineup.of(take machines: List<Machine>) -> Lineup? {
 }
 
 pub fn Lineup.stage_count(self) -> Int {
+  claim never panics
+  claim every machine in @machines { machine.stage is not some(own) or own <= result }
+  claim result >= 0 and (result == 0 or starts_in(@machines, result))
+
   @machines.filter_map(machine => machine.stage).max() else 0
 }
 
@@ -254,69 +258,4 @@ pub fn Lineup.remove_extra(edit self, index: Size) {
   claim @extras == (old @extras).without(index) and @machines == old @machines
 
   @extras.remove(index)
-}
-
-// In the starting order, a machine runs in its own stage and every later one, unless it's out of
-// service.
-pub spec fn Machine.runs_in(self, number: Int) -> Bool { @stage is some(own) and own <= number }
-
-pub spec fn running_in(machines: [Machine], number: Int) -> [Chiller] {
-  machines.filter(machine => machine.runs_in(number)).map(machine => machine.chiller)
-}
-
-// Returns true if every machine in service has its stage on the ladder, and each stage has just the
-// machines that run in it, each once.
-pub spec fn is_ladder_of(built: Ladder, machines: [Machine]) -> Bool {
-  machines.all(machine => machine.stage is not some(own) or own < built.stages.size)
-    and every number, stage in built.stages {
-      is_permutation(stage.chillers, running_in(machines, number))
-    }
-}
-
-pub fn Lineup.ladder(self, tuning: Tuning) -> Ladder {
-  // **My machines.** Each stage holds those that were put in it or below it, and no others.
-  claim is_ladder_of(result, @machines)
-  claim result.tuning == tuning
-
-  var built = Ladder.new(tuning), stage = Stage.off()
-  for number in 1..=@stage_count() {
-    add_ticked(edit stage, @machines, @machines.map(machine => machine.stage == some(number)))
-    stage.origin = :order(number)
-    built.add(stage)
-  }
-
-  for index in 0..@extras.size {
-    extra = @extra_stage(index)
-    if @reason_to_wait(extra, built) is none { built.add(extra) }
-  }
-
-  built
-}
-
-// Returns the stage as it would be if it were in use.
-pub fn Lineup.extra_stage(self, index: Size) -> Stage {
-  require index < @extras.size
-
-  var stage = Stage.off()
-  stage.origin = :extra(index)
-  add_ticked(edit stage, @machines, @extras[index])
-  stage
-}
-
-// These are the rows of machines, and a number on the ladder.
-pub type Wait = out_of_service(List<Size>) | same_capacity(Size)
-
-// Returns why a stage that isn't on the ladder can't join it.
-pub fn Lineup.reason_to_wait(self, stage: Stage, built: Ladder) -> Wait? {
-  missing = stage.rows.filter(row => @machines[row].stage is none)
-  if not missing.is_empty() { return :out_of_service(missing) }
-  :same_capacity(try built.number_with_capacity(stage.highest))
-}
-
-fn add_ticked(edit stage: Stage, machines: [Machine], ticks: [Bool]) {
-  require ticks.size == machines.size
-
-  for row, machine in machines {
-    if ticks[row] { stage.add(row, machine.chiller) }
-  }
 }

@@ -36,11 +36,8 @@ pub fn Plant.study(self) -> Study {
   // **Spare.** Going by the machines as they were entered, an hour has a spare only if the rest can
   // carry its load when any one fails.
   claim every at, hour in result.hours {
-    running = lineup.running_in(@lineup.machines, hour.stage)
     if hour.has_spare and @loads[at] > 0 {
-      running.size >= 2 and every lost in running {
-        running.sum(chiller => chiller.highest) - lost.highest >= @loads[at]
-      }
+      @lineup.survives_any_loss(result.ladder.stages[hour.stage], @loads[at])
     }
   }
 
@@ -51,10 +48,26 @@ pub fn Plant.study(self) -> Study {
 
   ladder = @lineup.ladder(@tuning)
   hours = replay.replay(ladder, @loads)
-  proof lineup.capacity_is_what_is_in_service(ladder, @lineup.machines)
+  prove every hour in hours { @lineup.matches(ladder.stages[hour.stage]) }
+  proof spares_are_real(@lineup, ladder, @loads, hours)
   bands = survey.bands(ladder, @loads)
   proof waste_is_marked(ladder, @loads, hours, bands)
   Study { ladder, bands, hours, totals: replay.totals(hours) }
+}
+
+proof fn spares_are_real(entered: Lineup, ladder: Ladder, loads: Week, hours: [Hour]) {
+  require hours == replay.replay(ladder, loads)
+  require every stage in ladder.stages { entered.matches(stage) }
+
+  claim every at, hour in hours {
+    if hour.has_spare and loads[at] > 0 {
+      entered.survives_any_loss(ladder.stages[hour.stage], loads[at])
+    }
+  } by {
+    if hour.has_spare and loads[at] > 0 {
+      lineup.spare_is_real(entered, ladder.stages[hour.stage], loads[at])
+    }
+  }
 }
 
 proof fn waste_is_marked(ladder: Ladder, loads: Week, hours: [Hour], bands: [Band]) {

@@ -3,7 +3,7 @@ import ./chiller { Chiller, watts_per_kw }
 
 // A stage's number in the starting order, or its index among the extra stages. Neither need be its
 // number on the ladder.
-pub type Origin = order(Size) | extra(Size)
+pub type Origin = order(Int) | extra(Size)
 
 pub type Stage {
   pub origin: Origin = :order(0),
@@ -36,10 +36,10 @@ pub fn Stage.off() -> Stage {
 }
 
 pub fn Stage.add(edit self, row: Size, take chiller: Chiller) {
-  require not @runs(row)
+  proved require not @rows.has(row)
 
   claim @chillers == old @chillers + [chiller] and @rows == old @rows + [row]
-  claim @origin == old @origin
+  claim @origin == old @origin and @highest == old @highest + chiller.highest
 
   @lowest += chiller.lowest
   @highest += chiller.highest
@@ -48,7 +48,7 @@ pub fn Stage.add(edit self, row: Size, take chiller: Chiller) {
   @rows.push(row)
 }
 
-pub fn Stage.runs(self, row: Int) -> Bool { @rows.any(own => own == row) }
+pub fn Stage.runs(self, row: Size) -> Bool { @rows.has(row) }
 
 pub data Member { row: Size, name: Text }
 
@@ -58,6 +58,20 @@ pub fn Stage.members_not_in(self, other: Stage) -> List<Member> {
 
   var members = List<Member>()
   for place, row in @rows {
+    invariant every member in members {
+      not other.runs(member.row) and any done in 0..place {
+        @rows[done] == member.row and @chillers[done].name == member.name
+      }
+    }
+
+    invariant every done in 0..place {
+      other.runs(@rows[done]) or members.any(member => member.row == @rows[done])
+    }
+
+    invariant every later in 0..members.size {
+      every earlier in 0..later { members[earlier].row != members[later].row }
+    }
+
     if not other.runs(row) { members.push(Member { row, name: @chillers[place].name }) }
   }
 

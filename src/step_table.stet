@@ -55,8 +55,26 @@ pub fn rows(ladder: Ladder) -> List<Row> {
   table_rows
 }
 
+// **Follows the table.** Doing what a row says turns either stage's machines into the other's. So
+// any run of steps from stage 1 leaves just the machines of the stage that it reaches.
+pub proof fn steps_switch_the_right_machines(ladder: Ladder, machine: Size) {
+  claim every row in rows(ladder) {
+    runs_below = ladder.stages[row.from].rows.has(machine)
+    runs_above = ladder.stages[row.from + 1].rows.has(machine)
+    is_started = row.started.any(member => member.row == machine)
+    is_stopped = row.stopped.any(member => member.row == machine)
+    runs_above == ((runs_below or is_started) and not is_stopped)
+      and runs_below == ((runs_above or is_stopped) and not is_started)
+  }
+}
+
 fn cycling_loads(ladder: Ladder, number: Size) -> (Int, Int)? {
   require 2 <= number <= ladder.top()
+
+  claim every load: Size {
+    (result is some((first, last)) and first <= load <= last)
+      == (ladder.can_be_in(number, load) and load < ladder.stages[number].lowest)
+  }
 
   // With no load the plant stops, even if the step-down point is 0.
   first = max(ladder.step(number - 1).down, 1)

@@ -1,27 +1,80 @@
 // What follows from the way that stages are numbered, and a ladder is built.
 part of lineup
 
-// **Out of service.** No stage counts on a machine that's out of service, or was never entered.
-pub proof fn runs_only_what_is_in_service(built: Ladder, machines: [Machine], number: Size) {
-  require is_ladder_of(built, machines), number < built.stages.size
-
-  claim every chiller in built.stages[number].chillers {
-    any machine in machines { machine.chiller == chiller and machine.stage is not none }
+// No stage has more capacity than the last of the starting order, so that one is at the top.
+proof fn top_runs_all_in_service(lineup: Lineup, built: Ladder, last: Int) {
+  require every machine in lineup.machines { machine.stage is not some(own) or own <= last }
+  require every stage in built.stages {
+    lineup.matches(stage) and lineup.is_in_service(stage.origin)
   }
 
-  permutation_has_same_items(built.stages[number].chillers, running_in(machines, number))
+  require is_on(built, :order(last))
+
+  spec top = built.stages[built.stages.size - 1]
+  claim every row, machine in lineup.machines { top.rows.has(row) == (machine.stage is not none) }
+  claim top.highest == lineup.machines
+    .filter(machine => machine.stage is not none)
+    .sum(machine => machine.chiller.highest)
+
+  sum_le(
+    range_list(0, lineup.machines.size),
+    row => lineup.output_if(lineup.calls_for(top.origin, row), row),
+    row => lineup.output_if(lineup.calls_for(:order(last), row), row),
+  )
+  prove top.origin == :order(last)
+  capacity_in_service(lineup, last, lineup.machines.size)
 }
 
-// The ladder can give all that the machines in service can, and no more.
-pub proof fn capacity_is_what_is_in_service(built: Ladder, machines: [Machine]) {
-  require is_ladder_of(built, machines)
+proof fn capacity_in_service(lineup: Lineup, last: Int, count: Size) {
+  require every machine in lineup.machines { machine.stage is not some(own) or own <= last }
+  require count <= lineup.machines.size
 
-  claim built.capacity()
-    == machines.filter(machine => machine.stage is not none).sum(machine => machine.chiller.highest)
+  claim range_list(0, count).sum(row => lineup.output_if(lineup.calls_for(:order(last), row), row))
+    == lineup.machines[..count]
+      .filter(machine => machine.stage is not none)
+      .sum(machine => machine.chiller.highest)
+  decreases count
 
-  top = built.stages.size - 1
-  permutation_sum(built.stages[top].chillers, running_in(machines, top), chiller => chiller.highest)
-  filter_same(machines, machine => machine.runs_in(top), machine => machine.stage is not none)
+  if count > 0 { capacity_in_service(lineup, last, count - 1) }
+}
+
+proof fn capacity_grows(lineup: Lineup, below: Int) {
+  require below >= 0, starts_in(lineup.machines, below + 1)
+
+  claim lineup.capacity_of(:order(below)) < lineup.capacity_of(:order(below + 1))
+}
+
+// An extra stage that comes into use displaces none that's older.
+proof fn adding_keeps_waits(
+  lineup: Lineup,
+  before: Ladder,
+  after: Ladder,
+  added: Stage,
+  index: Size,
+  older: Size,
+) {
+  require older <= index, older == index or lineup.is_used_rightly(older, before)
+  require added.origin == :extra(index), added.highest == lineup.capacity_of(:extra(index))
+  require lineup.is_in_service(:extra(index)), after.stages.has(added)
+  require every stage in before.stages {
+    stage.highest != added.highest and after.stages.has(stage)
+  }
+
+  require every stage in after.stages { stage == added or before.stages.has(stage) }
+
+  claim lineup.is_used_rightly(older, after)
+
+  if older < index {
+    prove is_on(after, :extra(older)) == is_on(before, :extra(older))
+    prove lineup.is_displaced(older, after) == lineup.is_displaced(older, before)
+  }
+}
+
+pub proof fn spare_is_real(lineup: Lineup, stage: Stage, load: Int) {
+  require lineup.matches(stage), load > 0, stage.chillers.size > 0
+  require every lost in stage.chillers { stage.highest - lost.highest >= load }
+
+  claim lineup.survives_any_loss(stage, load)
 }
 
 proof fn stages_below_are_filled(machines: [Machine], number: Int) {
