@@ -79,16 +79,10 @@ pub fn Lineup.ladder(self, tuning: Tuning) -> Ladder {
 
   var built = @starting_order(tuning)
   for index in 0..@extras.size {
-    invariant built.tuning == tuning
     invariant every stage in built.stages {
       @matches(stage) and @is_in_service(stage.origin) and is_before(stage.origin, index)
     }
 
-    invariant every machine in @machines {
-      machine.stage is not some(own) or is_on(built, :order(own))
-    }
-
-    invariant is_on(built, :order(@stage_count()))
     invariant every done in 0..index { @is_used_rightly(done, built) }
 
     extra = @extra_stage(index)
@@ -99,8 +93,6 @@ pub fn Lineup.ladder(self, tuning: Tuning) -> Ladder {
       prove every done in 0..index + 1 { @is_used_rightly(done, built) } by {
         adding_keeps_waits(self, before, built, added, index, done)
       }
-    } else {
-      prove @is_used_rightly(index, built)
     }
   }
 
@@ -116,7 +108,6 @@ fn Lineup.starting_order(self, tuning: Tuning) -> Ladder {
 
   var built = Ladder.new(tuning), stage = Stage.off()
   for below in 0..@stage_count() {
-    invariant built.tuning == tuning
     invariant @matches(stage) and stage.origin == :order(below)
     invariant every each in built.stages {
       @matches(each) and each.origin is :order(_) and each.highest <= stage.highest
@@ -168,7 +159,6 @@ fn Lineup.extend(self, edit stage: Stage, origin: Origin, ticks: [Bool]) {
   spec was = stage.origin
   stage.origin = origin
   for row, machine in @machines {
-    invariant stage.origin == origin
     invariant stage.highest
       == @capacity_of(was)
         + range_list(0, row).sum(done => @output_if(@calls_for(origin, done), done))

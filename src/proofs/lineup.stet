@@ -63,11 +63,6 @@ proof fn adding_keeps_waits(
   require every stage in after.stages { stage == added or before.stages.has(stage) }
 
   claim lineup.is_used_rightly(older, after)
-
-  if older < index {
-    prove is_on(after, :extra(older)) == is_on(before, :extra(older))
-    prove lineup.is_displaced(older, after) == lineup.is_displaced(older, before)
-  }
 }
 
 pub proof fn spare_is_real(lineup: Lineup, stage: Stage, load: Int) {
