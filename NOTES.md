@@ -4,7 +4,7 @@
 - Should a stage that the plant always passes straight through count against a load? The program
   takes it that it shouldn't. No run of loads can leave the plant there, so such a stage causes no
   `~`, no `$` and no warning in the table. A real controller that pauses between steps would run it
-  briefly.
+  briefly. This applies only while an extra stage is in use, so that today's files keep their marks.
 
 ## Rules that must always hold
 1. No running chiller is credited with output below its lowest or above its highest.

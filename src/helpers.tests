@@ -30,7 +30,7 @@ pub fn Sketch.chiller(self, name: Str) -> Chiller {
   sloped(name, @lowest, @lowest + @room, least, most)
 }
 
-// Each stage is given as the rows of its machines.
+// Each stage is given as the rows of its machines. One that leaves out an earlier row is extra.
 pub fn ladder_with(
   chillers: [Chiller],
   stages: [List<Size>],
@@ -40,6 +40,7 @@ pub fn ladder_with(
   for rows in stages {
     var stage = Stage.off()
     for row in rows { stage.add(row, chillers[row]) }
+    if rows.any(row => row >= rows.size) { stage.origin = :extra(ladder.top()) }
     ladder.add(stage)
   }
 
@@ -62,6 +63,7 @@ pub fn swapping_ladder(sketches: [Sketch; 4], masks: [u8], tuning: Tuning) -> La
   var ladder = Ladder.new(tuning)
   for mask in masks.first_items(8) {
     var stage = Stage.off()
+    stage.origin = :extra(ladder.top())
     for row, sketch in sketches {
       if (mask >> row) % 2 == 1 { stage.add(row, sketch.chiller("M{row}")) }
     }

@@ -89,11 +89,12 @@ pub fn Ladder.stays_in(self, number: Size, load: Size) -> Bool {
 }
 
 // Returns true if no run of loads can leave the plant in this stage, because it always passes
-// straight through.
+// straight through. Without extra stages that takes a tie in rounding, which has never been allowed
+// for, and such a plant's marks have to stay as they were.
 pub fn Ladder.skips(self, number: Size) -> Bool {
   require number <= @top()
 
-  any below in 1..number {
+  @has_extra_stage() and any below in 1..number {
     number < @top()
       and @step(number).up <= @step(below).up
       and any above in number + 1..@top() + 1 { @jumps_between(below, above) }
@@ -110,7 +111,7 @@ fn Ladder.jumps_between(self, below: Size, above: Size) -> Bool {
   }
 }
 
-// Returns true if some run of loads that ends with this one leaves the plant in this stage.
+// Returns true if the marks have to allow for the plant's being in this stage at this load.
 pub fn Ladder.can_be_in(self, number: Size, load: Size) -> Bool {
   require number <= @top()
 

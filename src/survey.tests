@@ -32,6 +32,12 @@ test "a stage that the plant always passes through marks no load" {
   expect listed(ladder) == [(1, 99, :gap), (100, 1500, :steady)]
 }
 
+test "without extra stages, one that rounding makes the plant pass through is still judged" {
+  ladder = ladder_of([plain("A", 1, 100), sloped("Tiny", 1, 1, 9, 9), plain("C", 1, 100)])
+  expect ladder.settle(1, 91) == 3 and ladder.settle(3, 78) == 1
+  expect judge(ladder, 85) == :wasteful(2, 1)
+}
+
 test "starting a thirsty machine is wasteful for as long as the stage below could cope" {
   ladder = ladder_of([plain("A", 1, 1000), sloped("B", 100, 1000, 100, 300)])
   expect listed(ladder) == [(1, 799, :steady), (800, 1000, :wasteful(2, 1)), (1001, 2000, :steady)]
