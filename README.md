@@ -19,24 +19,55 @@ Press `x` for an example plant, or `a` to add a chiller. The plant is saved in h
 │ Hours         ▄▂▅▃▃▁▃▂▁▂▇▅█▅▄████▄▅▇▃▃▃▃▃▄▂▅▃▆ ▆▃▃▃▁▂▁▁▃▂▁▁▂                 │
 │ kW       ╵0           ╵1,000        ╵2,000        ╵3,000       ╵4,000        │
 │ █ has a spare  ▒ no spare  ─ in range, unused  ▲ step up  ▼ step down        │
-│ = steady  $ wasteful  ~ cycles if falling  ! overload  x no stage holds      │
+│ = steady  $ wasteful  ~ can be left cycling  ! overload  x no stage holds    │
 ```
 
 In that example, loads from 501 to 619 kW are too much for stage 1 and too little for stage 2.
 Choose South and press ← twice, and the gap narrows, saving 6 starts and 601 kWh a week.
 
+## Swapping machines
+A stage of the starting order keeps all the machines below it. An extra stage runs just the ones
+that you pick, so a step can stop one machine as it starts another. In the example as it first
+comes, press `5` and `a`, tick South with Space and press Enter:
+
+```
+│ Stage Kind  Machines                                        Range, kW Hours  │
+│     1 order Pony                                              120–500     4  │
+│     2 extra South                                           450–1,500    38  │
+│     3 order Pony, North                                     620–2,000    40  │
+│     4 order Pony, North, South                            1,070–3,500    71  │
+│     5 order Pony, North, South, Veteran                   1,770–4,900    15  │
+```
+
+South now takes over from Pony. No hour cycles, and the week saves 2 starts and 1,167 kWh. The table
+says what each step up starts and stops, and the step down does the reverse:
+
+    lower_stage,upper_stage,step_up_above_kw,step_down_below_kw,machines_started,machines_stopped,warning
+    1,2,500,450,South,Pony,
+    2,3,1350,1200,Pony & North,South,
+    3,4,1800,1600,South,,
+    4,5,3150,2800,Veteran,,
+
+All the stages in use are numbered by rising capacity. Page 1 shows South as running in `2, ●4–5`,
+where ● is the stage at which the starting order brings it in.
+
+An extra stage waits, unnumbered and unused, while one of its machines is out of service, or while
+it has the same capacity as a stage of the starting order or an older extra stage that's in use.
+Page 5 lists it last, with the reason. Deleting a machine deletes the extra stages that name it.
+
 ## Keys
 | Page | Keys |
 |-|-|
-| Any | `1` to `4` choose a page, `-` `+` change the step-up point, `[` `]` the deadband, `s` saves the table, `u` undoes, `q` quits |
+| Any | `1` to `5` choose a page, `-` `+` change the step-up point, `[` `]` the deadband, `s` saves the table, `u` undoes, `q` quits |
 | 1 Chillers | ↑ ↓ choose a machine, ← → start it earlier or later, `a` adds, `e` edits, `d` deletes, `o` takes it out of service or puts it back |
 | 2 Loads | ↑ ↓ go through the bands of load, and what's wrong with each |
 | 3 Steps | ↑ ↓ go through the step points |
 | 4 Week | The arrows choose an hour, `n` finds the next marked one, `e` types or pastes loads from that hour on, Page Up and Page Down scroll its machines |
+| 5 Stages | ↑ ↓ choose a stage, `a` adds an extra stage, `e` changes one, `d` deletes one |
 
-A stage runs its own machines and those of every stage below it. ← and → alternately join a machine
-to the neighboring stage and give it a stage of its own. Power use is typed as `load=power` pairs in
-kW, such as `450=88 900=131.5 1500=238`.
+← and → alternately join a machine to the neighboring stage of the starting order and give it a
+stage of its own. Power use is typed as `load=power` pairs in kW, such as
+`450=88 900=131.5 1500=238`.
 
 When you type or paste loads, one space, tab or line break parts each from the next, and CR LF is
 one line break. Each further one, and each one before the first load, is an empty cell, while any
@@ -66,8 +97,15 @@ machines, settings and loads as the program holds them, and stop at the figures 
 screen and to the table's file.
 
 **The plant**
-- Each stage holds just the machines that were put in it or below it, each once, and none that's out
-  of service.
+- A stage of the starting order holds just the machines that were put in it or below it, and an
+  extra stage just those that were ticked. Each is there once, and none is out of service.
+- Every stage of the starting order is on the ladder. An extra stage is on it exactly when it has
+  neither reason to wait.
+- Each stage has more capacity than the one below it, and the top one runs every machine in service.
+- A choice of machines for an extra stage is refused exactly when it's empty or is another extra
+  stage's. Changing or deleting one leaves the other extra stages, and the order of ages, alone.
+- Extra stages keep their machines when any is added, edited, moved or changes its service. Deleting
+  a machine deletes just the extra stages that name it.
 - The ladder, bands, hours and totals that the screen is given are always the current plant's.
 - A move takes the chosen machine one step the way that was asked: away from those that it starts
   with, or if it's alone, into the neighboring stage. It stays put only if it's out of service or
@@ -80,8 +118,10 @@ screen and to the table's file.
 - In every row, the step-down point is below the step-up point, by the whole deadband.
 - A step is where the step-up setting puts it, or just late enough for the next stage to hold the
   deadband, and never beyond the lower stage's capacity.
-- A row names the machines that its step starts, and warns of just the loads at which the upper
-  stage would stay on and cycle.
+- A row names just the machines that its step starts and stops, in the Chillers page's order. Doing
+  what it says turns either stage's machines into the other's.
+- A row warns of just the loads at which the upper stage would stay on and cycle, unless that stage
+  is set aside as one that the plant always passes through. No hour ever ends up in such a stage.
 
 **The replay**
 - Each hour's stage follows from the hour before by the table's points. The plant takes every step
@@ -119,22 +159,27 @@ These two start from an entry's cells, and from what the file system says of the
 ## What's only tested
 - Which loads are marked wasteful, apart from the week's own. That's compared with trying every load
   on plants of up to 2,000 kW. On a larger one they're sampled, as NOTES.md says.
+- That every stage which the plant always passes through is set aside, while an extra stage is in
+  use. Missing one would give a needless mark or warning.
 - How a load is divided among the running machines, within their ranges.
-- The screen: which key does what, and that each figure and mark is drawn in its place.
+- The screen: which key does what, and that each figure and mark is drawn in its place. That
+  includes the list of stages, their hours, the wording of each wait and the bands' explanations.
 - The forms and `--help`.
 - Splitting an entry into cells, reading the number in each, and reading a file of loads.
 - The text of the table. A separate controller is given that text, and has to agree with the replay.
-- Reading and saving files, which includes crashes, a failing disk and two runs at once.
+- Reading and saving files, which includes extra stages, crashes, a failing disk and two runs at
+  once.
 
 A chiller's figures are checked at run time, as they're typed or read. So are overflow and indexes
 that the compiler can't show to be safe. That the calculation finishes is only tested, on plants of
-up to 100 machines.
+up to 100 machines and 100 extra stages.
 
 ## The code
 | In src/ | What it has |
 |-|-|
 | chiller, stage, ladder | A machine's power curve, sharing a load, spares and step points |
 | lineup, week, plant | What the technician enters, and its saved form |
+| lineup_ladder | Which stages are in use, and why an extra stage waits |
 | survey, replay, step_table | The marks on loads, the week's replay and the table |
 | app, chiller_form | The state of the interface, and what each action does |
 | view and its parts, chart | The pages and their keys |
