@@ -1,10 +1,12 @@
 # Notes
 
 ## Open questions about the spec
-- Should a stage that the plant always passes straight through count against a load? The program
-  takes it that it shouldn't. No run of loads can leave the plant there, so such a stage causes no
-  `~`, no `$` and no warning in the table. A real controller that pauses between steps would run it
-  briefly. This applies only while an extra stage is in use, so that today's files keep their marks.
+- Should a typed step-up point be allowed above the lower stage's capacity, as a real controller's
+  might be? The program takes it that it shouldn't, since the replay would then be short while
+  machines stood idle, against rule 5. The form refuses it, and says what the stage can give.
+- If an edit makes two neighboring stages change places, is theirs still the same step? The program
+  takes it that it isn't, since each point would now start what it used to stop. Its typed points
+  are forgotten, and the screen says so.
 
 ## Rules that must always hold
 1. No running chiller is credited with output below its lowest or above its highest.
@@ -28,6 +30,9 @@
     service.
 14. From stage 1, starting and stopping what the table says gives just the machines that the replay
     runs.
+15. The replay, the marks and the saved table all use the same step points.
+16. A point that I typed is never changed, dropped or left unused without my being told.
+17. A stage that the plant always passes straight through earns no mark or warning, in any plant.
 
 ## Other rules that a user would notice
 - Outputs and loads are whole kW, and power has one decimal place. None may be above 1,000,000, and
@@ -40,10 +45,26 @@
   to span the machine's range.
 - Running machines share a load by each going the same fraction of the way from its lowest output
   to its highest.
-- The program chooses the step points, from two settings that the technician can change.
+- The program chooses the step points that aren't typed, from two settings that the technician can
+  change.
 - The step-up setting (90% at first) and the deadband (10%) are shares of the lower stage's
   capacity. A step is put off until the next stage can hold the whole deadband, but never beyond
   that capacity. The deadband is never narrowed, and the table warns where that means cycling.
+- A typed point takes the place of the program's own. With only the step-up point typed, the
+  step-down point is the usual deadband below it, or 0 if there's no room for that. With only the
+  step-down point typed, the step-up point is the program's own.
+- A typed point is a whole number with no commas, and a step-up point is at least 1. The form
+  refuses a step-up point above the lower stage's capacity, and a step-down point that isn't below
+  the step-up point, whoever chose that.
+- If a later edit or setting puts a typed point outside those bounds, it's kept but not used, as if
+  its field were blank, until it fits again. Every page says so for as long as that lasts.
+- Typed points belong to the step from one set of machines up to another, whatever their names,
+  figures or stage numbers. Once the ladder has no such step they're forgotten, and only undo brings
+  them back.
+- The message about forgotten points stays for its full time whatever is edited next, unless undo
+  brings them back. If the program ends before then, the message is printed.
+- The plant's file gives a typed step by its two sets of machines. A file is refused if its ladder
+  has no such step, or if it gives one twice.
 - The plant steps up when the load is above a step-up point, and down when it's below a step-down
   point, through as many stages in an hour as it needs. Stage 1 runs at any load above 0.
 - Steps are taken in order, even where a step's points lie below those of the one before it. The
