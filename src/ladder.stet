@@ -89,12 +89,11 @@ pub fn Ladder.stays_in(self, number: Size, load: Size) -> Bool {
 }
 
 // Returns true if no run of loads can leave the plant in this stage, because it always passes
-// straight through. Without extra stages that takes a tie in rounding, which has never been allowed
-// for, and such a plant's marks have to stay as they were.
+// straight through.
 pub fn Ladder.skips(self, number: Size) -> Bool {
   require number <= @top()
 
-  @has_extra_stage() and any below in 1..number {
+  any below in 1..number {
     number < @top()
       and @step(number).up <= @step(below).up
       and any above in number + 1..@top() + 1 { @jumps_between(below, above) }

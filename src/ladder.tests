@@ -57,7 +57,11 @@ test "a stage is skipped exactly when no run of loads leaves the plant in it" (
   masks: [u8; 8],
   tuning: Tuning,
 ) {
-  ladder = swapping_ladder(sketches, masks, tuning)
+  expect_skips_are_exact(swapping_ladder(sketches, masks, tuning))
+  expect_skips_are_exact(sketched_ladder(sketches, tuning))
+}
+
+fn expect_skips_are_exact(ladder: Ladder) {
   var reached: List<Size> = [0], next = 0
   while next < reached.size {
     for load in 0..=ladder.capacity() { reached.push_unique(ladder.settle(reached[next], load)) }

@@ -32,10 +32,10 @@ test "a stage that the plant always passes through marks no load" {
   expect listed(ladder) == [(1, 99, :gap), (100, 1500, :steady)]
 }
 
-test "without extra stages, one that rounding makes the plant pass through is still judged" {
+test "without extra stages, one that rounding makes the plant pass through marks no load either" {
   ladder = ladder_of([plain("A", 1, 100), sloped("Tiny", 1, 1, 9, 9), plain("C", 1, 100)])
   expect ladder.settle(1, 91) == 3 and ladder.settle(3, 78) == 1
-  expect judge(ladder, 85) == :wasteful(2, 1)
+  expect ladder.stays_in(2, 85) and judge(ladder, 85) == :wasteful(3, 1)
 }
 
 test "starting a thirsty machine is wasteful for as long as the stage below could cope" {
