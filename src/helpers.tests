@@ -1,6 +1,6 @@
 // Machines for tests.
 import ./chiller { Chiller, Output, Power, Reading }
-import ./ladder { Ladder, Tuning }
+import ./ladder { Ladder, Points, Tuning }
 import ./stage { Stage }
 
 // Small figures, so that generated ranges often touch, overlap and tie.
@@ -79,4 +79,18 @@ pub fn swapping_ladder(sketches: [Sketch; 4], masks: [u8], tuning: Tuning) -> La
 pub fn ladder_that_skips() -> Ladder {
   chillers = [plain("A", 100, 500), plain("B", 700, 1200), plain("C", 100, 1500)]
   ladder_with(chillers, [[0], [1], [2]], Tuning { step_up_percent: 40 })
+}
+
+// Points on the scale of sketched machines, so that some fit their step and some don't.
+pub data Typing { up: SketchedLoad?, down: SketchedLoad? }
+pub type SketchedLoad = Int where 0 <= it <= 700
+
+// The first typing is for the step from stage 1.
+pub fn with_typed(take ladder: Ladder, typings: [Typing]) -> Ladder {
+  ladder.typed = [Points {}]
+  for typing in typings {
+    ladder.typed.push(Points { up: typing.up.map(load => load + 1), down: typing.down })
+  }
+
+  ladder
 }

@@ -11,8 +11,22 @@ pub type Step { pub readonly up: Int, pub readonly down: Int }
   // **Deadband.** Each step-down point lies below the matching step-up point.
   claim 0 <= @down < @up
 
-// `stages` is indexed by a stage's number. In stage 0 nothing runs.
-pub type Ladder { pub readonly stages: List<Stage>, pub readonly tuning: Tuning }
+// What the technician typed for a step, in kW. A point that's none is left to the program.
+pub data Points { up: UpPoint? = none, down: DownPoint? = none }
+pub type UpPoint = Int where it >= 1
+pub type DownPoint = Int where it >= 0
+
+pub fn Points.count(self) -> Size {
+  (if @up is none { 0 } else { 1 }) + if @down is none { 0 } else { 1 }
+}
+
+// `stages` is indexed by a stage's number. In stage 0 nothing runs. `typed` is indexed by the
+// number of the stage below each step, so it's set only once all the stages are there.
+pub type Ladder {
+  pub readonly stages: List<Stage>,
+  pub readonly tuning: Tuning,
+  pub typed: List<Points> = [],
+}
   claim @stages.size >= 1
   claim @stages[0].highest == 0 and @stages[0].chillers.is_empty()
   // **Rising.** Each stage has more capacity than the one below it.
@@ -52,9 +66,60 @@ pub fn Ladder.top(self) -> Size { @stages.size - 1 }
 
 pub fn Ladder.capacity(self) -> Int { @stages[@top()].highest }
 
-// Returns the step between this stage and the next. It comes later than the tuning asks if that
-// keeps the next stage above its lowest output, but never later than this stage can carry.
+pub fn Ladder.typed_at(self, number: Size) -> Points { @typed.get(number) else Points {} }
+
+// Returns the step between this stage and the next.
 pub fn Ladder.step(self, number: Size) -> Step {
+  require 1 <= number < @top()
+
+  claim never panics
+  claim result.up <= @stages[number].highest
+
+  // **Typed.** A typed point is used as it is, unless that would leave the plant short of cooling
+  // or the step with no deadband.
+  spec entered = @typed_at(number)
+  claim if entered.up is some(up) and up <= @stages[number].highest {
+    result.up == up
+  } else {
+    result.up == @own_step(number).up
+  }
+
+  claim if entered.down is some(down) and down < result.up {
+    result.down == down
+  } else {
+    result.up - result.down == min(@own_step(number).up - @own_step(number).down, result.up)
+  }
+
+  own = @own_step(number)
+  typed = @typed_at(number)
+  up = if typed.up is some(point) and point <= @stages[number].highest {
+    Int(point)
+  } else {
+    own.up
+  }
+
+  if typed.down is some(down) and down < up { return Step { up, down } }
+  Step { up, down: max(up - (own.up - own.down), 0) }
+}
+
+// Returns the points that were typed for this step, and that it isn't using.
+pub fn Ladder.unused_at(self, number: Size) -> Points {
+  require 1 <= number < @top()
+
+  // **Told.** Each typed point is either the one in use or is listed here, and never both.
+  spec entered = @typed_at(number)
+  claim result.up == if entered.up == some(@step(number).up) { none } else { entered.up }
+  claim result.down == if entered.down == some(@step(number).down) { none } else { entered.down }
+
+  var unused = @typed_at(number)
+  if unused.up is some(up) and up <= @stages[number].highest { unused.up = none }
+  if unused.down is some(down) and down < @step(number).up { unused.down = none }
+  unused
+}
+
+// Returns the step that the program would choose. It comes later than the tuning asks if that keeps
+// the next stage above its lowest output, but never later than this stage can carry.
+pub fn Ladder.own_step(self, number: Size) -> Step {
   require 1 <= number < @top()
 
   claim never panics

@@ -1,4 +1,5 @@
 import ./helpers { Sketch, ladder_of, ladder_with, plain, sketched_ladder, swapping_ladder }
+import ./helpers { Typing, with_typed }
 import ./chiller
 
 // Returns the step from a machine of 100 to 1,000 kW to a second one with this lowest output.
@@ -25,6 +26,37 @@ test "a step is never put off beyond the stage's capacity" {
 test "even the smallest machine has a deadband" {
   step = ladder_of([plain("A", 1, 1), plain("B", 1, 1)]).step(1)
   expect step.down == 0 and step.up == 1
+}
+
+// The program's own step is up above 900 and down below 800, and stage 1 gives up to 1,000.
+fn typed_ladder(typed: Points) -> Ladder {
+  var ladder = ladder_of([plain("A", 100, 1000), plain("B", 100, 2000)])
+  ladder.typed = [Points {}, typed]
+  ladder
+}
+
+test "a typed point takes the place of the program's own" {
+  (typed, up, down) = each(
+    (Points { up: 1000, down: 999 }, 1000, 999),
+    (Points { up: 1, down: 0 }, 1, 0),
+    (Points { up: 250 }, 250, 150),
+    (Points { up: 99 }, 99, 0),
+    (Points { down: 899 }, 900, 899),
+  )
+  ladder = typed_ladder(typed)
+  expect ladder.step(1) == Step { up, down } and ladder.unused_at(1) == Points {}
+}
+
+test "a typed point that would break a rule is listed as unused, and counts as blank" {
+  (typed, up, down, unused) = each(
+    (Points { up: 1001 }, 900, 800, Points { up: 1001 }),
+    (Points { up: 1001, down: 700 }, 900, 700, Points { up: 1001 }),
+    (Points { up: 1001, down: 950 }, 900, 800, Points { up: 1001, down: 950 }),
+    (Points { down: 900 }, 900, 800, Points { down: 900 }),
+    (Points { up: 500, down: 500 }, 500, 400, Points { down: 500 }),
+  )
+  ladder = typed_ladder(typed)
+  expect ladder.step(1) == Step { up, down } and ladder.unused_at(1) == unused
 }
 
 test "inside the deadband the plant stays where it is" {
@@ -59,6 +91,15 @@ test "a stage is skipped exactly when no run of loads leaves the plant in it" (
 ) {
   expect_skips_are_exact(swapping_ladder(sketches, masks, tuning))
   expect_skips_are_exact(sketched_ladder(sketches, tuning))
+}
+
+test "the skipped stages are exact, whatever points are typed" (
+  sketches: [Sketch; 4],
+  masks: [u8; 8],
+  tuning: Tuning,
+  typings: [Typing; 7],
+) {
+  expect_skips_are_exact(with_typed(swapping_ladder(sketches, masks, tuning), typings))
 }
 
 fn expect_skips_are_exact(ladder: Ladder) {

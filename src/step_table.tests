@@ -105,7 +105,21 @@ test "from stage 1, starting and stopping what the table says gives the replay's
   tuning: Tuning,
   picks: List<u16>,
 ) {
+  expect_switching_agrees(swapping_ladder(sketches, [u8(15)] + masks, tuning), sketches, picks)
+}
+
+test "the table gives the replay's machines, whatever points are typed" (
+  sketches: [Sketch; 4],
+  masks: List<u8>,
+  tuning: Tuning,
+  typings: [helpers.Typing; 7],
+  picks: List<u16>,
+) {
   ladder = swapping_ladder(sketches, [u8(15)] + masks, tuning)
+  expect_switching_agrees(helpers.with_typed(ladder, typings), sketches, picks)
+}
+
+fn expect_switching_agrees(ladder: Ladder, sketches: [Sketch], picks: [u16]) {
   steps = csv.rows(to_csv(ladder), ',')[1..]
   loads = picks.map(pick => Load(1 + pick % (ladder.capacity() + 10)))
 

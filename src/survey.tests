@@ -91,6 +91,15 @@ test "the bands agree with trying every load, where stages swap machines" (
   expect_bands_agree(swapping_ladder(sketches, masks, tuning), 0)
 }
 
+test "the bands agree with trying every load, whatever points are typed" (
+  sketches: [Sketch; 4],
+  masks: List<u8>,
+  tuning: Tuning,
+  typings: [helpers.Typing; 7],
+) {
+  expect_bands_agree(helpers.with_typed(swapping_ladder(sketches, masks, tuning), typings), 0)
+}
+
 fn expect_bands_agree(ladder: Ladder, peak: u16) {
   limit = max(ladder.capacity(), peak % 8000)
   var next = 1
