@@ -36,17 +36,20 @@ fn explain(ladder: Ladder, band: Band) -> Text {
       excess = ladder.stages[running].power_at(middle) - ladder.stages[better].power_at(middle)
       "Stage {running} draws about {kw_text(excess)} kW more than stage {better}"
     }
-    // Only a falling load is trapped within the capacity of the stage below.
-    :trapped(running) if band.last <= ladder.stages[running - 1].highest => {
+    // Only a falling load is trapped at or below the stage's step-up point.
+    :trapped(running) if running > 1 and band.last <= ladder.step(running - 1).up => {
       "Stage {running} cycles before it steps down"
     }
     :trapped(running) => "Stage {running} cycles, but another stage could hold it"
     :gap => {
-      above = ladder.settle(0, band.first)
-      if above == 1 {
+      // A typed point can take the plant past this stage.
+      above = ladder.stages.partition_point(stage => stage.highest < band.first)
+      if above > 1 {
+        "Too much for stage {above - 1}, too little for stage {above}"
+      } else if ladder.stays_in(1, band.last) {
         "Too little for stage 1, which cycles"
       } else {
-        "Too much for stage {above - 1}, too little for stage {above}"
+        "Too little for any stage"
       }
     }
     :overload => "More than all the machines in service can give"

@@ -701,3 +701,31 @@ test "what's said of a gap or a trap is true of every load in it" (
     }
   }
 }
+
+test "what's said of a gap or a trap is still true, whatever points are typed" (
+  sketches: [helpers.Sketch; 4],
+  masks: [u8; 8],
+  tuning: ladder.Tuning,
+  typings: [helpers.Typing; 7],
+) {
+  built = helpers.with_typed(helpers.swapping_ladder(sketches, masks, tuning), typings)
+  for band in survey.bands(built, []) {
+    if band.verdict is not :gap | :trapped(_) { continue }
+    said = explain(built, band)
+    numbers = said.replace(",", "").words().filter_map(word => word.to_int())
+    for load in band.first..=band.last {
+      expect built.stages.any(stage => stage.can_hold(load)) == said.starts_with("Stage")
+      if said == "Too little for any stage" {
+        expect built.stages[1..].all(stage => load < stage.lowest)
+        continue
+      }
+
+      named = numbers[numbers.size - 1]
+      arrives_from = List.filled_by(built.stages.size, from => built.settle(from, load) == named)
+      expect load < built.stages[named].lowest
+      if said.contains("cycles") { expect arrives_from.has(true) }
+      if said.starts_with("Too much") { expect load > built.stages[numbers[0]].highest }
+      if said.ends_with("steps down") { expect not arrives_from[..named].has(true) }
+    }
+  }
+}
