@@ -1,8 +1,8 @@
-// The technician's machines, the order in which they start, and the extra stages.
-part lineup_ladder, proofs/lineup
+// The technician's machines, the order in which they start, the extra stages and the typed points.
+part lineup_ladder, lineup_points, proofs/lineup
 
 import ./chiller { Chiller }
-import ./ladder { Ladder, Tuning }
+import ./ladder { Ladder, Points, Tuning }
 import ./stage { Origin, Stage }
 
 // `stage` is its number in the starting order. A machine with none is out of service.
@@ -13,6 +13,7 @@ pub type StageNumber = Int where it >= 1
 pub type Lineup {
   pub readonly machines: List<Machine> = [],
   pub readonly extras: List<List<Bool>> = [],
+  pub readonly typed: List<TypedStep> = [],
 }
   // The starting order is numbered from 1, and each of its stages starts a machine.
   claim has_no_empty_stage(@machines)
@@ -20,6 +21,13 @@ pub type Lineup {
   claim every ticks in @extras { ticks.size == @machines.size and ticks.has(true) }
   claim every later in 0..@extras.size {
     every earlier in 0..later { @extras[earlier] != @extras[later] }
+  }
+  // No step has two sets of typed points.
+  claim every step in @typed {
+    step.sides.lower.size == @machines.size and step.sides.upper.size == @machines.size
+  }
+  claim every later in 0..@typed.size {
+    every earlier in 0..later { @typed[earlier].sides != @typed[later].sides }
   }
 
 pub table Refusal | message: Str {
@@ -119,9 +127,18 @@ pub fn Lineup.add(edit self, take chiller: Chiller) {
   claim @machines.size == added + 1 and @machines[..added] == old @machines
   claim @machines[added].chiller == chiller and starts_last(@machines, added)
   claim @extras == (old @extras).map(ticks => ticks + [false])
+  claim @typed.size == (old @typed).size and every at, was in old @typed {
+    @typed[at].points == was.points
+      and @typed[at].sides.lower == was.sides.lower + [false]
+      and @typed[at].sides.upper == was.sides.upper + [false]
+  }
 
   @machines.push(Machine { chiller, stage: @stage_count() + 1 })
   for edit ticks in @extras { ticks.push(false) }
+  for edit step in @typed {
+    step.sides.lower.push(false)
+    step.sides.upper.push(false)
+  }
 }
 
 pub fn Lineup.replace(edit self, index: Size, take chiller: Chiller) {
@@ -129,7 +146,7 @@ pub fn Lineup.replace(edit self, index: Size, take chiller: Chiller) {
 
   claim @machines
     == (old @machines).with_item_at(index, Machine { ..(old @machines)[index], chiller })
-  claim @extras == old @extras
+  claim @extras == old @extras and @typed == old @typed
 
   @machines[index].chiller = chiller
 }
@@ -144,17 +161,32 @@ pub fn Lineup.remove(edit self, index: Size) {
   claim @extras
     == (old @extras).filter(ticks => not ticks[index]).map(ticks => ticks.without(index))
 
+  // So do the typed points of the steps that name it, and the rest keep their machines.
+  spec kept =
+    (old @typed).filter(step => not step.sides.lower[index] and not step.sides.upper[index])
+  claim @typed.size == kept.size and every at, was in kept {
+    @typed[at].points == was.points
+      and @typed[at].sides.lower == was.sides.lower.without(index)
+      and @typed[at].sides.upper == was.sides.upper.without(index)
+  }
+
   reassign(edit @machines, index, none)
   @machines.remove(index)
   @extras.retain(ticks => not ticks[index])
   for edit ticks in @extras { ticks.remove(index) }
+  @typed.retain(step => not step.sides.lower[index] and not step.sides.upper[index])
+  for edit step in @typed {
+    step.sides.lower.remove(index)
+    step.sides.upper.remove(index)
+  }
 }
 
 // Takes a machine out of service, or puts it back as the last to start.
 pub fn Lineup.toggle_service(edit self, index: Size) {
   require index < @machines.size
 
-  claim keeps_others(old @machines, @machines, index) and @extras == old @extras
+  claim keeps_others(old @machines, @machines, index)
+  claim @extras == old @extras and @typed == old @typed
   claim if (old @machines)[index].stage is none {
     starts_last(@machines, index)
   } else {
@@ -171,7 +203,8 @@ pub fn Lineup.move(edit self, index: Size, direction: Direction) {
   require index < @machines.size
 
   // **Moves.** No machine is lost or changed, and the others keep their order.
-  claim keeps_others(old @machines, @machines, index) and @extras == old @extras
+  claim keeps_others(old @machines, @machines, index)
+  claim @extras == old @extras and @typed == old @typed
   claim (@machines[index].stage is none) == ((old @machines)[index].stage is none)
 
   claim has_stepped(old @machines, @machines, index, direction)
@@ -235,7 +268,7 @@ pub fn Lineup.set_extra(edit self, index: Size?, ticks: [Bool]) {
   claim succeeds
     == (ticks.has(true)
       and every other, taken in old @extras { some(other) == index or taken != ticks })
-  claim @machines == old @machines
+  claim @machines == old @machines and @typed == old @typed
   claim if fails {
     @extras == old @extras
   } else if index is some(at) {
@@ -256,6 +289,7 @@ pub fn Lineup.remove_extra(edit self, index: Size) {
   require index < @extras.size
 
   claim @extras == (old @extras).without(index) and @machines == old @machines
+  claim @typed == old @typed
 
   @extras.remove(index)
 }

@@ -148,6 +148,61 @@ test "an extra stage follows its machines, and goes when one of them does" {
   expect stages_in_use(lineup) == "E* A ACE ACEB" and lineup.extras.size == 1
 }
 
+fn type_up(edit lineup: Lineup, number: Size, up: ladder.UpPoint) {
+  lineup.set_points(lineup.sides_of(lineup.ladder(Tuning {}), number), Points { up })
+}
+
+// Returns the step-up point that's typed for each step, or 0.
+fn typed_ups(edit lineup: Lineup) -> List<Int> {
+  lineup.forget_missing_steps(Tuning {})
+  built = lineup.ladder(Tuning {})
+  List.filled_by(max(built.top() - 1, 0), below => built.typed_at(below + 1).up else 0)
+}
+
+test "typed points follow their step when machines are edited, added or deleted" {
+  var lineup = with_extras([50, 100, 200, 400], "")
+  lineup.toggle_service(0)
+  type_up(edit lineup, 2, 250)
+  lineup.replace(1, plain("Renamed", 1, 150))
+  lineup.add(plain("E", 1, 20))
+  lineup.remove(0)
+  expect typed_ups(edit lineup) == [0, 250, 0]
+  lineup.set_extra(none, ticks_for(lineup, "E"))
+  expect typed_ups(edit lineup) == [0, 0, 250, 0]
+}
+
+test "typed points stay when an extra stage gives way to the same machines in the starting order" {
+  var lineup = with_extras([100, 200], "B")
+  type_up(edit lineup, 2, 150)
+  lineup.move(1, :earlier)
+  lineup.move(1, :earlier)
+  expect stages_in_use(lineup) == "B BA" and typed_ups(edit lineup) == [150]
+}
+
+test "typed points are forgotten with their step, and don't come back with it" {
+  var lineup = with_extras([100, 200, 400], "")
+  type_up(edit lineup, 1, 80)
+  type_up(edit lineup, 2, 250)
+  lineup.toggle_service(2)
+  expect typed_ups(edit lineup) == [80]
+  lineup.toggle_service(2)
+  expect typed_ups(edit lineup) == [80, 0]
+}
+
+test "a deleted machine's typed points don't pass to the step that's left without it" {
+  var lineup = with_extras([100, 200, 400], "")
+  type_up(edit lineup, 2, 150)
+  lineup.remove(0)
+  expect typed_ups(edit lineup) == [0] and lineup.typed.is_empty()
+}
+
+test "two stages that change places have a new step between them" {
+  var lineup = with_extras([100, 200], "B")
+  type_up(edit lineup, 1, 40)
+  lineup.replace(1, plain("B", 1, 50))
+  expect stages_in_use(lineup) == "B* A AB" and typed_ups(edit lineup) == [0, 0]
+}
+
 // The ladder as its owner describes it, with each stage as the sorted names of its machines.
 fn model_ladder(machines: [Machine], picked: [List<Text>]) -> List<List<Text>> {
   var stages: List<List<Text>> = [[]]
@@ -164,6 +219,11 @@ fn model_ladder(machines: [Machine], picked: [List<Text>]) -> List<List<Text>> {
   }
 
   stages.sorted_by(names => capacity_of(machines, names))
+}
+
+fn model_steps(machines: [Machine], picked: [List<Text>]) -> List<(List<Text>, List<Text>)> {
+  stages = model_ladder(machines, picked)
+  List.filled_by(max(stages.size - 2, 0), below => (stages[below + 1], stages[below + 2]))
 }
 
 fn capacity_of(machines: [Machine], names: [Text]) -> Int {
@@ -184,13 +244,17 @@ type Edit =
   | add_extra(mask: u8)
   | change_extra(u8, mask: u8)
   | remove_extra(u8)
+  | type_point(u8)
 
-test "after any edits, the ladder is the one that the picked names call for" (
+test "after any edits, the ladder and its typed points are what the picked names call for" (
   masks: [u8; 5],
   edits: List<Edit>,
 ) {
   var lineup = with_extras([100, 300, 300, 200], ""), picked = List<List<Text>>()
-  for serial, action in masks.map(mask => Edit.add_extra(mask)) + edits.first_items(25) {
+  var typed = Map<(List<Text>, List<Text>), Int>()
+  opening = masks.map(mask => Edit.add_extra(mask)) + masks.map(mask => Edit.type_point(mask))
+  for serial, action in opening + edits.first_items(25) {
+    steps = model_steps(lineup.machines, picked)
     names = lineup.machines.map(machine => machine.chiller.name)
     count = names.size
     match action {
@@ -211,8 +275,17 @@ test "after any edits, the ladder is the one that the picked names call for" (
         lineup.remove_extra(at % picked.size)
         picked.remove(at % picked.size)
       }
+      :type_point(at) if steps.size > 0 => {
+        type_up(edit lineup, at % steps.size + 1, serial + 1)
+        typed[steps[at % steps.size]] = serial + 1
+      }
       else => continue
     }
+
+    left = model_steps(lineup.machines, picked)
+    typed.retain((step, _) => left.has(step))
+    expect typed_ups(edit lineup) == left.map(step => typed.get(step) else 0)
+    expect lineup.point_count() == typed.size
 
     stages = lineup.ladder(Tuning {}).stages
     expect stages.map(stage => stage.chillers.map(each => each.name).sorted())

@@ -77,6 +77,11 @@ pub fn Lineup.ladder(self, tuning: Tuning) -> Ladder {
   // **Waiting.** Each extra stage is in use or waits, as the rule says.
   claim every index in 0..@extras.size { @is_used_rightly(index, result) }
 
+  // **Typed.** Each step has the points that were typed for its two sets of machines.
+  claim every number in 1..result.top() {
+    result.typed_at(number) == @points_for(@sides_of(result, number))
+  }
+
   var built = @starting_order(tuning)
   for index in 0..@extras.size {
     invariant every stage in built.stages {
@@ -96,6 +101,7 @@ pub fn Lineup.ladder(self, tuning: Tuning) -> Ladder {
     }
   }
 
+  built.typed = List.filled_by(built.top(), number => @points_for(@sides_of(built, number)))
   proof top_runs_all_in_service(self, built, @stage_count())
   built
 }
