@@ -81,6 +81,58 @@ test "a name that two machines have doesn't pick either by itself" {
   expect Plant.from_json(file) fails Unreadable { .. }
 }
 
+test "typed points are read back, used or not, even where machines share a name" (
+  sketches: [Sketch; 3],
+  choices: [[Bool; 7]; 3],
+  typings: [Points; 9],
+) {
+  var plant = example.hall()
+  for sketch in sketches { plant.lineup.add(sketch.chiller("South")) }
+  for ticks in choices {
+    plant.lineup.set_extra(none, ticks) catch _ {}
+  }
+
+  for at, sides in reverse plant.lineup.steps_of(plant.lineup.ladder(plant.tuning)) {
+    plant.lineup.set_points(sides, typings[at])
+  }
+
+  expect Plant.from_json(plant.to_json()) == plant
+}
+
+// The example's file, with these typed steps written in by hand.
+fn file_with_typed(steps: [Text]) -> Text {
+  example.hall().to_json().replace(`"tuning"`, "\"typed_steps\": [{steps.join(",")}], \"tuning\"")
+}
+
+// That's the example's first step, with these fields added.
+fn first_step(fields: Str) -> Text {
+  `{"lower": [{"name": "Pony"}], "upper": [{"name": "North"}, {"name": "Pony"}], ` + fields + "}"
+}
+
+test "a file names the machines on either side of a typed step" {
+  plant = Plant.from_json(file_with_typed([first_step(`"down_below": 480`)]))
+  expect plant.study().ladder.typed_at(1) == Points { down: 480 }
+  expect not example.hall().to_json().contains("typed_steps")
+}
+
+test "a file with a bad typed step is refused, with the reason" {
+  good = first_step(`"up_above": 400`)
+  (steps, reason) = each<(List<Text>, Str)>(
+    ([good.replace("North", "West")], `"West" isn't a known machine`),
+    ([good.replace("North", "South")], "typed_steps[0]: the ladder has no such step"),
+    ([good, first_step(`"down_below": 300`)], "typed_steps[1]: that step is there twice"),
+    ([first_step(`"up_above": 0`)], "up_above"),
+    ([first_step(`"down_below": -1`)], "down_below"),
+    ([first_step(`"down": 300`)], "isn't known"),
+  )
+  _ = Plant.from_json(file_with_typed(steps)) catch e {
+    expect e.reason.contains(reason)
+    return
+  }
+
+  panic("it was accepted")
+}
+
 // B is at its best at 300 kW, so stage 1 is wasteful around 600 kW, far from any step or limit.
 fn plant_with_sweet_spot(power_at_best: Power) -> Plant {
   var plant = Plant {}
