@@ -30,6 +30,9 @@ pub data ExtraEntry { ticks: List<Bool>, index: Size? = none, row: Size = 0, mis
 
 pub type Notice = done(Text) | problem(Text)
 
+// Typed points that an edit forgot. `depth` is the size of the history just after that edit.
+data Loss { points: Int, depth: Size }
+
 pub type App {
   pub readonly plant: Plant,
   pub readonly study: Frozen<Study>,
@@ -37,6 +40,8 @@ pub type App {
   pub readonly earlier_totals: Totals? = none,
   // The plants that undo goes back through, with the latest last.
   history: List<Frozen<Plant>> = [],
+  // These are apart from the notice, so that a quick second key can't wipe them away unread.
+  losses: List<Loss> = [],
   pub page: Page = :chillers,
   // Why the plant's file is out of date, for as long as it is.
   pub warning: Text = "",
@@ -58,13 +63,26 @@ pub type App {
       == (old @history).map(kept => kept.value)
         + if @plant == old @plant { [] } else { [old @plant] }
   }
+  // **Told.** Every typed point that an edit drops is counted in the message about them.
+  claim every pub method except [undo, dismiss_forgotten] {
+    @plant.lineup.point_count() + points_in(@losses)
+      == (old @plant).lineup.point_count() + points_in(old @losses)
+  }
 
 pub fn App.new(take plant: Plant) -> App { App { study: Frozen.of(plant.study()), plant } }
 
-// Every edit comes through here, so that it can be undone and the study is never stale.
+// Makes an edit, and forgets the typed points of any step that it takes off the ladder.
 fn App.change(edit self, apply: fn(edit Plant)) {
   var changed = @plant
   apply(edit changed)
+  changed.lineup.forget_missing_steps(changed.tuning)
+  lost = @plant.lineup.point_count() - changed.lineup.point_count()
+  @advance_to(changed)
+  if lost != 0 { @losses.push(Loss { points: lost, depth: @history.size }) }
+}
+
+// Every edit comes through here, so that it can be undone and the study is never stale.
+fn App.advance_to(edit self, take changed: Plant) {
   if changed == @plant { return }
 
   @history.push(Frozen.of(@plant))
@@ -87,7 +105,24 @@ pub fn App.undo(edit self) {
   }
 
   if @history.pop() is some(earlier) { @switch_to(earlier.value) }
+  depth = @history.size
+  @losses.retain(loss => loss.depth <= depth)
 }
+
+fn points_in(losses: [Loss]) -> Int { losses.sum(loss => loss.points) }
+
+pub fn App.forgotten_message(self) -> Text? {
+  claim (result is none) == (points_in(@losses) == 0)
+
+  count = points_in(@losses)
+  match count {
+    0 => none
+    1 => "1 typed point was forgotten, since the ladder no longer has its step."
+    else => "{count} typed points were forgotten, since the ladder no longer has their steps."
+  }
+}
+
+pub fn App.dismiss_forgotten(edit self) { @losses.clear() }
 
 // Loads that the technician has already entered are kept.
 pub fn App.load_example(edit self) {

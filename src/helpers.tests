@@ -1,6 +1,8 @@
 // Machines for tests.
 import ./chiller { Chiller, Output, Power, Reading }
+import ./example
 import ./ladder { Ladder, Points, Tuning }
+import ./plant { Plant }
 import ./stage { Stage }
 
 // Small figures, so that generated ranges often touch, overlap and tie.
@@ -93,4 +95,11 @@ pub fn with_typed(take ladder: Ladder, typings: [Typing]) -> Ladder {
   }
 
   ladder
+}
+
+// The example, with these points typed for the step from that stage.
+pub fn typed_hall(number: Size, points: Points) -> Plant {
+  var plant = example.hall()
+  plant.lineup.set_points(plant.lineup.sides_of(plant.study().ladder, number), points)
+  plant
 }

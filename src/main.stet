@@ -137,7 +137,11 @@ fn run(options: Options) -> ui.Ending {
   // If a signal stopped the program, it exits by that signal once main has returned.
   if received is some(signal) { Signals.exit_with_signal(signal) }
 
-  // The notice may have gone before it could be read, or even drawn.
+  // These messages may have gone before they could be read, or even drawn.
+  if state.app.forgotten_message() is some(forgotten) {
+    Log.line("chillers: {system.unquoted_line(forgotten)}")
+  }
+
   if state.last_table is some(:problem(reason)) {
     Log.line("chillers: {system.unquoted_line(reason)}")
   }

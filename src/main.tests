@@ -6,6 +6,8 @@ import tasks
 import unix { FakeTerminal }
 import extra/tui
 import ./example
+import ./helpers
+import ./ladder { Points }
 import ./plant { Plant }
 import ./replay
 
@@ -47,6 +49,17 @@ test "an extra stage is there in the next run, and in its table" {
       "3,4,1800,1600,South,,",
       "4,5,3150,2800,Veteran,,",
     ]
+}
+
+test "forgotten points are told of on the screen, and again at the end if it came too soon" {
+  run_as_written()
+  Fs.files["hall.json"] = helpers.typed_hall(1, Points { down: 480 }).to_json().into_bytes()
+  is_hasty = each(true, false)
+  Stdin.after(1s, if is_hasty { "oq" } else { "o" })
+  if not is_hasty { Stdin.after(6s, "q") }
+  expect main() == 0 and saved_plant().lineup.typed.is_empty()
+  expect has_logged("1 typed point was forgotten") == is_hasty
+  expect is_hasty or Stdout.out.contains("1 typed point was forgotten")
 }
 
 test "a run that changes nothing makes no file" {

@@ -39,6 +39,11 @@ pub fn show(edit app: App) {
 fn status_lines(edit app: App) {
   if not app.warning.is_empty() { ui.text(app.warning, style: mistake_style) }
 
+  if app.forgotten_message() is some(forgotten) {
+    ui.text(forgotten, style: mistake_style)
+    if ui.after(forgotten, notice_time) { app.dismiss_forgotten() }
+  }
+
   (message, style) = match app.notice {
     none => return ui.key_help()
     some(:done(text)) => (text, Style { color: :green })

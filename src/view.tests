@@ -1,6 +1,7 @@
 // A Session runs the view with no terminal.
 import ./example
-import ./helpers
+import ./helpers { typed_hall }
+import ./ladder { Points }
 import ./plant { Plant }
 
 const up = "\x1b[A"
@@ -728,4 +729,34 @@ test "what's said of a gap or a trap is still true, whatever points are typed" (
       if said.ends_with("steps down") { expect not arrives_from[..named].has(true) }
     }
   }
+}
+
+test "any edit that takes a step off the ladder says that its points were forgotten" {
+  keys = each("{down}{down}{down}" + each("d", "o", left), "d", "5a{down} {down} \r")
+  plant = typed_hall(if keys.starts_with("5") { 2 } else { 3 }, Points { up: 2000, down: 1800 })
+  var rig = Rig(plant)
+  expect shows(rig.press(keys), "2 typed points were forgotten")
+  expect rig.app.plant.lineup.typed.is_empty()
+  expect not shows(rig.press("u"), "forgotten") and rig.app.plant == plant
+}
+
+test "an edit that leaves a typed step alone says nothing of it" {
+  var rig = Rig(typed_hall(1, Points { down: 480 }))
+  screen = rig.press(each("{down}{down}{down}" + each("d", "o", left), "aE\r1\r1\r1=1\r", "-]"))
+  expect not shows(screen, "forgotten") and rig.app.study.ladder.step(1).down == 480
+}
+
+test "the message about forgotten points outlasts other edits, and the undoing of them" {
+  var rig = Rig(typed_hall(1, Points { down: 480 }))
+  for keys in ["{down}{down}{left}{left}", "-", "uu"] {
+    expect shows(rig.press(keys), "1 typed point was forgotten")
+  }
+
+  expect not shows(rig.press("u"), "forgotten")
+}
+
+test "deleting a machine tells of both its extra stages and its typed points" {
+  var rig = Rig(typed_hall(3, Points { up: 2000 }))
+  screen = rig.press("{adding(2)}1{down}{down}d")
+  expect shows(screen, "1 extra stage went") and shows(screen, "1 typed point was forgotten")
 }
