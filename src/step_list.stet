@@ -12,29 +12,73 @@ const step_columns = [
 
 fn steps_page(edit app: App, rows: Size) {
   steps = step_table.rows(app.study.ladder)
-  ui.panel("Step points, in kW", height: :fill, padding: (1, 0), () => {
+  ui.panel(steps_title(app), height: :fill, padding: (1, 0), () => {
     if steps.is_empty() {
       return ui.text("There are no steps until there are two stages.")
     }
 
     app.step_row = ui.table_list("steps", step_columns, steps.size, app.step_row, (row, column) => {
       style = if column == 5 { Mark.gap.style() } else { Style {} }
-      ui.text(step_cell(steps[row], column), style: style, align: step_columns[column].align)
+      cell = step_cell(app.study.ladder, steps[row], column)
+      ui.text(cell, style: style, align: step_columns[column].align)
     })
   })
 
   ladder_chart(app, rows, app.step_row + 1)
 }
 
-fn step_cell(row: step_table.Row, column: Size) -> Text {
+fn steps_title(app: App) -> Text {
+  var title = "Step points, in kW"
+  if not app.plant.lineup.typed.is_empty() { title.add(" ─ * typed") }
+  if not unused_points(app.study.ladder).is_empty() { title.add(" ─ ( ) typed but not in use") }
+  title
+}
+
+fn step_cell(ladder: Ladder, row: step_table.Row, column: Size) -> Text {
   match column {
     0 => "{row.from} ↔ {row.from + 1}"
-    1 => row.up.with_commas()
-    2 => row.down.with_commas()
+    1 => point_cell(row.up, ladder.typed_at(row.from).up)
+    2 => point_cell(row.down, ladder.typed_at(row.from).down)
     3 => names_of(row.started)
     4 => names_of(row.stopped)
     else => if row.cycles is some((first, last)) { kw_range(first, last) } else { "" }
   }
+}
+
+fn point_cell(in_use: Int, typed: Int?) -> Text {
+  point = typed else return in_use.with_commas()
+  if point == in_use { return "* {point.with_commas()}" }
+  "{in_use.with_commas()}\n({point.with_commas()})"
+}
+
+// Returns a sentence about each typed point that isn't in use.
+fn unused_points(ladder: Ladder) -> List<Text> {
+  var sentences = List<Text>()
+  for from in 1..ladder.top() {
+    unused = ladder.unused_at(from)
+    if unused.up is some(point) {
+      capacity = ladder.stages[from].highest.with_commas()
+      sentences.push(not_using(from, point, "stage {from} gives only {capacity} kW"))
+    }
+
+    if unused.down is some(point) {
+      sentences.push(not_using(from, point, "it isn't below the step-up point"))
+    }
+  }
+
+  sentences
+}
+
+fn not_using(from: Size, point: Int, reason: Str) -> Text {
+  "Step {from} ↔ {from + 1} isn't using your typed {point.with_commas()}: {reason}."
+}
+
+// This is on every page, for as long as it's true.
+fn unused_points_line(app: App) {
+  sentences = unused_points(app.study.ladder)
+  first = sentences.first() else return
+  more = if sentences.size > 1 { " Page 3 shows {sentences.size - 1} more." } else { "" }
+  ui.text("{first}{more}", style: mistake_style)
 }
 
 fn tuning_line(edit app: App) {

@@ -38,6 +38,7 @@ pub fn show(edit app: App) {
 
 fn status_lines(edit app: App) {
   if not app.warning.is_empty() { ui.text(app.warning, style: mistake_style) }
+  unused_points_line(app)
 
   if app.forgotten_message() is some(forgotten) {
     ui.text(forgotten, style: mistake_style)

@@ -760,3 +760,38 @@ test "deleting a machine tells of both its extra stages and its typed points" {
   screen = rig.press("{adding(2)}1{down}{down}d")
   expect shows(screen, "1 extra stage went") and shows(screen, "1 typed point was forgotten")
 }
+
+test "the Steps page stars just the points that are typed" {
+  var rig = Rig(typed_hall(2, Points { up: 1900 }))
+  screen = rig.press("3")
+  expect shows(screen, "* typed") and not shows(screen, "not in use")
+  expect listed_lines(screen)
+    == ["1 ↔ 2 500 450 North 450–619", "2 ↔ 3 * 1,900 1,700 South", "3 ↔ 4 3,150 2,800 Veteran"]
+
+  var untyped = Rig()
+  expect not untyped.press("3").contains("*")
+}
+
+test "a setting that reaches a typed step-down point sets it aside, and every page says so" {
+  var rig = Rig(typed_hall(2, Points { down: 1780 }))
+  said = "Step 2 ↔ 3 isn't using your typed 1,780: it isn't below the step-up point."
+  expect shows(rig.press("-" + each("1", "2", "3", "4", "5")), said)
+  screen = rig.press("3")
+  expect listed_lines(screen)[1..3] == ["2 ↔ 3 1,780 1,580 South", "(1,780)"]
+  expect shows(screen, "( ) typed but not in use")
+
+  screen_after = rig.press("+")
+  expect shows(screen_after, "2 ↔ 3 1,800 * 1,780") and not shows(screen_after, "isn't using")
+}
+
+test "a machine that shrinks below a typed step-up point sets it aside, and no hour is short" {
+  var rig = Rig(typed_hall(3, Points { up: 3500, down: 3300 }))
+  screen = rig.press("{down}e\t\t{erase_line}1300\r\r")
+  said = "Step 3 ↔ 4 isn't using your typed 3,500: stage 3 gives only 3,300 kW."
+  expect shows(screen, said) and shows(screen, "1 more") and rig.app.study.totals.hours_short == 0
+  expect listed_lines(rig.press("3"))[2..] == ["3 ↔ 4 2,970 2,640 Veteran", "(3,500) (3,300)"]
+
+  var reopened = Rig(Plant.from_json(rig.app.plant.to_json()))
+  expect shows(reopened.press(""), said)
+  expect shows(rig.press("1e\t\t{erase_line}1500\r\r3"), "3 ↔ 4 * 3,500 * 3,300")
+}
