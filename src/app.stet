@@ -7,6 +7,7 @@ import ./lineup { Direction, Machine }
 import ./plant { Plant, Study }
 import ./replay { Totals }
 import ./stage { Origin }
+import ./step_form { StepForm }
 import ./week { HourOfWeek, Week, hours_per_week }
 
 pub table Page | key: Char | title: Str {
@@ -17,7 +18,7 @@ pub table Page | key: Char | title: Str {
   stages       | '5'       | "Stages"
 }
 
-pub type Dialog = chiller(ChillerEntry) | loads(LoadsEntry) | extra(ExtraEntry)
+pub type Dialog = chiller(ChillerEntry) | loads(LoadsEntry) | extra(ExtraEntry) | step(StepEntry)
 
 // `row` is the machine that's being edited, or none for a new one.
 pub data ChillerEntry { form: ChillerForm, row: Size? = none, mistake: Text = "" }
@@ -27,6 +28,9 @@ pub data LoadsEntry { typed: Editor = Editor.new([]), mistake: Text = "" }
 // `index` is the extra stage that's being changed, or none for a new one. `row` is the chosen
 // machine.
 pub data ExtraEntry { ticks: List<Bool>, index: Size? = none, row: Size = 0, mistake: Text = "" }
+
+// `from` is the number of the stage below the step.
+pub data StepEntry { form: StepForm, from: Size, mistake: Text = "" }
 
 pub type Notice = done(Text) | problem(Text)
 
@@ -64,7 +68,7 @@ pub type App {
         + if @plant == old @plant { [] } else { [old @plant] }
   }
   // **Told.** Every typed point that an edit drops is counted in the message about them.
-  claim every pub method except [undo, dismiss_forgotten] {
+  claim every pub method except [undo, submit_step, dismiss_forgotten] {
     @plant.lineup.point_count() + points_in(@losses)
       == (old @plant).lineup.point_count() + points_in(old @losses)
   }
@@ -225,6 +229,31 @@ pub fn App.submit_extra(edit self, entry: ExtraEntry) {
 
   index = entry.index else @plant.lineup.extras.size - 1
   @stage_row = @listed_stages().find(:extra(index)) else panic("every extra stage is listed")
+}
+
+pub fn App.begin_editing_step(edit self) {
+  from = @step_row + 1
+  @dialog = :step(StepEntry { form: StepForm.of(@study.ladder.typed_at(from)), from })
+}
+
+pub fn App.submit_step(edit self, entry: StepEntry) {
+  // The step gets what was typed, and no other step's points are lost. A refusal changes nothing.
+  spec before = (old @study).ladder
+  spec sides = (old @plant).lineup.sides_of(before, entry.from)
+  claim if succeeds {
+    @plant.lineup.points_for(sides) == entry.form.read(before, entry.from)
+  } else {
+    @plant == old @plant
+  }
+
+  claim every step in (old @plant).lineup.typed {
+    step.sides == sides or @plant.lineup.typed.has(step)
+  }
+
+  points = entry.form.read(@study.ladder, entry.from)
+  var changed = @plant
+  changed.lineup.set_points(@plant.lineup.sides_of(@study.ladder, entry.from), points)
+  @advance_to(changed)
 }
 
 pub fn App.adjust_step_up(edit self, change: Int) {

@@ -8,6 +8,7 @@ fn open_dialog(edit app: App) {
     :chiller(entry) => chiller_dialog(edit app, entry)
     :loads(entry) => loads_dialog(edit app, entry)
     :extra(entry) => extra_dialog(edit app, entry)
+    :step(entry) => step_dialog(edit app, entry)
   }
 }
 
@@ -41,6 +42,42 @@ fn chiller_fields(edit form: ChillerForm) -> Bool {
       ui.label(field.title, width: :fixed(20))
       if ui.text_input(field.name, edit form.text(field), placeholder: field.example) {
         if Field.all.get(i + 1) is some(next) { ui.focus(next.name) } else { is_submitted = true }
+      }
+    })
+  }
+
+  is_submitted
+}
+
+fn step_dialog(edit app: App, take entry: StepEntry) {
+  ui.dialog("step", "Step {entry.from} ↔ {entry.from + 1}, in kW", width: :fixed(76), () => {
+    is_submitted = step_fields(edit entry.form)
+    ui.label("")
+    ui.text("Type whole kW, or leave a field blank for the program to choose.", style: muted)
+    ui.text(entry.mistake, style: mistake_style)
+    ui.label("enter next field, or accept at the last  esc cancel", style: muted)
+    if ui.is_pressed(:escape) { return }
+    if is_submitted {
+      app.submit_step(entry) catch mistake {
+        ui.focus(mistake.field.name)
+        app.dialog = :step(StepEntry { ..entry, mistake: mistake.message })
+      }
+
+      return
+    }
+
+    app.dialog = :step(entry)
+  })
+}
+
+// Returns true at Enter in the last field.
+fn step_fields(edit form: StepForm) -> Bool {
+  var is_submitted = false
+  for field in step_form.Field.all {
+    ui.row(() => {
+      ui.label(field.title, width: :fixed(20))
+      if ui.text_input(field.name, edit form.text(field)) {
+        if field is :up { ui.focus(step_form.Field.down.name) } else { is_submitted = true }
       }
     })
   }

@@ -51,6 +51,21 @@ test "an extra stage is there in the next run, and in its table" {
     ]
 }
 
+test "typed points are there in the next run, and in its table" {
+  run_as_written()
+  Stdin.after(1s, "x3\x1b[B\x1b[Be2000\r1800\rq")
+  expect main() == 0
+  expect saved_plant().study().totals is replay.Totals { starts: 27, kwh: 57_844, .. }
+
+  Stdin.after(1s, "sq")
+  expect main() == 0
+    and io.read_text("steps.csv").lines()[1..] == [
+      "1,2,500,450,North,,cycles from 450 to 619 kW",
+      "2,3,1800,1600,South,,",
+      "3,4,2000,1800,Veteran,,",
+    ]
+}
+
 test "forgotten points are told of on the screen, and again at the end if it came too soon" {
   run_as_written()
   Fs.files["hall.json"] = helpers.typed_hall(1, Points { down: 480 }).to_json().into_bytes()

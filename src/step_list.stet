@@ -22,6 +22,8 @@ fn steps_page(edit app: App, rows: Size) {
       cell = step_cell(app.study.ladder, steps[row], column)
       ui.text(cell, style: style, align: step_columns[column].align)
     })
+
+    if ui.is_pressed(:char('e'), help: "type its points") { app.begin_editing_step() }
   })
 
   ladder_chart(app, rows, app.step_row + 1)

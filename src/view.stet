@@ -3,13 +3,14 @@ part machine_list, band_list, step_list, week_page, stage_list, dialogs
 
 import extra/term_ui as ui
 import extra/tui { Editor, Frame, Run, Style }
-import ./app { App, ChillerEntry, ExtraEntry, LoadsEntry, Page }
+import ./app { App, ChillerEntry, ExtraEntry, LoadsEntry, Page, StepEntry }
 import ./chiller_form { ChillerForm, Field }
 import ./chiller { Tenths }
 import ./ladder { Ladder }
 import ./lineup { Machine }
 import ./chart { Mark }
 import ./stage { Member, Stage }
+import ./step_form { StepForm }
 import ./step_table
 import ./week
 import ./survey { Band }

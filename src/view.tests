@@ -306,6 +306,9 @@ const gestures: List<Text> = [
   "5a \r",
   "5a\x1b[B\x1b[B \r",
   "5a \x1b[F \r",
+  "3e400\r\r",
+  "3\x1b[Be\r1790\r",
+  "3\x1b[Fe2000\r1800\r",
 ]
 
 test "whatever is pressed, at any size, the screen matches the plant and undo leads back" (
@@ -794,4 +797,113 @@ test "a machine that shrinks below a typed step-up point sets it aside, and no h
   var reopened = Rig(Plant.from_json(rig.app.plant.to_json()))
   expect shows(reopened.press(""), said)
   expect shows(rig.press("1e\t\t{erase_line}1500\r\r3"), "3 ↔ 4 * 3,500 * 3,300")
+}
+
+// The keys that give the step from that stage these points, in place of any that it has.
+fn typing(from: Size, up_point: Str, down_point: Str) -> Text {
+  "3\x1b[H{down.repeat(from - 1)}e{erase_line}{up_point}\r{erase_line}{down_point}\r"
+}
+
+fn Rig.table_rows(self) -> List<Text> {
+  step_table.to_csv(@app.study.ladder).lines()[1..].map(line => Text(line))
+}
+
+fn Rig.steps(self) -> Text {
+  step_table.rows(@app.study.ladder).map(row => "{row.up}/{row.down}").join(" ")
+}
+
+test "a step is brought forward to keep a spare, and the others stay as they were" {
+  var rig = Rig()
+  before = rig.table_rows()
+  expect shows(rig.press(typing(3, "2000", "1800")), "3 ↔ 4 * 2,000 * 1,800 Veteran")
+  expect rig.app.study.totals
+    is Totals { starts: 27, kwh: 57_844, hours_without_spare: 88, hours_wasteful: 68, .. }
+  expect rig.table_rows() == before[..2] + ["3,4,2000,1800,Veteran,,"]
+
+  var reopened = Rig(Plant.from_json(rig.app.plant.to_json()))
+  screen = reopened.press("3{down}{down}e")
+  expect shows(screen, "Up above 2000") and shows(screen, "Down below 1800")
+  expect reopened.app.study.totals == rig.app.study.totals
+}
+
+test "a typed step-up point keeps the usual deadband, which the setting still moves" {
+  var rig = Rig()
+  _ = rig.press(typing(2, "1900", ""))
+  expect rig.steps() == "500/450 1900/1700 3150/2800"
+  expect rig.app.study.totals.hours_without_spare == 142
+  _ = rig.press("-]")
+  expect rig.steps() == "500/445 1900/1680 3115/2730"
+}
+
+test "a typed step-down point leaves the step-up point to the program" {
+  var rig = Rig()
+  _ = rig.press(typing(2, "", "1200"))
+  expect rig.steps() == "500/450 1800/1200 3150/2800"
+  expect rig.app.study.totals is Totals { starts: 21, hours_without_spare: 111, .. }
+  _ = rig.press("+")
+  expect rig.steps() == "500/450 1820/1200 3185/2835"
+}
+
+test "typed points stay with their step when it's renumbered, and a machine is renamed" {
+  var rig = Rig()
+  _ = rig.press(typing(3, "2000", "1800") + adding(2))
+  _ = rig.press("1{down}{down}{down}e{erase_line}Old\r\r\r\r")
+  expect rig.table_rows()[2..] == ["3,4,1800,1600,South,,", "4,5,2000,1800,Old,,"]
+  expect rig.app.study.totals is Totals { starts: 25, hours_without_spare: 89, .. }
+}
+
+test "a stage that splits a typed step makes it forgotten, and one u brings it back" {
+  var rig = Rig()
+  _ = rig.press(typing(1, "", "480"))
+  expect rig.table_rows()[0] == "1,2,500,480,North,,cycles from 480 to 619 kW"
+  expect rig.app.study.totals is Totals { starts: 22, hours_cycling: 7, .. }
+  expect shows(rig.press(adding(2)), "1 typed point was forgotten")
+  expect rig.steps().starts_with("500/450 ")
+  _ = rig.press("u")
+  expect rig.steps() == "500/480 1800/1600 3150/2800" and rig.app.plant.lineup.extras.is_empty()
+}
+
+test "text that isn't whole kW is refused, Esc changes nothing, and blanks give the step back" {
+  var rig = Rig()
+  _ = rig.press(typing(3, "2000", "1800"))
+  text = each("abc", "1900.5", "-5", pasted("19\t00"), pasted("19\r\n00"))
+  (keys, field) = each((typing(3, text, "1800"), "up"), (typing(3, "2000", text), "down"))
+  expect shows(rig.press(keys), "a whole number of kW") and rig.session.focused_name() == field
+  _ = rig.press(escape)
+  expect rig.steps().ends_with(" 2000/1800") and rig.app.dialog is none
+
+  expect not shows(rig.press(typing(3, "", "")), "forgotten")
+  expect rig.steps().ends_with(" 3150/2800") and rig.app.study.totals.starts == 24
+  expect rig.app.plant == example.hall()
+}
+
+test "a stage that typed points always take the plant through earns no mark or warning" {
+  var rig = Rig()
+  _ = rig.press(typing(2, "500", "450"))
+  expect rig.table_rows()[..2]
+    == ["1,2,500,450,North,,", "2,3,500,450,South,,cycles from 450 to 1069 kW"]
+  expect rig.app.study.totals is Totals { starts: 68, hours_cycling: 22, .. }
+  expect listed_lines(rig.press("5"))[1] == "2 order Pony, North 620–2,000 0"
+  expect rig.app.study.bands.all(band => band.verdict is not :trapped(2) | :wasteful(2, _))
+  expect shows(rig.press("2"), "501–619 7 x Too much for stage 1, too little for stage 2")
+}
+
+test "u undoes each change to typed points, and accepting the same ones isn't a change" {
+  var rig = Rig()
+  _ = rig.press(typing(2, "1900", "") + typing(1, "", "480") + typing(2, "1700", "1000"))
+  _ = rig.press("e\r\r")
+  for steps in [
+    "500/480 1700/1000", "500/480 1900/1700", "500/450 1900/1700", "500/450 1800/1600",
+  ] {
+    expect rig.steps().starts_with(steps)
+    _ = rig.press("u")
+  }
+}
+
+test "e opens the last step if the chosen one has gone, and nothing if there are none" {
+  var rig = Rig()
+  expect shows(rig.press("3{down}{down}1o3e"), "Step 2 ↔ 3, in kW")
+  _ = rig.press(escape)
+  _ = rig.press("1{down}o{down}o3e")
+  expect rig.app.dialog is none
 }
