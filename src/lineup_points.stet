@@ -25,10 +25,16 @@ pub fn Lineup.sides_of(self, built: Ladder, number: Size) -> Sides {
 
 // Returns the sides of each of the ladder's steps, starting with the one from stage 1.
 pub fn Lineup.steps_of(self, built: Ladder) -> List<Sides> {
+  claim result.size == max(built.stages.size - 2, 0)
+  claim every at, sides in result { sides == @sides_of(built, at + 1) }
+
   List.filled_by(max(built.top() - 1, 0), below => @sides_of(built, below + 1))
 }
 
 pub fn Lineup.points_for(self, sides: Sides) -> Points {
+  claim every step in @typed { step.sides != sides or result == step.points }
+  claim result == Points {} or any step in @typed { step.sides == sides }
+
   @typed.first_where(step => step.sides == sides)?.points else Points {}
 }
 
@@ -55,8 +61,13 @@ pub fn Lineup.set_points(edit self, sides: Sides, points: Points) {
 // This has to follow any edit that can change the stages.
 pub fn Lineup.forget_missing_steps(edit self, tuning: Tuning) {
   // **Forgotten.** Points go exactly when the ladder doesn't have their step.
-  spec steps = (old self).steps_of((old self).ladder(tuning))
-  claim @typed == (old @typed).filter(step => steps.has(step.sides))
+  claim if (old @typed).is_empty() {
+    @typed.is_empty()
+  } else {
+    steps = (old self).steps_of((old self).ladder(tuning))
+    @typed == (old @typed).filter(step => steps.has(step.sides))
+  }
+
   claim @machines == old @machines and @extras == old @extras
 
   if @typed.is_empty() { return }
