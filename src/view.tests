@@ -322,6 +322,10 @@ test "whatever is pressed, at any size, the screen matches the plant and undo le
   fresh = rig.app.plant.study()
   expect rig.app.study.hours == fresh.hours and rig.app.study.bands == fresh.bands
 
+  // No typed point is kept out of sight, on a step that has gone.
+  expect fresh.ladder.typed.sum(points => points.count()) == rig.app.plant.lineup.point_count()
+  expect Plant.from_json(rig.app.plant.to_json()) == rig.app.plant
+
   rig.session.resize((80, 24))
   _ = rig.press(escape)
   _ = rig.press("u".repeat(20))

@@ -159,8 +159,33 @@ def swap_machines_in_a_huge_plant():
     assert len(rows) == 2 * count - 1 and running == set(names)
 
 
+def type_every_step_of_a_huge_plant():
+    """The points are all the same, so the plant passes straight through all but two stages."""
+    count = 100
+    picks = [{"name": f"CH-{i}"} for i in range(count)]
+    typed = [
+        {"lower": picks[:size], "upper": picks[:size + 1], "up_above": 500_000, "down_below": 400_000}
+        for size in range(1, count)
+    ]
+    with open("typed.json", "w") as file:
+        json.dump({**huge_plant(count), "typed_steps": typed}, file)
+
+    started = time.monotonic()
+    with Session("typed.json", "--table", "typed.csv") as session:
+        session.press("", "Chillers")
+        session.press("\x1b[Fd", "2 typed points were forgotten")
+        session.press("23\x1b[Fe\x1590000000\r\x1580000000\rs", "Saved")
+        session.quit()
+    print(f"{count - 1} typed steps: opened, made two edits and saved in {time.monotonic() - started:.1f} s")
+
+    points = [row[2:4] for row in read_table("typed.csv")]
+    assert points == [["500000", "400000"]] * (count - 3) + [["90000000", "80000000"]]
+    assert json.load(open("typed.json"))["typed_steps"][:-1] == typed[:-2]
+
+
 enter_a_plant_and_resume_it_after_a_kill()
 keep_the_table_off_a_new_plant()
 paste_a_whole_week()
 work_on_a_huge_plant()
 swap_machines_in_a_huge_plant()
+type_every_step_of_a_huge_plant()
