@@ -55,13 +55,35 @@ An extra stage waits, unnumbered and unused, while one of its machines is out of
 it has the same capacity as a stage of the starting order or an older extra stage that's in use.
 Page 5 lists it last, with the reason. Deleting a machine deletes the extra stages that name it.
 
+## Typing a step's points
+The two settings move every step at once. To set one step by itself, choose it on page 3 and press
+`e`. Each field takes whole kW, or is left blank for the program to choose. In the example as it
+first comes, type 2000 and 1800 for the last step:
+
+```
+│ Stages   Up above Down below Up starts      Up stops              Cycles at  │
+│ 1 ↔ 2         500        450 North                                  450–619  │
+│ 2 ↔ 3       1,800      1,600 South                                           │
+│ 3 ↔ 4     * 2,000    * 1,800 Veteran                                         │
+```
+
+Veteran now starts earlier, which gives 48 more hours a spare, for 3 starts and 5,396 kWh a week.
+
+A step-up point can't be above what the lower stage gives, and a step-down point has to be below its
+step-up point. If a later edit or setting puts a typed point beyond those bounds, the program uses
+its own until yours fits again. Every page says so meanwhile, and page 3 shows yours in parentheses.
+
+Typed points stay with their two sets of machines through renaming, editing and renumbering. If an
+edit takes that step off the ladder, the screen says that they're forgotten, and `u` brings them
+back.
+
 ## Keys
 | Page | Keys |
 |-|-|
 | Any | `1` to `5` choose a page, `-` `+` change the step-up point, `[` `]` the deadband, `s` saves the table, `u` undoes, `q` quits |
 | 1 Chillers | ↑ ↓ choose a machine, ← → start it earlier or later, `a` adds, `e` edits, `d` deletes, `o` takes it out of service or puts it back |
 | 2 Loads | ↑ ↓ go through the bands of load, and what's wrong with each |
-| 3 Steps | ↑ ↓ go through the step points |
+| 3 Steps | ↑ ↓ choose a step, `e` types its points |
 | 4 Week | The arrows choose an hour, `n` finds the next marked one, `e` types or pastes loads from that hour on, Page Up and Page Down scroll its machines |
 | 5 Stages | ↑ ↓ choose a stage, `a` adds an extra stage, `e` changes one, `d` deletes one |
 
@@ -93,8 +115,8 @@ exists, so it refuses every table while the plant has no file and can't be saved
 
 ## What's proved
 These hold for any plant and any loads, whenever the calculation finishes. They start from the
-machines, settings and loads as the program holds them, and stop at the figures that it hands to the
-screen and to the table's file.
+machines, settings, typed points and loads as the program holds them, and stop at the figures that
+it hands to the screen and to the table's file.
 
 **The plant**
 - A stage of the starting order holds just the machines that were put in it or below it, and an
@@ -115,13 +137,26 @@ screen and to the table's file.
 - Every edit keeps the plant that it replaces, and undo brings back the latest.
 
 **The table**
-- In every row, the step-down point is below the step-up point, by the whole deadband.
-- A step is where the step-up setting puts it, or just late enough for the next stage to hold the
-  deadband, and never beyond the lower stage's capacity.
+- In every row, the step-down point is below the step-up point, and the step-up point is within the
+  lower stage's capacity. The replay and the marks use those same points.
+- A step-up point that the program chooses is where the setting puts it, or just late enough for the
+  next stage to hold the deadband, or at that capacity. A step-down point that it chooses is the
+  whole deadband lower, or 0 if there's no room for that.
 - A row names just the machines that its step starts and stops, in the Chillers page's order. Doing
   what it says turns either stage's machines into the other's.
 - A row warns of just the loads at which the upper stage would stay on and cycle, unless that stage
   is set aside as one that the plant always passes through. No hour ever ends up in such a stage.
+
+**Typed points**
+- Each step gets the points that are kept for its two sets of machines. A typed point is used as it
+  is, unless it's a step-up point above the lower stage's capacity, or a step-down point that isn't
+  below the step-up point. Just those are listed as unused, and the form accepts none of them.
+- Accepting the form keeps what it read for that step, and loses no other step's points. A refusal
+  leaves the plant as it was.
+- Adding, editing, moving or deleting a machine, changing its service or changing an extra stage
+  never alters a typed point, or gives it to other machines. Points are dropped only with a deleted
+  machine that their step runs, or when the ladder no longer has their step.
+- Every typed point that such an edit drops is counted in the message about forgotten points.
 
 **The replay**
 - Each hour's stage follows from the hour before by the table's points. The plant takes every step
@@ -159,16 +194,18 @@ These two start from an entry's cells, and from what the file system says of the
 ## What's only tested
 - Which loads are marked wasteful, apart from the week's own. That's compared with trying every load
   on plants of up to 2,000 kW. On a larger one they're sampled, as NOTES.md says.
-- That every stage which the plant always passes through is set aside, while an extra stage is in
-  use. Missing one would give a needless mark or warning.
+- That every stage which the plant always passes through is set aside. Missing one would give a
+  needless mark or warning.
+- That every edit looks for typed points whose step has gone, and that the messages about forgotten
+  and unused points reach the screen.
 - How a load is divided among the running machines, within their ranges.
 - The screen: which key does what, and that each figure and mark is drawn in its place. That
   includes the list of stages, their hours, the wording of each wait and the bands' explanations.
-- The forms and `--help`.
+- The forms and `--help`. That includes reading a typed point, and accepting every one that fits.
 - Splitting an entry into cells, reading the number in each, and reading a file of loads.
 - The text of the table. A separate controller is given that text, and has to agree with the replay.
-- Reading and saving files, which includes extra stages, crashes, a failing disk and two runs at
-  once.
+- Reading and saving files, which includes extra stages, typed points, crashes, a failing disk and
+  two runs at once.
 
 A chiller's figures are checked at run time, as they're typed or read. So are overflow and indexes
 that the compiler can't show to be safe. That the calculation finishes is only tested, on plants of
@@ -180,8 +217,9 @@ up to 100 machines and 100 extra stages.
 | chiller, stage, ladder | A machine's power curve, sharing a load, spares and step points |
 | lineup, week, plant | What the technician enters, and its saved form |
 | lineup_ladder | Which stages are in use, and why an extra stage waits |
+| lineup_points | The typed points, and which step each belongs to |
 | survey, replay, step_table | The marks on loads, the week's replay and the table |
-| app, chiller_form | The state of the interface, and what each action does |
+| app, chiller_form, step_form | The state of the interface, and what each action does |
 | view and its parts, chart | The pages and their keys |
 | main, plant_file | The terminal and the files |
 | proofs/ | Lemmas about the lineup and the survey |
