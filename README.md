@@ -118,6 +118,9 @@ These hold for any plant and any loads, whenever the calculation finishes. They 
 machines, settings, typed points and loads as the program holds them, and stop at the figures that
 it hands to the screen and to the table's file.
 
+The rules about edits are proved of each change by itself, such as deleting a machine. That a key
+makes just that change, to the row that you chose, is only tested.
+
 **The plant**
 - A stage of the starting order holds just the machines that were put in it or below it, and an
   extra stage just those that were ticked. Each is there once, and none is out of service.
@@ -133,7 +136,7 @@ it hands to the screen and to the table's file.
   with, or if it's alone, into the neighboring stage. It stays put only if it's out of service or
   has no machine left to get past. No machine is lost or changed, and the others keep their order.
 - Adding, editing or deleting a machine, or changing its service, leaves the other machines' figures
-  and order alone. That these act on the row you chose is only tested.
+  and order alone.
 - Every edit keeps the plant that it replaces, and undo brings back the latest.
 
 **The table**
@@ -144,19 +147,22 @@ it hands to the screen and to the table's file.
   whole deadband lower, or 0 if there's no room for that.
 - A row names just the machines that its step starts and stops, in the Chillers page's order. Doing
   what it says turns either stage's machines into the other's.
-- A row warns of just the loads at which the upper stage would stay on and cycle, unless that stage
-  is set aside as one that the plant always passes through. No hour ever ends up in such a stage.
+- A row warns of just the loads at which the upper stage would stay on and cycle. It gives no
+  warning if the program finds that the plant always passes through that stage, and no hour ever
+  ends up in such a stage.
 
 **Typed points**
-- Each step gets the points that are kept for its two sets of machines. A typed point is used as it
-  is, unless it's a step-up point above the lower stage's capacity, or a step-down point that isn't
-  below the step-up point. Just those are listed as unused, and the form accepts none of them.
+- Each step gets the points that were typed for its two sets of machines.
+- A typed point is used as it is if it fits. A step-up point fits if it's within the lower stage's
+  capacity, and a step-down point if it's below the step-up point. Just those that don't fit are
+  listed as unused, and the form accepts none of them.
 - Accepting the form keeps what it read for that step, and loses no other step's points. A refusal
   leaves the plant as it was.
 - Adding, editing, moving or deleting a machine, changing its service or changing an extra stage
   never alters a typed point, or gives it to other machines. Points are dropped only with a deleted
   machine that their step runs, or when the ladder no longer has their step.
-- Every typed point that such an edit drops is counted in the message about forgotten points.
+- When such an edit leaves fewer typed points, the program has a message ready to say so. Counting
+  the points, and showing that message for long enough to be read, are only tested.
 
 **The replay**
 - Each hour's stage follows from the hour before by the table's points. The plant takes every step
@@ -181,6 +187,7 @@ it hands to the screen and to the table's file.
   load in a steady or wasteful band makes it cycle.
 - An hour that's neither cycling nor short is wasteful exactly when its stage draws over 5% more
   than another that could hold the load. A wasteful hour never lies in a band that's marked steady.
+  Which stage a wasteful band names, and the kW that it gives, aren't proved to be the worst.
 
 **Entering loads and saving the table**
 
@@ -190,14 +197,15 @@ These two start from an entry's cells, and from what the file system says of the
   entry leaves the plant as it was.
 - `s` writes the table only after finding that the plant's file exists, and that the table's name
   leads somewhere else. That doesn't cover another program's changing those files in that instant.
+  That `s` writes the table whenever it safely can is only tested.
 
 ## What's only tested
 - Which loads are marked wasteful, apart from the week's own. That's compared with trying every load
   on plants of up to 2,000 kW. On a larger one they're sampled, as NOTES.md says.
-- That every stage which the plant always passes through is set aside. Missing one would give a
-  needless mark or warning.
-- That every edit looks for typed points whose step has gone, and that the messages about forgotten
-  and unused points reach the screen.
+- That the program finds every stage which the plant always passes through. Missing one would give
+  a needless mark or warning.
+- That every edit looks for typed points whose step has gone, and that the line about unused points
+  reaches the screen.
 - How a load is divided among the running machines, within their ranges.
 - The screen: which key does what, and that each figure and mark is drawn in its place. That
   includes the list of stages, their hours, the wording of each wait and the bands' explanations.
