@@ -92,3 +92,80 @@ Each is here because it can cost a user something.
 
 The gap in the search for waste is real but seems harmless. A spike 4 kW wide in a data sheet was
 listed as steady on a plant of 200,000 kW, and no hour fell in it.
+
+## 2027-01-08, a second review, of 1e3cb67
+This looked where the review above didn't. The code is the same, so its bugs still stand. All but
+the last of these were done with the built program, on a terminal.
+
+- 220 runs of 250 random keys, clicks, turns of the wheel and resizes, down to 1 by 1. Of those,
+  100 began with a plant of odd names or extreme figures. None panicked, and each plant opened
+  again.
+- Ctrl-Z just after an edit, and then `fg`, `kill` or closing the terminal. No edit was lost.
+- Plants saved by three earlier versions, which opened with the same totals. Plant files with
+  repeated, misspelled or out-of-range fields, which were refused, and odd paths for plant and table.
+- Pastes that stall for 3 s, or have tabs or odd spaces, and names that look like formulas.
+- Long names, rows taller than their list, and messages on short screens and behind forms.
+- Deadbands up to 100%, and data sheets of 1,500 readings. The slowest, with 100 machines, opened in
+  4 s.
+- The rule for which stages are always passed through, copied into a script. It was exact on every
+  table of two to four steps with points up to 5 kW.
+
+### Bugs, worst first
+Both are small, and neither changes a total or the saved table.
+
+**1. A form can hide the message about forgotten points until it has expired.** Open this plant of
+14 machines on a terminal of 80 by 20:
+
+```python
+import json
+readings = [{"output": 100, "power": 20}, {"output": 1100, "power": 220}]
+machines = [
+    {"chiller": {"name": f"CH-{i}", "lowest": 100, "highest": 1000 + 7 * i, "readings": readings},
+     "stage": i + 1}
+    for i in range(14)
+]
+picks = [{"name": "CH-0"}, {"name": "CH-1"}]
+json.dump({
+    "machines": machines, "tuning": {}, "hourly_loads": [1000] * 168,
+    "typed_steps": [{"lower": picks[:1], "upper": picks, "up_above": 800}],
+}, open("hall.json", "w"))
+```
+
+Press `5`, `a`, ↓, Space and Enter to add an extra stage, and then `a` to begin another. Stay in that
+form for 4 s, and press Esc and `q`.
+- Right: "1 typed point was forgotten" can be read for its 4 s, or is printed at the end. Rule 16
+  says that I'm told, and NOTES.md gives the message "its full time whatever is edited next".
+- Seen: it showed only for the 0.3 s between Enter and `a`, and then the form covered all but its
+  "1". It wasn't there after Esc, nothing was printed at the end, and the point was gone from the
+  file.
+
+It happens at 21 rows and not at 22. With four machines it happens at 11 rows and not at 12. Unlike
+bug 1 above, it needs no slow edit.
+
+**2. At 80 by 24, page 3 can leave out a machine that a step starts or stops.** Add six machines
+named `North Hall 1` to `North Hall 6`, each from 100 to 500 kW with `100=20 500=100`. Add `Big`,
+from 800 to 3500 with `800=160 3500=700`, and then an extra stage of Big alone. On page 3, choose
+step 6 ↔ 7.
+- Right: "Up stops" gives all six, or can be scrolled to the last. The saved table has six.
+- Seen: the list ends at `North Hall 5,`, and only that comma hints at more. The arrows, Page Down,
+  End, the wheel and the scroll bar never show the sixth. "Up starts" of step 7 ↔ 8 is cut in the
+  same way. The terminal had to be 29 rows tall to show it.
+
+Page 5 cuts a tall row too. With 40 machines named like `Trane CVHF Chiller 1`, a waiting stage of 39
+never showed its last names or why it waits.
+
+### For the owner to decide
+- **The kW beside a wasteful band can be a twelfth of what its hours waste.** Add A, from 100 to 3000
+  with `100=30 1500=330 2700=900 3000=1050`, and B, from 100 to 4000 with `100=20 4000=800`. Add an
+  extra stage of B, and give every hour 2600 kW. Page 2 says `100–2,700  168 $ Stage 1 draws about
+  28.6 kW more than stage 2`, and page 4 shows 332.5 in each hour. The stage is the right one, unlike
+  in bug 2 of the first review. The figure is for the band's middle load, which no page says.
+- **Loads in another order land in the wrong hours, with no warning.** A paste of 24 rows by 7
+  columns, with the days across, put the week's seven midnights in Mon 00:00 to 06:00. A file headed
+  `hour,load_kw` with its newest row first was read backward. Both follow README.md.
+- **Page 1 cuts names to 14 characters at 80 columns.** `Trane CVHF Chiller 1` to `8` all read
+  `Trane CVHF Ch…`, and `d` doesn't say which machine it deleted.
+- **The chiller form takes `7000=1.200` as 1.2 kW,** where a point may have been meant to part the
+  thousands. The first review found the same of loads.
+- **`--loads /dev/stdin` stops with "can't use the terminal: the path or the operation is
+  invalid".** Nothing is lost, but the message doesn't point to the loads.
