@@ -1,12 +1,7 @@
 # Notes
 
 ## Open questions about the spec
-- Should a typed step-up point be allowed above the lower stage's capacity, as a real controller's
-  might be? The program takes it that it shouldn't, since the replay would then be short while
-  machines stood idle, against rule 5. The form refuses it, and says what the stage can give.
-- If an edit makes two neighboring stages change places, is theirs still the same step? The program
-  takes it that it isn't, since each point would now start what it used to stop. Its typed points
-  are forgotten, and the screen says so.
+None.
 
 ## Rules that must always hold
 1. No running chiller is credited with output below its lowest or above its highest.
@@ -60,7 +55,7 @@
   its field were blank, until it fits again. Every page says so for as long as that lasts.
 - Typed points belong to the step from one set of machines up to another, whatever their names,
   figures or stage numbers. Once the ladder has no such step they're forgotten, and only undo brings
-  them back.
+  them back. Two neighboring stages that change places make a new step.
 - The message about forgotten points stays for its full time whatever is edited next, unless undo
   brings them back. If the program ends before then, the message is printed.
 - The plant's file gives a typed step by its two sets of machines. A file is refused if its ladder
