@@ -232,6 +232,34 @@ test "empty lines after the last load are ignored" {
   expect main() == 0 and saved_plant().loads[2] == 420 and saved_plant().loads[167] == 2070
 }
 
+fn rising_rows(count: Size) -> List<Text> {
+  List.filled_by(count, hour => "{hour},{400 + hour * 10}\n")
+}
+
+test "an empty row in a file of several columns is refused, though the others would fill a week" {
+  run_as_written()
+  with_arguments("hall.json --loads week.csv")
+  var rows = rising_rows(each(168, 169))
+  if rows.size == 169 { rows[2] = "\n" } else { rows.insert(2, "\n") }
+  Fs.files["week.csv"] = "hour,load_kw\n{rows.join("")}".into_bytes()
+  Fs.files["hall.json"] = example.hall().to_json().into_bytes()
+  Stdin.after(1s, "q")
+  expect main() == 1 and has_logged("line 4:")
+  expect Fs.files["hall.json"] == example.hall().to_json()
+}
+
+test "empty lines above the heading, after the last row or in a quoted cell are ignored" {
+  run_as_written()
+  with_arguments("hall.json --loads week.csv")
+  rows = rising_rows(168).join("")
+  noted = rows.replace("\n", ",\n").replace("1,410,", "1,410,\"wet\n\nday\"")
+  file = each("hour,load_kw\n{rows}\n\n", "\nhour,load_kw\n{rows}", "hour,load_kw,note\n{noted}")
+  Fs.files["week.csv"] = copy file.bytes
+  Fs.files["hall.json"] = example.hall().to_json().into_bytes()
+  Stdin.after(1s, "q")
+  expect main() == 0 and saved_plant().loads[2] == 420 and saved_plant().loads[167] == 2070
+}
+
 test "--help says how to run it" {
   run_as_written()
   with_arguments(each("--help", "-h"))
