@@ -129,10 +129,30 @@ test "in one column, each load's line gives its hour, or the first empty line is
   }
 }
 
-test "in several columns, empty lines are skipped" (layout: Layout, empty_places: List<u8>) {
+test "in several columns, each load's row gives its hour, or the first empty line is named" (
+  layout: Layout,
+  is_load_first: Bool,
+  noted_hours: List<u8>,
+  lines_above: u8,
+  empty_places: List<u8>,
+) {
   loads = List.filled_by(168, hour => Load(hour * 10))
-  lines = with_empty_lines(["time,load_kw"] + loads.map(load => "noon,{load}"), empty_places)
-  expect from_csv(layout.file(lines)) == loads
+  var cells = [("load_kw", "note")] + loads.map(load => ("{load}", "ok"))
+
+  // These notes take three lines each, of which one is empty.
+  for hour in noted_hours { cells[hour % cells.size].1 = "\"wet\n\nday\"" }
+  full = cells.map(((load, note)) => if is_load_first { "{load},{note}" } else { "{note},{load}" })
+  rows = with_empty_lines(List.filled(lines_above % 3, "") + full, empty_places)
+
+  heading = rows.find(full[0]) else panic("no row is lost")
+  if rows[heading..][..full.size].find("") is some(at) {
+    line = rows[..heading + at].sum(row => row.count("\n") + 1) + 1
+    expect from_csv(layout.file(rows)) fails BadLoads {
+      message: "line {line}: there's no load here",
+    }
+  } else {
+    expect from_csv(layout.file(rows)) == loads
+  }
 }
 
 test "a file's first fault is named, and an empty line is one only if a load comes after it" {
@@ -144,6 +164,9 @@ test "a file's first fault is named, and an empty line is one only if a load com
     ("5\n \n6\n", `line 2: " " isn't a load from 0 to 1000000 kW`),
     ("\n0,5\n1,6\n", "line 2: expected one number, or a column headed load_kw"),
     ("time,load_kw\nnoon,\n", `line 2: "" isn't a load from 0 to 1000000 kW`),
+    ("time,load_kw\n0,5\n\nn/a\n1,6\n", "line 3: there's no load here"),
+    ("time,load_kw\n0,5\n\nend of export\n", "line 4: expected 2 cells"),
+    ("time,load_kw\n0,5\n,\n1,6\n", `line 3: "" isn't a load from 0 to 1000000 kW`),
   )
   expect from_csv(text) fails BadLoads { message: message }
 }
