@@ -103,9 +103,9 @@ that you type by hand is refused too. Pasting several lines needs a terminal tha
     tmp/main hall.json --loads week.txt --table points.csv
 
 `--loads` replaces the plant's week with 168 loads in kW, from midnight on Monday. The file has one
-on each line, or is CSV with a column headed `load_kw`. A file of one column is refused if a line
-before its last load is empty, and the first such line is named. Other empty lines are ignored,
-including all those in a file of several columns.
+on each line, or is CSV with a column headed `load_kw`. A file is refused if a line before its last
+load is empty, even if it has 168 loads, and the first such line is named. Empty lines are ignored
+only after the last load, inside a quoted cell, and above a heading of several columns.
 
 `s` writes the table as CSV to the `--table` file, or to steps.csv, and replaces what was there. It
 never writes to the plant's file, under any name. It can't tell where a name leads until that file

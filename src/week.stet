@@ -81,25 +81,27 @@ pub fn with_typed(take loads: Week, start: HourOfWeek, typed: Str) -> Week {
 const load_heading = "load_kw"
 
 // Reads a load on each line, or CSV with a column headed load_kw. Every row has to be as wide as
-// the first, so that 1,200 is refused and not read as two cells. In one column, an empty line
-// before the last load is a missing reading.
+// the first, so that 1,200 is refused and not read as two cells. An empty line before the last load
+// is a missing reading, unless it's above a heading of several columns.
 pub fn from_csv(text: Str) -> Week {
   var reader = csv.reader(text, ','), loads = List<Load>(), column = 0, width = 1
-  var rows_read = 0, first_empty_line: Int? = none
+  var previous_row = 0, first_empty_line: Int? = none
   while reader.next() catch e { fail BadLoads { message: "{e}" } } {
     row = reader.row
-    rows_read += 1
+    is_first = previous_row == 0
 
     // The reader skips empty lines, but its row number counts them.
-    skipped = reader.row_number - rows_read
+    skipped = reader.row_number - previous_row - 1
+    previous_row = reader.row_number
     if skipped > 0 and first_empty_line is none { first_empty_line = reader.line - skipped }
 
-    if rows_read == 1 and row.find_where(cell => cell.trim() == load_heading) is some(at) {
+    if is_first and row.find_where(cell => cell.trim() == load_heading) is some(at) {
       (column, width) = (at, row.size)
+      if width > 1 { first_empty_line = none }
       continue
     }
 
-    if width == 1 and first_empty_line is some(line) and has_load_left(reader) {
+    if first_empty_line is some(line) and has_load_left(reader, column, width) {
       fail BadLoads { message: "line {line}: there's no load here" }
     }
 
@@ -125,11 +127,11 @@ pub fn from_csv(text: Str) -> Week {
   loads
 }
 
-// Returns true if the reader's row, or a later one, is a load by itself.
-fn has_load_left(reader: csv.Reader) -> Bool {
+// Returns true if the reader's row, or a later one, has that width and a load in that column.
+fn has_load_left(reader: csv.Reader, column: Int, width: Int) -> Bool {
   var ahead = copy reader
   loop {
-    if ahead.row is [cell] and read_load(cell) is not none { return true }
+    if ahead.row.size == width and read_load(ahead.row[column]) is not none { return true }
     if not (ahead.next() catch _ { false }) { return false }
   }
 }
