@@ -1,6 +1,7 @@
 // A Session runs the view with no terminal.
+import ./chiller { Chiller }
 import ./example
-import ./helpers { typed_hall }
+import ./helpers { sloped, typed_hall }
 import ./ladder { Points }
 import ./plant { Plant }
 
@@ -408,6 +409,61 @@ test "the Loads page lists every band, and nothing else" {
   ]
   lines = rig.press("2").lines()
   for i, band in listed { expect shows(lines[6 + i], "│ {band} │".replace("  ", " ")) }
+}
+
+// Each machine starts in a stage of its own, and there's an extra stage of the last one alone.
+fn plant_with_last_alone(chillers: [Chiller], load: week.Load = 0) -> Plant {
+  var plant = Plant {}
+  for machine in chillers { plant.lineup.add(machine) }
+  ticks = List.filled_by(chillers.size, row => row == chillers.size - 1)
+  plant.lineup.set_extra(none, ticks) catch _ { panic("it was refused") }
+  plant.loads.fill(load)
+  plant
+}
+
+fn wasteful_lines(plant: Plant) -> List<Text> {
+  var rig = Rig(plant, size: (80, 40))
+  listed_lines(rig.press("2")).filter(line => line.contains("$"))
+}
+
+// The plant steps up to stage 2 in the first hour, and stays there, inside the deadband.
+fn deadband_plant(second: Chiller) -> Plant {
+  var plant = plant_with_last_alone(
+    [sloped("A", 100, 1000, 22, 220), second, sloped("C", 100, 3000, 20, 600)],
+    850,
+  )
+  plant.loads[0] = 1500
+  plant
+}
+
+test "inside a deadband, a band names the wasteful stage that draws most" {
+  plant = deadband_plant(sloped("B", 100, 1000, 200, 400))
+  expect plant.study().totals is Totals { kwh: 61_585, hours_wasteful: 168, .. }
+  expect wasteful_lines(plant) == [
+    "100–799 0 $ Stage 1 draws 9.0 kW more than stage 3, at 449",
+    "800–1,800 168 $ Stage 2 draws 209.4 kW more than stage 3, at 1,500",
+    "2,400–3,000 0 $ Stage 4 draws 201.4 kW more than stage 3, at 2,700",
+  ]
+}
+
+test "of two wasteful stages that draw the same, a band names the lower" {
+  expect wasteful_lines(deadband_plant(sloped("B", 100, 1000, 22, 220))) == [
+    "100–900 167 $ Stage 1 draws 17.0 kW more than stage 3, at 850",
+    "901–1,800 1 $ Stage 2 draws 30.0 kW more than stage 3, at 1,500",
+  ]
+}
+
+test "a band's kW is for the week's worst load in it, or for its middle if it has no hour" {
+  bent = helpers.curved("A", [(100, 30), (1500, 330), (2700, 900), (3000, 1050)])
+  expect wasteful_lines(plant_with_last_alone([bent, sloped("B", 100, 4000, 20, 800)], 2600)) == [
+    "100–2,700 168 $ Stage 1 draws 332.5 kW more than stage 2, at 2,600",
+    "3,528–4,000 0 $ Stage 3 draws 63.0 kW more than stage 2, at 3,764",
+  ]
+
+  expect wasteful_lines(example.hall()) == [
+    "1,766–1,800 1 $ Stage 2 draws 15.8 kW more than stage 3, at 1,780",
+    "2,800–3,500 21 $ Stage 4 draws 78.3 kW more than stage 3, at 2,828",
+  ]
 }
 
 test "the calendar has each hour's spare, stage and mark" {
