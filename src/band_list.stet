@@ -18,7 +18,10 @@ fn loads_page(edit app: App, rows: Size) {
       match column {
         0 => ui.label(kw_range(band.first, band.last), align: :right)
         1 => ui.label("{app.study.hours.count(hour => band.has(hour.load))}", align: :right)
-        else => ui.label("{mark.symbol} {explain(app.study.ladder, band)}", style: mark.style())
+        else => ui.label(
+          "{mark.symbol} {explain(app.study.ladder, band, app.plant.loads)}",
+          style: mark.style(),
+        )
       }
     })
   })
@@ -28,13 +31,12 @@ fn loads_page(edit app: App, rows: Size) {
   }
 }
 
-fn explain(ladder: Ladder, band: Band) -> Text {
+fn explain(ladder: Ladder, band: Band, hourly: [week.Load]) -> Text {
   match band.verdict {
     :steady => "Steady"
     :wasteful(running, better) => {
-      middle = (band.first + band.last) / 2
-      excess = ladder.stages[running].power_at(middle) - ladder.stages[better].power_at(middle)
-      "Stage {running} draws about {kw_text(excess)} kW more than stage {better}"
+      waste = survey.waste_in(ladder, band, hourly)
+      "Stage {running} draws about {kw_text(waste.watts)} kW more than stage {better}"
     }
     // Only a falling load is trapped at or below the stage's step-up point.
     :trapped(running) if running > 1 and band.last <= ladder.step(running - 1).up => {

@@ -33,6 +33,21 @@ pub fn Plant.study(self) -> Study {
     }
   }
 
+  // **Not understated.** No stage that could hold an hour's load would save more than the hour's
+  // band says, give or take 0.1 kW.
+  claim every hour in result.hours {
+    every band in result.bands {
+      if band.verdict is :wasteful(_, _) and band.has(hour.load) {
+        every other in result.ladder.stages {
+          if other.can_hold(hour.load) {
+            result.ladder.stages[hour.stage].power_at(hour.load) - other.power_at(hour.load)
+              <= survey.waste_in(result.ladder, band, @loads).watts + 100
+          }
+        }
+      }
+    }
+  }
+
   // **Spare.** Going by the machines as they were entered, an hour has a spare only if the rest can
   // carry its load when any one fails.
   claim every at, hour in result.hours {

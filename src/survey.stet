@@ -125,6 +125,15 @@ pub fn judge(ladder: Ladder, load: Size) -> Verdict {
   :steady
 }
 
+// How many more watts a wasteful band's stage draws than the better one, at that load.
+pub data Waste { load: Size, watts: Int }
+
+pub fn waste_in(ladder: Ladder, band: Band, _hourly: [Load]) -> Waste {
+  :wasteful(running, better) = band.verdict else panic("the band is wasteful")
+  load = (band.first + band.last) / 2
+  Waste { load, watts: ladder.stages[running].power_at(load) - ladder.stages[better].power_at(load) }
+}
+
 // Returns true if the bands follow one another from 1 kW to `limit`, and none is empty.
 pub spec fn covers(found: [Band], limit: Int) -> Bool {
   reach(found) == limit and every i, band in found {

@@ -466,6 +466,28 @@ test "a band's kW is for the week's worst load in it, or for its middle if it ha
   ]
 }
 
+test "no hour wastes more than its band's line says, apart from rounding and 0.1 kW" (
+  sketches: [helpers.Sketch; 4],
+  masks: [u8; 8],
+  tuning: ladder.Tuning,
+  drawn: [helpers.SketchedLoad; 24],
+) {
+  built = helpers.swapping_ladder(sketches, masks, tuning)
+  loads = drawn.map(load => week.Load(load))
+  hours = replay.replay(built, loads)
+  for band in survey.bands(built, loads) {
+    if band.verdict is not :wasteful(_, _) { continue }
+    figures =
+      explain(built, band, loads).replace(",", "").words().filter_map(word => word.to_float())
+    watts = (figures[1] * 1000.0).round().to_int() else panic("it's a small number")
+    for hour in hours.filter(each => band.has(each.load)) {
+      holding = built.stages.filter(stage => stage.can_hold(hour.load))
+      least = holding.map(stage => stage.power_at(hour.load)).min() else panic("its own holds it")
+      expect hour.watt_hours() - least <= watts + 50 + 100
+    }
+  }
+}
+
 test "the calendar has each hour's spare, stage and mark" {
   var rig = Rig(mixed_plant())
   screen = rig.press("4")
@@ -753,7 +775,7 @@ test "what's said of a gap or a trap is true of every load in it" (
   built = helpers.swapping_ladder(sketches, masks, tuning)
   for band in survey.bands(built, []) {
     if band.verdict is not :gap | :trapped(_) { continue }
-    said = explain(built, band)
+    said = explain(built, band, [])
     numbers = said.replace(",", "").words().filter_map(word => word.to_int())
     named = numbers[numbers.size - 1]
     for load in band.first..=band.last {
@@ -775,7 +797,7 @@ test "what's said of a gap or a trap is still true, whatever points are typed" (
   built = helpers.with_typed(helpers.swapping_ladder(sketches, masks, tuning), typings)
   for band in survey.bands(built, []) {
     if band.verdict is not :gap | :trapped(_) { continue }
-    said = explain(built, band)
+    said = explain(built, band, [])
     numbers = said.replace(",", "").words().filter_map(word => word.to_int())
     for load in band.first..=band.last {
       expect built.stages.any(stage => stage.can_hold(load)) == said.starts_with("Stage")
