@@ -28,6 +28,8 @@ None.
 15. The replay, the marks and the saved table all use the same step points.
 16. A point that I typed is never changed, dropped or left unused without my being told.
 17. A stage that the plant always passes straight through earns no mark or warning, in any plant.
+18. No hour in a wasteful band wastes more than the kW that the band gives, apart from rounding and
+    the 0.1 kW within which stages tie.
 
 ## Other rules that a user would notice
 - Outputs and loads are whole kW, and power has one decimal place. None may be above 1,000,000, and
@@ -64,7 +66,12 @@ None.
   point, through as many stages in an hour as it needs. Stage 1 runs at any load above 0.
 - Steps are taken in order, even where a step's points lie below those of the one before it. The
   plant may then pass straight through a stage, which starts nothing.
-- Inside a deadband, a load is marked by the worse of the stages that the plant could be in.
+- Inside a deadband, a load is marked by the worst of the stages that the plant could be in. Of the
+  wasteful ones, a band names the one that draws most. Any within 0.1 kW of that ties with it, and a
+  tie goes to the lowest stage.
+- A wasteful band's kW is for the week's load in it at which the named stage's excess is greatest,
+  to the watt, and the lowest load on a tie. If no hour falls in the band, it's for the middle load,
+  rounded down. The line ends with that load.
 - A stage that can't turn down to the load cycles: all its machines run at their lowest output for
   just enough of the hour, and each counts one start. A real plant may start more often than that.
 - An idle machine isn't a spare. Only the stage's running machines count.

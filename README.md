@@ -187,7 +187,11 @@ makes just that change, to the row that you chose, is only tested.
   load in a steady or wasteful band makes it cycle.
 - An hour that's neither cycling nor short is wasteful exactly when its stage draws over 5% more
   than another that could hold the load. A wasteful hour never lies in a band that's marked steady.
-  Which stage a wasteful band names, and the kW that it gives, aren't proved to be the worst.
+- No hour in a wasteful band wastes over 0.1 kW more than the band's figure, before that's rounded.
+  The figure is the named stage's excess at the week's worst load in the band, or at its middle if
+  it has no hour.
+- At each of the week's loads, a wasteful band names the lowest wasteful stage that the plant could
+  be in and that's within 0.1 kW of drawing most.
 
 **Entering loads and saving the table**
 
@@ -200,8 +204,9 @@ These two start from an entry's cells, and from what the file system says of the
   That `s` writes the table whenever it safely can is only tested.
 
 ## What's only tested
-- Which loads are marked wasteful, apart from the week's own. That's compared with trying every load
-  on plants of up to 2,000 kW. On a larger one they're sampled, as NOTES.md says.
+- Which loads are marked wasteful, and with which stage, apart from the week's own. That's compared
+  with trying every load on plants of up to 2,000 kW. On a larger one they're sampled, as NOTES.md
+  says.
 - That the program finds every stage which the plant always passes through. Missing one would give
   a needless mark or warning.
 - That every edit looks for typed points whose step has gone, and that the line about unused points

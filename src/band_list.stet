@@ -2,7 +2,7 @@
 part of view
 
 const band_columns = [
-  ui.TableColumn { title: "Load, kW", width: :fixed(15), align: :right },
+  ui.TableColumn { title: "Load, kW", width: :fit, align: :right },
   ui.TableColumn { title: "Hours", width: :fixed(5), align: :right },
   ui.TableColumn { title: "Verdict" },
 ]
@@ -18,10 +18,10 @@ fn loads_page(edit app: App, rows: Size) {
       match column {
         0 => ui.label(kw_range(band.first, band.last), align: :right)
         1 => ui.label("{app.study.hours.count(hour => band.has(hour.load))}", align: :right)
-        else => ui.label(
-          "{mark.symbol} {explain(app.study.ladder, band, app.plant.loads)}",
-          style: mark.style(),
-        )
+        else => {
+          explanation = explain(app.study.ladder, band, app.plant.loads)
+          ui.text("{mark.symbol} {explanation}", style: mark.style())
+        }
       }
     })
   })
@@ -36,7 +36,8 @@ fn explain(ladder: Ladder, band: Band, hourly: [week.Load]) -> Text {
     :steady => "Steady"
     :wasteful(running, better) => {
       waste = survey.waste_in(ladder, band, hourly)
-      "Stage {running} draws about {kw_text(waste.watts)} kW more than stage {better}"
+      excess = kw_text(waste.watts)
+      "Stage {running} draws {excess} kW more than stage {better}, at {waste.load.with_commas()}"
     }
     // Only a falling load is trapped at or below the stage's step-up point.
     :trapped(running) if running > 1 and band.last <= ladder.step(running - 1).up => {

@@ -38,11 +38,8 @@ pub fn Plant.study(self) -> Study {
   claim every hour in result.hours {
     every band in result.bands {
       if band.verdict is :wasteful(_, _) and band.has(hour.load) {
-        every other in result.ladder.stages {
-          if other.can_hold(hour.load) {
-            result.ladder.stages[hour.stage].power_at(hour.load) - other.power_at(hour.load)
-              <= survey.waste_in(result.ladder, band, @loads).watts + 100
-          }
+        if survey.waste_in(result.ladder, band, @loads) returns waste {
+          survey.saves_at_most(result.ladder, hour.stage, hour.load, waste.watts + 100)
         }
       }
     }
@@ -67,6 +64,7 @@ pub fn Plant.study(self) -> Study {
   proof spares_are_real(@lineup, ladder, @loads, hours)
   bands = survey.bands(ladder, @loads)
   proof waste_is_marked(ladder, @loads, hours, bands)
+  proof waste_is_bounded(ladder, @loads, hours, bands)
   Study { ladder, bands, hours, totals: replay.totals(hours) }
 }
 
@@ -106,6 +104,26 @@ proof fn waste_is_marked(ladder: Ladder, loads: Week, hours: [Hour], bands: [Ban
       survey.waste_is_not_steady(ladder, bands, loads, hour.stage, hour.load, better)
     }
   }
+}
+
+proof fn waste_is_bounded(ladder: Ladder, loads: Week, hours: [Hour], bands: [Band]) {
+  require hours == replay.replay(ladder, loads), bands == survey.bands(ladder, loads)
+
+  claim every hour in hours {
+    every band in bands {
+      if band.verdict is :wasteful(_, _) and band.has(hour.load) {
+        if survey.waste_in(ladder, band, loads) returns waste {
+          survey.saves_at_most(ladder, hour.stage, hour.load, waste.watts + 100)
+        }
+      }
+    }
+  } by {
+    if band.verdict is :wasteful(_, _) and band.has(hour.load) {
+      survey.waste_is_not_understated(ladder, band, loads, hour.stage, hour.load)
+    }
+  }
+
+  prove every hour in hours { loads.has(hour.load) }
 }
 
 // The extra stages are oldest first. They and the typed steps are left out if there are none, so

@@ -7,6 +7,9 @@ import ./week { Load }
 // A stage is wasteful if it draws more than this much above another that could hold the load.
 pub const waste_percent = 5
 
+// Wasteful stages tie if they draw no more than this many watts apart.
+const tie_watts = 100
+
 // How many loads, evenly spaced over the ladder's capacity, are tried in the search for waste.
 const sample_count = 2000
 
@@ -98,13 +101,10 @@ pub fn judge(ladder: Ladder, load: Size) -> Verdict {
     running < ladder.stages.size
       and ladder.can_be_in(running, load)
       and better_stage(ladder, running, load) == some(better)
+      and is_worst(ladder, running, load)
   }
 
-  claim if result is :steady {
-    every number in 0..ladder.stages.size {
-      if ladder.can_be_in(number, load) { better_stage(ladder, number, load) is none }
-    }
-  }
+  claim if result is :steady { is_never_wasteful(ladder, load) }
 
   // This is the form in which the bands pass it on.
   claim is_true_of(ladder, result, load)
@@ -116,9 +116,98 @@ pub fn judge(ladder: Ladder, load: Size) -> Verdict {
     if ladder.can_be_in(number, load) and not stage.can_hold(load) { return :trapped(number) }
   }
 
-  for number in 0..ladder.stages.size {
-    if ladder.can_be_in(number, load) and better_stage(ladder, number, load) is some(better) {
-      return :wasteful(number, better)
+  judge_waste(ladder, load)
+}
+
+// Returns true if no stage that the plant could be in draws over 5% more than one that holds the
+// load.
+spec fn is_never_wasteful(ladder: Ladder, load: Size) -> Bool {
+  every number, stage in ladder.stages {
+    every other in ladder.stages {
+      if ladder.can_be_in(number, load) and other.can_hold(load) {
+        stage.power_at(load) * 100 <= other.power_at(load) * 105
+      }
+    }
+  }
+}
+
+// Returns true if no stage that the plant could be in draws over 0.1 kW more than this one.
+spec fn ties_for_most(ladder: Ladder, running: Size, load: Size) -> Bool {
+  every number, stage in ladder.stages {
+    if ladder.can_be_in(number, load) {
+      stage.power_at(load) <= ladder.stages[running].power_at(load) + 100
+    }
+  }
+}
+
+// Returns true if it ties for drawing most, and no lower wasteful stage does.
+spec fn is_worst(ladder: Ladder, running: Size, load: Size) -> Bool {
+  ties_for_most(ladder, running, load) and every lower in 0..running {
+    if ladder.can_be_in(lower, load) and ties_for_most(ladder, lower, load) {
+      better_stage(ladder, lower, load) is none
+    }
+  }
+}
+
+// Returns the worst of the wasteful stages that the plant could be in, if there are any.
+fn judge_waste(ladder: Ladder, load: Size) -> Verdict {
+  proved require every number, stage in ladder.stages {
+    if ladder.can_be_in(number, load) { stage.can_hold(load) }
+  }
+
+  claim if result is :wasteful(running, better) {
+    running < ladder.stages.size
+      and ladder.can_be_in(running, load)
+      and better_stage(ladder, running, load) == some(better)
+      and is_worst(ladder, running, load)
+  } else {
+    result is :steady and is_never_wasteful(ladder, load)
+  }
+
+  var drawn = List<Int?>(), most = 0
+  spec var heaviest = -1
+  for number, stage in ladder.stages {
+    invariant drawn.size == number and every done in 0..number {
+      if ladder.can_be_in(done, load) {
+        drawn[done] == some(ladder.stages[done].power_at(load))
+          and ladder.stages[done].power_at(load) <= most
+          and heaviest >= 0
+      } else {
+        drawn[done] is none
+      }
+    }
+
+    invariant if heaviest < 0 {
+      most == 0
+    } else {
+      heaviest < number and drawn[heaviest] == some(most)
+    }
+
+    watts = if ladder.can_be_in(number, load) { some(stage.power_at(load)) } else { none }
+    if watts is some(found) and found >= most {
+      most = found
+      spec heaviest = number
+    }
+
+    drawn.push(watts)
+  }
+
+  for number, watts in drawn {
+    invariant every lower in 0..number {
+      if drawn[lower] is some(found) and most - found <= tie_watts {
+        better_stage(ladder, lower, load) is none
+      }
+    }
+
+    // If the stage that draws most isn't wasteful, none is.
+    invariant if 0 <= heaviest < number {
+      every other in ladder.stages {
+        if other.can_hold(load) { most * 100 <= other.power_at(load) * 105 }
+      }
+    }
+
+    if watts is some(found) and most - found <= tie_watts {
+      if better_stage(ladder, number, load) is some(better) { return :wasteful(number, better) }
     }
   }
 
@@ -128,10 +217,46 @@ pub fn judge(ladder: Ladder, load: Size) -> Verdict {
 // How many more watts a wasteful band's stage draws than the better one, at that load.
 pub data Waste { load: Size, watts: Int }
 
-pub fn waste_in(ladder: Ladder, band: Band, _hourly: [Load]) -> Waste {
+// Goes by the worst of `hourly` that's in the band, or by the band's middle if none is.
+pub fn waste_in(ladder: Ladder, band: Band, hourly: [Load]) -> Waste {
+  claim if band.verdict is :wasteful(running, better) {
+    result.watts
+        == ladder.stages[running].power_at(result.load)
+          - ladder.stages[better].power_at(result.load)
+      and every load in hourly {
+        if band.has(load) {
+          excess = ladder.stages[running].power_at(load) - ladder.stages[better].power_at(load)
+          excess < result.watts or (excess == result.watts and result.load <= load)
+        }
+      }
+  }
+
+  claim if hourly.any(load => band.has(load)) {
+    band.has(result.load) and hourly.any(load => load == result.load)
+  } else {
+    result.load == (band.first + band.last) / 2
+  }
+
   :wasteful(running, better) = band.verdict else panic("the band is wasteful")
-  load = (band.first + band.last) / 2
-  Waste { load, watts: ladder.stages[running].power_at(load) - ladder.stages[better].power_at(load) }
+  met = hourly.filter(load => band.has(load))
+  worst = met.min_by(load => (-waste_at(ladder, running, better, load).watts, load))
+  waste_at(ladder, running, better, worst else (band.first + band.last) / 2)
+}
+
+fn waste_at(ladder: Ladder, running: Size, better: Size, load: Size) -> Waste {
+  Waste {
+    load,
+    watts: ladder.stages[running].power_at(load) - ladder.stages[better].power_at(load),
+  }
+}
+
+// Returns true if no stage that holds the load draws over that many watts less than this one.
+pub spec fn saves_at_most(ladder: Ladder, running: Size, load: Size, watts: Int) -> Bool {
+  every other in ladder.stages {
+    if other.can_hold(load) {
+      ladder.stages[running].power_at(load) - other.power_at(load) <= watts
+    }
+  }
 }
 
 // Returns true if the bands follow one another from 1 kW to `limit`, and none is empty.

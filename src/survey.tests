@@ -1,3 +1,4 @@
+import ./chiller { Power }
 import ./helpers { Sketch, ladder_of, ladder_with, plain, sketched_ladder, sloped, swapping_ladder }
 import ./ladder { Tuning }
 
@@ -53,6 +54,32 @@ test "waste begins above five percent" {
 test "staying in a stage is wasteful if the next one would draw less" {
   ladder = ladder_of([sloped("A", 100, 1000, 10, 400), sloped("B", 100, 1000, 10, 100)])
   expect judge(ladder, 700) == :wasteful(1, 2)
+}
+
+test "wasteful stages tie if they're within 0.1 kW of the one that draws most" {
+  // At 850 kW the plant could be in stage 1, which draws 300 kW, or 2, which adds B's.
+  (added, named) = each((Power(0.1), 1), (Power(0.2), 2))
+  chillers = [
+    sloped("A", 100, 1000, 300, 300),
+    sloped("B", 1, 900, added, added),
+    plain("C", 100, 3000),
+  ]
+  expect judge(ladder_with(chillers, [[0], [0, 1], [2]]), 850) == :wasteful(named, 3)
+}
+
+test "a stage that isn't wasteful isn't named, though it ties with one that is" {
+  chillers = [
+    sloped("A", 100, 1000, 105, 105),
+    sloped("B", 1, 900, 0.1, 0.1),
+    sloped("C", 1, 3000, 100, 100),
+  ]
+  expect judge(ladder_with(chillers, [[0], [0, 1], [2]]), 850) == :wasteful(2, 3)
+}
+
+test "of the week's loads that waste the same, a band gives the lowest" {
+  ladder = ladder_of([sloped("A", 100, 1000, 100, 100), sloped("B", 100, 1000, 30, 30)])
+  band = Band { first: 800, last: 1000, verdict: :wasteful(2, 1) }
+  expect waste_in(ladder, band, [950, 799, 810, 1001, 990]) == Waste { load: 810, watts: 30_000 }
 }
 
 test "a gap of one kW is found in a huge plant" {

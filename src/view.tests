@@ -402,7 +402,7 @@ test "the Loads page lists every band, and nothing else" {
     "450–500 1 ~ Stage 2 cycles before it steps down",
     "501–569 4 x Too much for stage 1, too little for stage 2",
     "570–2,799 130 = Steady",
-    "2,800–3,500 21 $ Stage 4 draws about 55.5 kW more than stage 3",
+    "2,800–3,500 21 $ Stage 4 draws 78.3 kW more than stage 3, at 2,828",
     "3,501–4,900 4 = Steady",
     "4,901–5,000 3 ! More than all the machines in service can give",
     "",
@@ -461,9 +461,21 @@ test "a band's kW is for the week's worst load in it, or for its middle if it ha
   ]
 
   expect wasteful_lines(example.hall()) == [
-    "1,766–1,800 1 $ Stage 2 draws 15.8 kW more than stage 3, at 1,780",
+    "1,766–1,800 2 $ Stage 2 draws 15.8 kW more than stage 3, at 1,780",
     "2,800–3,500 21 $ Stage 4 draws 78.3 kW more than stage 3, at 2,828",
   ]
+}
+
+test "a band's line can be read whole at 80 by 24, however large its figures" {
+  var plant = Plant {}
+  for name in ["A", "B", "C"] {
+    plant.lineup.add(sloped(name, 1, 1_000_000, 900_000, 900_000))
+  }
+
+  var rig = Rig(plant)
+  _ = rig.press("2\x1b[F")
+  said = "1,600,000–2,000,000 0 $ Stage 3 draws 900,000.0 kW more than stage 2, at 1,800,000"
+  expect listed_lines(rig.press(up)).join(" ").contains(said)
 }
 
 test "no hour wastes more than its band's line says, apart from rounding and 0.1 kW" (
@@ -476,7 +488,7 @@ test "no hour wastes more than its band's line says, apart from rounding and 0.1
   loads = drawn.map(load => week.Load(load))
   hours = replay.replay(built, loads)
   for band in survey.bands(built, loads) {
-    if band.verdict is not :wasteful(_, _) { continue }
+    :wasteful(running, better) = band.verdict else continue
     figures =
       explain(built, band, loads).replace(",", "").words().filter_map(word => word.to_float())
     watts = (figures[1] * 1000.0).round().to_int() else panic("it's a small number")
@@ -485,6 +497,12 @@ test "no hour wastes more than its band's line says, apart from rounding and 0.1
       least = holding.map(stage => stage.power_at(hour.load)).min() else panic("its own holds it")
       expect hour.watt_hours() - least <= watts + 50 + 100
     }
+
+    // Nor is it overstated, since the kW is that of the load that the line gives.
+    load = figures[3].to_int() else panic("it's a small number")
+    excess = built.stages[running].power_at(load) - built.stages[better].power_at(load)
+    expect band.has(load) and (excess - watts).abs() <= 50
+    expect loads.has(load) or not loads.any(each => band.has(each))
   }
 }
 
@@ -552,7 +570,7 @@ fn hall_with(names: [Str]) -> Plant {
 fn listed_lines(screen: Str) -> List<Text> {
   inside = screen.lines()[6..].split_where(line => not line.starts_with("│"))[0]
   inside
-    .map(line => line.replace("│", "").words().list().join(" "))
+    .map(line => line.replace("│", "").replace("┃", "").words().list().join(" "))
     .filter(line => not line.is_empty())
 }
 

@@ -53,6 +53,23 @@ pub proof fn waste_is_not_steady(
   }
 }
 
+pub proof fn waste_is_not_understated(
+  ladder: Ladder,
+  band: Band,
+  hourly: [Load],
+  number: Size,
+  load: Load,
+) {
+  require hourly.has(load), is_exact_at(ladder, band, hourly), band.has(load)
+  require band.verdict is :wasteful(_, _), number <= ladder.top(), ladder.can_be_in(number, load)
+
+  claim if waste_in(ladder, band, hourly) returns waste {
+    saves_at_most(ladder, number, load, waste.watts + 100)
+  }
+
+  prove is_judged(ladder, load, band.verdict)
+}
+
 spec fn has_every_edge(edges: [Int], ladder: Ladder) -> Bool {
   every number, stage in ladder.stages {
     edges.has(stage.lowest - 1)
