@@ -858,6 +858,46 @@ test "the message about forgotten points outlasts other edits, and the undoing o
   expect not shows(rig.press("u"), "forgotten")
 }
 
+const told_of_one = "1 typed point was forgotten, since the ladder no longer has its step."
+
+// Page 5's form is as tall as it gets, and 800 is typed as the first step-up point.
+fn plant_of_fourteen() -> Plant {
+  var plant = Plant {}
+  for i in 0..14 {
+    readings = sloped("Any", 100, 1100, 20, 220).readings
+    plant.lineup.add(Chiller { name: "CH-{i}", lowest: 100, highest: 1000 + 7 * i, readings })
+  }
+
+  plant.loads.fill(1000)
+  plant.lineup.set_points(plant.lineup.sides_of(plant.study().ladder, 1), Points { up: 800 })
+  plant
+}
+
+const glance = 50ms
+
+// Lets that long pass, and returns for how much of it the whole message was on the screen.
+fn Rig.watch(edit self, message: Str, time: Duration) -> Duration {
+  var readable = 0s
+  for _ in 0..time.ms() / glance.ms() {
+    // The message may be wrapped anywhere.
+    if @press("").words().list().join("").contains(message.replace(" ", "")) { readable += glance }
+    @session.advance(glance)
+  }
+
+  readable
+}
+
+test "a form that covers the message about forgotten points doesn't use up its time" {
+  var rig = Rig(plant_of_fourteen(), size: (80, 20))
+  _ = rig.press("5a{down} \ra")
+  beside = rig.watch(told_of_one, 5s)
+  expect beside >= 4s or rig.app.forgotten_message() is not none
+
+  _ = rig.press(escape)
+  expect 4s <= beside + rig.watch(told_of_one, 6s) <= 4500ms
+  expect rig.app.forgotten_message() is none
+}
+
 test "deleting a machine tells of both its extra stages and its typed points" {
   var rig = Rig(typed_hall(3, Points { up: 2000 }))
   screen = rig.press("{adding(2)}1{down}{down}d")

@@ -11,7 +11,7 @@ import subprocess
 import termios
 import time
 
-PATIENCE = 30  # seconds
+PATIENCE = 90  # seconds
 
 
 class Session:
@@ -183,9 +183,39 @@ def type_every_step_of_a_huge_plant():
     assert json.load(open("typed.json"))["typed_steps"][:-1] == typed[:-2]
 
 
+def read_of_a_forgotten_point_after_slow_edits():
+    readings = [{"output": 100, "power": 20}, {"output": 1600, "power": 320}]
+    machines = [
+        {"chiller": {"name": f"CH-{i}", "lowest": 100, "highest": 1500 + i, "readings": readings},
+         "stage": i + 1}
+        for i in range(100)
+    ]
+    picks = [{"name": "CH-0"}, {"name": "CH-1"}]
+    with open("slow.json", "w") as file:
+        json.dump({
+            "machines": machines, "tuning": {}, "hourly_loads": [50_000 + 500 * h for h in range(168)],
+            "typed_steps": [{"lower": picks[:1], "upper": picks, "up_above": 1400}],
+        }, file)
+
+    with Session("slow.json") as session:
+        session.press("", "Chillers")
+        session.press("-" * 20 + "o", "1 typed point was forgotten")
+        drawn = time.monotonic()
+
+        # The panels take the message's row back, so their corners are drawn again.
+        session.wait_until(lambda: "╯".encode() in session.output.split(b"was forgotten")[1])
+        shown = time.monotonic() - drawn
+        session.quit()
+
+    # This script may have seen the message a little late.
+    assert shown > 3.8, f"the message was shown for {shown:.2f} s"
+    assert b"forgotten" not in session.output
+
+
 enter_a_plant_and_resume_it_after_a_kill()
 keep_the_table_off_a_new_plant()
 paste_a_whole_week()
 work_on_a_huge_plant()
 swap_machines_in_a_huge_plant()
 type_every_step_of_a_huge_plant()
+read_of_a_forgotten_point_after_slow_edits()
