@@ -873,14 +873,18 @@ fn plant_of_fourteen() -> Plant {
   plant
 }
 
-const glance = 50ms
+// The message may be wrapped anywhere.
+fn shows_whole(screen: Str, message: Str) -> Bool {
+  screen.words().list().join("").contains(message.replace(" ", ""))
+}
+
+const glance = 100ms
 
 // Lets that long pass, and returns for how much of it the whole message was on the screen.
 fn Rig.watch(edit self, message: Str, time: Duration) -> Duration {
   var readable = 0s
   for _ in 0..time.ms() / glance.ms() {
-    // The message may be wrapped anywhere.
-    if @press("").words().list().join("").contains(message.replace(" ", "")) { readable += glance }
+    if shows_whole(@press(""), message) { readable += glance }
     @session.advance(glance)
   }
 
@@ -896,6 +900,54 @@ test "a form that covers the message about forgotten points doesn't use up its t
   _ = rig.press(escape)
   expect 4s <= beside + rig.watch(told_of_one, 6s) <= 4500ms
   expect rig.app.forgotten_message() is none
+}
+
+// A key may take a while to work through, and the screen isn't drawn until it's done.
+type Happening = wait(u8) | resize(u8, u8) | key(u8, is_slow: Bool)
+
+const told_of_extra = "1 extra stage went with that machine."
+
+test "whatever happens meanwhile, a message goes once it could be read for 4 s, and no sooner" (
+  is_about_points: Bool,
+  is_edit_slow: Bool,
+  happenings: [Happening; 6],
+) {
+  set_time_limit(120s)
+  (plant, edit_keys, message) = if is_about_points {
+    (typed_hall(1, Points { down: 480 }), "o", told_of_one)
+  } else {
+    (hall_with(["Pony"]), "d", told_of_extra)
+  }
+
+  var rig = Rig(plant), readable = 0s
+  _ = rig.press(edit_keys)
+  if is_edit_slow { rig.session.advance(9s) }
+  for happening in happenings {
+    match happening {
+      :wait(tenths) => readable += rig.watch(message, 100ms * (tenths % 40))
+      :resize(columns, rows) => rig.session.resize((columns % 90, rows % 14))
+      :key(choice, is_slow) => {
+        was_shown = shows_whole(rig.press(""), message)
+        _ = rig.press(["1a", "4e", "5a", "2", escape, escape][choice % 6])
+        if is_slow { rig.session.advance(5s) }
+        if is_slow and was_shown { readable += 5s }
+      }
+    }
+
+    expect readable >= 4s or rig.app.forgotten_message() is not none or rig.app.notice is not none
+  }
+
+  rig.session.resize((80, 24))
+  _ = rig.press(escape)
+  expect readable + rig.watch(message, 4500ms) >= 4s and not shows_whole(rig.press(""), message)
+}
+
+test "the message starts its time again if another point is forgotten, even in the same words" {
+  var rig = Rig(typed_hall(1, Points { down: 480 }))
+  _ = rig.press("o")
+  expect rig.watch(told_of_one, 3s) == 3s
+  _ = rig.press("u{down}o")
+  expect rig.watch(told_of_one, 5s) >= 4s
 }
 
 test "deleting a machine tells of both its extra stages and its typed points" {
