@@ -26,7 +26,7 @@ None.
 14. From stage 1, starting and stopping what the table says gives just the machines that the replay
     runs.
 15. The replay, the marks and the saved table all use the same step points.
-16. A point that I typed is never changed, dropped or left unused without my being told.
+16. A point that I typed is never changed, dropped or left unused without a message that I can read.
 17. A stage that the plant always passes straight through earns no mark or warning, in any plant.
 18. No hour in a wasteful band wastes more than the kW that the band gives, apart from rounding and
     the 0.1 kW within which stages tie.
@@ -58,6 +58,8 @@ None.
 - Typed points belong to the step from one set of machines up to another, whatever their names,
   figures or stage numbers. Once the ladder has no such step they're forgotten, and only undo brings
   them back. Two neighboring stages that change places make a new step.
+- A message at the foot of the screen stays for 4 seconds in which it can be read. They start when
+  it's drawn, and don't count while any form is open, or the screen is too small for all of it.
 - The message about forgotten points stays for its full time whatever is edited next, unless undo
   brings them back. If the program ends before then, the message is printed.
 - The plant's file gives a typed step by its two sets of machines. A file is refused if its ladder

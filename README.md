@@ -75,7 +75,7 @@ its own until yours fits again. Every page says so meanwhile, and page 3 shows y
 
 Typed points stay with their two sets of machines through renaming, editing and renumbering. If an
 edit takes that step off the ladder, the screen says that they're forgotten, and `u` brings them
-back.
+back. If you quit before that message has been in view for 4 seconds, it's printed.
 
 ## Keys
 | Page | Keys |
@@ -234,5 +234,6 @@ up to 100 machines and 100 extra stages.
 | survey, replay, step_table | The marks on loads, the week's replay and the table |
 | app, chiller_form, step_form | The state of the interface, and what each action does |
 | view and its parts, chart | The pages and their keys |
+| timed_message | A message that stays until it could be read |
 | main, plant_file | The terminal and the files |
 | proofs/ | Lemmas about the lineup and the survey |

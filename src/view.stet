@@ -12,11 +12,11 @@ import ./chart { Mark }
 import ./stage { Member, Stage }
 import ./step_form { StepForm }
 import ./step_table
+import ./timed_message
 import ./week
 import ./survey { Band }
 import ./replay { Condition, Hour, Totals }
 
-const notice_time = 4s
 const mistake_style = Style { color: :red, bold: true }
 const strong = Style { bold: true }
 const muted = Style { dim: true }
@@ -41,9 +41,9 @@ fn status_lines(edit app: App) {
   if not app.warning.is_empty() { ui.text(app.warning, style: mistake_style) }
   unused_points_line(app)
 
+  has_form = app.dialog is not none
   if app.forgotten_message() is some(forgotten) {
-    ui.text(forgotten, style: mistake_style)
-    if ui.after(forgotten, notice_time) { app.dismiss_forgotten() }
+    if timed_message.show("loss", forgotten, mistake_style, has_form) { app.dismiss_forgotten() }
   }
 
   (message, style) = match app.notice {
@@ -52,10 +52,7 @@ fn status_lines(edit app: App) {
     some(:problem(text)) => (text, mistake_style)
   }
 
-  ui.text(message, style: style)
-
-  // The timer is named after the message, so a new one gets its full time.
-  if ui.after(message, notice_time) { app.notice = none }
+  if timed_message.show("notice", message, style, has_form) { app.notice = none }
 }
 
 // The keys that work on every page are named here, and each page's own are at the bottom.

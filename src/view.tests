@@ -873,12 +873,13 @@ fn plant_of_fourteen() -> Plant {
   plant
 }
 
-// The message may be wrapped anywhere.
+// The message may be wrapped anywhere. If a line below it is cut off, the ellipsis that says so can
+// take the place of its full stop.
 fn shows_whole(screen: Str, message: Str) -> Bool {
-  screen.words().list().join("").contains(message.replace(" ", ""))
+  screen.words().list().join("").contains(message.replace(" ", "").trim_suffix("."))
 }
 
-const glance = 100ms
+const glance = 50ms
 
 // Lets that long pass, and returns for how much of it the whole message was on the screen.
 fn Rig.watch(edit self, message: Str, time: Duration) -> Duration {
@@ -940,6 +941,15 @@ test "whatever happens meanwhile, a message goes once it could be read for 4 s, 
   rig.session.resize((80, 24))
   _ = rig.press(escape)
   expect readable + rig.watch(message, 4500ms) >= 4s and not shows_whole(rig.press(""), message)
+}
+
+test "on a screen of any size, the message's time runs just if all of it is there" {
+  set_time_limit(120s)
+  var rig = Rig(typed_hall(1, Points { down: 480 }))
+  _ = rig.press("o")
+  rig.session.resize((each(0, 1, 9, 23, 35, 68, 69, 70, 80), each(0..9)))
+  was_shown = rig.watch(told_of_one, 4500ms) > 0s
+  expect (rig.app.forgotten_message() is none) == was_shown
 }
 
 test "the message starts its time again if another point is forgotten, even in the same words" {

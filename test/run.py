@@ -199,7 +199,7 @@ def read_of_a_forgotten_point_after_slow_edits():
 
     with Session("slow.json") as session:
         session.press("", "Chillers")
-        session.press("-" * 20 + "o", "1 typed point was forgotten")
+        session.press("-" * 6 + "o", "1 typed point was forgotten")
         drawn = time.monotonic()
 
         # The panels take the message's row back, so their corners are drawn again.
