@@ -1,11 +1,13 @@
 #!/usr/bin/env python3
 """Types into the built program on a pseudo-terminal, and checks the files that it leaves."""
+import contextlib
 import csv
 import fcntl
 import json
 import os
 import pty
 import select
+import shutil
 import struct
 import subprocess
 import termios
@@ -15,12 +17,13 @@ PATIENCE = 90  # seconds
 
 
 class Session:
-    def __init__(self, *arguments):
+    def __init__(self, *arguments, pass_fds=()):
         self.terminal, inner = pty.openpty()
         fcntl.ioctl(inner, termios.TIOCSWINSZ, struct.pack("HHHH", 24, 80, 0, 0))
         self.process = subprocess.Popen(
             [os.environ["PROGRAM"], *arguments],
             stdin=inner, stdout=inner, stderr=inner, env={**os.environ, "TERM": "xterm"},
+            pass_fds=pass_fds,
         )
         os.close(inner)
         self.output = b""
@@ -51,6 +54,9 @@ class Session:
     def quit(self):
         self.press("q")
         self.wait_until(lambda: self.process.poll() is not None)
+        with contextlib.suppress(OSError):  # That comes once the last words have been read.
+            while rest := os.read(self.terminal, 65536):
+                self.output += rest
         assert self.process.returncode == 0, self.output
 
 
@@ -88,6 +94,40 @@ def keep_the_table_off_a_new_plant():
         session.quit()
 
     assert len(json.load(open("new.json"))["machines"]) == 4
+
+
+RISING_LOADS = "".join(f"{load}\n" for load in range(400, 2071, 10))
+
+
+def save_the_example_table(session):
+    if os.path.exists("steps.csv"):
+        os.remove("steps.csv")
+    session.press("xs")
+    session.quit()
+    assert b"chillers:" not in session.output and b"Limits:" not in session.output, session.output
+    assert read_table("steps.csv")[-1] == ["3", "4", "3150", "2800", "Veteran", "", ""]
+
+
+def save_a_table_after_loads_from_a_pipe():
+    """This is what bash does for --loads <(seq 400 10 2070)."""
+    reading, writing = os.pipe()
+    os.write(writing, RISING_LOADS.encode())
+    os.close(writing)
+    with Session("piped.json", "--loads", f"/dev/fd/{reading}", pass_fds=[reading]) as session:
+        os.close(reading)
+        session.press("", "Chillers")
+        save_the_example_table(session)
+
+
+def save_a_table_after_the_folder_of_the_loads_has_gone():
+    for take_away in (shutil.rmtree, lambda folder: os.rename(folder, "v")):
+        os.mkdir("u")
+        with open("u/w", "w") as file:
+            file.write(RISING_LOADS)
+        with Session("moved.json", "--loads", "u/w") as session:
+            session.press("", "Chillers")
+            take_away("u")
+            save_the_example_table(session)
 
 
 def paste_a_whole_week():
@@ -214,6 +254,8 @@ def read_of_a_forgotten_point_after_slow_edits():
 
 enter_a_plant_and_resume_it_after_a_kill()
 keep_the_table_off_a_new_plant()
+save_a_table_after_loads_from_a_pipe()
+save_a_table_after_the_folder_of_the_loads_has_gone()
 paste_a_whole_week()
 work_on_a_huge_plant()
 swap_machines_in_a_huge_plant()
