@@ -75,6 +75,11 @@ fn save_table(options: Options, edit state: State) -> Notice {
       and last io.is_same_file(written, options.plant.path()) returned false
   }
 
+  // Nor is it written over the file that the loads' name leads to.
+  claim before io.save(written, _) {
+    if options.loads is some(source) { last io.is_same_file(written, source.path()) returned false }
+  }
+
   if state.app.study.ladder.top() < 2 {
     return :problem("There's no table until there are two stages.")
   }

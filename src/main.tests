@@ -439,6 +439,58 @@ test "whatever has become of the plant's file, and whatever it's called, it neve
   expect has_logged("The table isn't saved") and not Stdout.out.contains("Saved the step points")
 }
 
+type Fate = kept | deleted | linked_to_steps | folder_renamed | folder_removed | folder_made_a_file
+
+fn Fate.befall_loads(self) {
+  match self {
+    :kept => {}
+    :deleted => io.remove("u/w")
+    :folder_renamed => io.rename("u", "v")
+    :folder_removed => io.remove_tree("u")
+    :linked_to_steps => {
+      io.rename("u/w", "steps.csv")
+      file_details.make_symlink("../steps.csv", "u/w")
+    }
+    :folder_made_a_file => {
+      io.remove_tree("u")
+      io.save("u", "notes")
+    }
+  }
+}
+
+test "whatever has become of the loads, s writes any table that wouldn't replace them" {
+  run_as_written()
+  loads = rising_lines(168).join("")
+  io.make_folders("u")
+  io.save("u/w", loads)
+  io.save("hall.json", example.hall().to_json())
+  io.save("earlier.csv", "earlier")
+  file_details.make_symlink("u/w", "link")
+
+  fate = each(Fate.all)
+  table_name = each("steps.csv", "earlier.csv", "u/w", "link")
+  with_arguments("hall.json --loads {each("u/w", "link")} --table {table_name}")
+  Stdin.after(2s, "sq")
+  tasks.each_index(2, turn => if turn == 0 {
+    expect main() == 0
+  } else {
+    _ = tasks.sleep(1s)
+    fate.befall_loads()
+  })
+
+  has_loads = fate is :kept | :linked_to_steps
+  is_refused = match table_name {
+    "u/w" | "link" => fate is not :deleted  // It leads to the loads, or has no folder.
+    "steps.csv" => fate is :linked_to_steps
+    else => false
+  }
+
+  expect not has_loads or io.read("u/w") == loads
+  expect Log.lines.is_empty() != is_refused
+  expect is_refused
+    or io.read(system.any_path(table_name)) == step_table.to_csv(example.hall().study().ladder)
+}
+
 test "a table of its own is refused only while the plant has no file and can't be saved" {
   run_as_written()
   Fs.files["hall.json"] = example.hall().to_json().into_bytes()
