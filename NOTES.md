@@ -101,7 +101,8 @@ None.
   rescue file.
 - Quitting doesn't check the plant's file again, so it says nothing if something else has
   overwritten or deleted the file since the last save.
-- `s` refuses to write the table over the loads' file.
+- `s` refuses to write the table over the file that the `--loads` name leads to at that moment, or
+  if the system won't say where that is. A name that leads to no file stops nothing.
 - Before it writes a table, `s` saves the plant, and makes its file again if that has gone.
 - If the last `s` wrote no table, the reason is printed again at the end. The exit code doesn't
   change.

@@ -108,8 +108,9 @@ load is empty, even if it has 168 loads, and the first such line is named. Empty
 only after the last load, inside a quoted cell, and above a heading of several columns.
 
 `s` writes the table as CSV to the `--table` file, or to steps.csv, and replaces what was there. It
-never writes to the plant's file, under any name. It can't tell where a name leads until that file
-exists, so it refuses every table while the plant has no file and can't be saved.
+never writes to the plant's file, or to the one that the `--loads` name leads to, under any name. It
+can't tell where a name leads until that file exists, so it refuses every table while the plant has
+no file and can't be saved.
 
 [NOTES.md](NOTES.md) says how the figures are worked out.
 
@@ -195,13 +196,13 @@ makes just that change, to the row that you chose, is only tested.
 
 **Entering loads and saving the table**
 
-These two start from an entry's cells, and from what the file system says of the two names.
+These two start from an entry's cells, and from what the file system says of the names.
 - An entry of loads is accepted exactly when it has a cell, it fits in the week and every cell is a
   load. Each then lands in the hour that its place gives it, and no other hour changes. A refused
   entry leaves the plant as it was.
 - `s` writes the table only after finding that the plant's file exists, and that the table's name
-  leads somewhere else. That doesn't cover another program's changing those files in that instant.
-  That `s` writes the table whenever it safely can is only tested.
+  leads neither there nor to the `--loads` file. That doesn't cover another program's changing those
+  files in that instant. That `s` writes the table whenever it safely can is only tested.
 
 ## What's only tested
 - Which loads are marked wasteful, and with which stage, apart from the week's own. That's compared

@@ -61,11 +61,6 @@ fn read_loads(source: cli.File) -> Week {
   }
 }
 
-// `is_same_file` alone would miss an input that has no file now.
-fn would_replace(output: Path, input: Path) -> Bool {
-  io.is_same_file(output, input) or io.is_within(output, input)
-}
-
 // Returns what to tell the technician.
 fn save_table(options: Options, edit state: State) -> Notice {
   // **The table.** It's written only once the plant's file is found to exist, and to be another
@@ -91,8 +86,8 @@ fn save_table(options: Options, edit state: State) -> Notice {
     if io.stat(plant_path) is none { state.file.mark_missing() }
     save_plant(options, edit state)
 
-    is_input = would_replace(path, plant_path)
-      or (options.loads is some(source) and would_replace(path, source.path()))
+    is_input = io.is_same_file(path, plant_path)
+      or (options.loads is some(source) and io.is_same_file(path, source.path()))
     if is_input {
       return :problem("The table isn't saved, since it would replace an input file.")
     }
