@@ -9,6 +9,8 @@ const up = "\x1b[A"
 const down = "\x1b[B"
 const right = "\x1b[C"
 const left = "\x1b[D"
+const page_up = "\x1b[5~"
+const page_down = "\x1b[6~"
 const escape = "\x1b"
 const erase_line = "\x15"
 
@@ -635,6 +637,51 @@ test "a list of machines that's too long for its column wraps" {
   expect listed_lines(rig.press("3"))[..2] == ["1 ↔ 2 450 400 Basement East, Pony", "Basement West"]
   expect listed_lines(rig.press("5")).last_items(2)
     == ["7 order Pony, North, South, Veteran, Basement East, 1,772–6,700 0", "Basement West"]
+}
+
+fn Rig.chosen_row(edit self) -> Text {
+  frame = @session.render((edit provider) => with ui.View = edit provider { show(edit @app) })
+  ui.highlighted_text(frame).lines()[1..].join("\n")  // The first line is the page's tab.
+}
+
+// Returns each view of the chosen row, pressing Page Down for as long as the screen says to.
+fn Rig.read_chosen_row(edit self) -> List<Text> {
+  var views: List<Text> = [@chosen_row()]
+  while shows(@press(""), "Page Down") {
+    _ = @press(page_down)
+    views.push(@chosen_row())
+  }
+
+  views
+}
+
+fn north_hall() -> Plant {
+  small = List.filled_by(6, i => sloped("North Hall {i + 1}", 100, 500, 20, 100))
+  plant_with_last_alone(small + [sloped("Big", 800, 3500, 160, 700)])
+}
+
+test "at 80 by 24, every machine that a step stops or starts can be read" {
+  var rig = Rig(north_hall())
+  from = each(6, 7)
+  _ = rig.press("3{down.repeat(from - 1)}")
+  views = rig.read_chosen_row()
+  for number in 1..=6 { expect views.any(view => shows(view, "North Hall {number}")) }
+  expect views.all(view => shows(view, "{from} ↔ {from + 1}"))
+}
+
+test "at 80 by 24, all of a long stage's machines can be read, and why it waits" {
+  var plant = Plant {}
+  for i in 1..=40 {
+    plant.lineup.add(sloped("Trane CVHF Chiller {i}", 100, 500, 20, 100))
+  }
+
+  plant.lineup.set_extra(none, List.filled_by(40, row => row > 0))
+  var rig = Rig(plant)
+  _ = rig.press("5\x1b[F")
+  text = rig.read_chosen_row().join(" ")
+  numbers = text.replace(",", " ").words().filter_map(word => word.to_int())
+  for number in 2..=40 { expect numbers.has(number) }
+  expect shows(text, "Waits: stage 39 has the same capacity")
 }
 
 // The keys that add an extra stage of the machine in that row alone.
