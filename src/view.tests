@@ -684,6 +684,52 @@ test "at 80 by 24, all of a long stage's machines can be read, and why it waits"
   expect shows(text, "Waits: stage 39 has the same capacity")
 }
 
+// No two names share a word. Those of the first machines are the longest.
+fn long_named_plant(name_size: u8, masks: [u16]) -> Plant {
+  var plant = Plant {}
+  for row in 0..12 {
+    words = List.filled_by(name_size / (row + 8) + 1, word => "m{row}w{word}.")
+    plant.lineup.add(helpers.plain(words.join(" "), 1, 10 + row))
+  }
+
+  for mask in masks {
+    // One that's empty, or is there already, is left out.
+    plant.lineup.set_extra(none, List.filled_by(12, row => (mask >> row) % 2 == 1)) catch _ {}
+  }
+
+  plant
+}
+
+test "from 80 by 24 up, the keys reach all of any row, and the screen says when they're needed" (
+  name_size: u8,
+  masks: [u16; 4],
+  is_one_out: Bool,
+  extra_size: (u8, u8),
+  warning_lines: u8,
+  row: u8,
+) {
+  set_time_limit(120s)
+  var plant = long_named_plant(name_size, masks)
+  if is_one_out { plant.lineup.toggle_service(0) }
+  columns = 80 + extra_size.0 % 30
+  var rig = Rig(plant, size: (columns, 24 + extra_size.1 % 12))
+  var roomy = Rig(plant, size: (columns, 300))
+  rig.app.warning = List.filled(warning_lines % 6, "Not saved").join("\n")
+
+  keys = each("3", "5") + down.repeat(row % 16)
+  _ = (rig.press(keys), roomy.press(keys))
+  whole = roomy.chosen_row()
+  views = rig.read_chosen_row()
+  expect (views.size == 1) == (views[0] == whole)
+  expect Set.of(views.join(" ").words().list()) == Set.of(whole.words().list())
+
+  for view in reverse views[..views.size - 1] {
+    expect shows(rig.press(""), "Page Up")
+    _ = rig.press(page_up)
+    expect rig.chosen_row() == view
+  }
+}
+
 // The keys that add an extra stage of the machine in that row alone.
 fn adding(row: Size) -> Text { "5a{down.repeat(row)} \r" }
 
