@@ -87,6 +87,9 @@ back. If you quit before that message has been in view for 4 seconds, it's print
 | 4 Week | The arrows choose an hour, `n` finds the next marked one, `e` types or pastes loads from that hour on, Page Up and Page Down scroll its machines |
 | 5 Stages | ↑ ↓ choose a stage, `a` adds an extra stage, `e` changes one, `d` deletes one |
 
+If the chosen row on page 3 or 5 is too tall for its list, a line below it says so, and Page Down and
+Page Up go through the rest of it.
+
 ← and → alternately join a machine to the neighboring stage of the starting order and give it a
 stage of its own. Power use is typed as `load=power` pairs in kW, such as
 `450=88 900=131.5 1500=238`.
@@ -235,6 +238,6 @@ up to 100 machines and 100 extra stages.
 | survey, replay, step_table | The marks on loads, the week's replay and the table |
 | app, chiller_form, step_form | The state of the interface, and what each action does |
 | view and its parts, chart | The pages and their keys |
-| timed_message | A message that stays until it could be read |
+| timed_message, paged_table | Messages that wait to be read, and rows that are read a page at a time |
 | main, plant_file | The terminal and the files |
 | proofs/ | Lemmas about the lineup and the survey |

@@ -20,21 +20,22 @@ fn stages_page(edit app: App) {
     listed = app.listed_stages()
     if listed.is_empty() { return ui.text("There are no chillers in service.") }
 
-    app.stage_row = ui.table_list(
+    has_form = app.dialog is not none
+    app.stage_row = paged_table.show(
       "stages",
       stage_columns,
       listed.size,
       app.stage_row,
+      has_form,
       (row, column) => {
-        number = app.study.ladder.number_of(listed[row])
-        if number is some(at) {
-          ui.text(
-            stage_cell(app, app.study.ladder.stages[at], at, column),
-            align: stage_columns[column].align,
-          )
-        } else if listed[row] is :extra(index) {
-          text = stage_cell(app, app.plant.lineup.extra_stage(index), none, column)
-          ui.text(text, style: muted, align: stage_columns[column].align)
+        if app.study.ladder.number_of(listed[row]) is some(at) {
+          return Cell { text: stage_cell(app, app.study.ladder.stages[at], at, column) }
+        }
+
+        :extra(index) = listed[row] else panic("only an extra stage waits")
+        Cell {
+          text: stage_cell(app, app.plant.lineup.extra_stage(index), none, column),
+          style: muted,
         }
       },
     )

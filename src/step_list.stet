@@ -17,11 +17,18 @@ fn steps_page(edit app: App, rows: Size) {
       return ui.text("There are no steps until there are two stages.")
     }
 
-    app.step_row = ui.table_list("steps", step_columns, steps.size, app.step_row, (row, column) => {
-      style = if column == 5 { Mark.gap.style() } else { Style {} }
-      cell = step_cell(app.study.ladder, steps[row], column)
-      ui.text(cell, style: style, align: step_columns[column].align)
-    })
+    has_form = app.dialog is not none
+    app.step_row = paged_table.show(
+      "steps",
+      step_columns,
+      steps.size,
+      app.step_row,
+      has_form,
+      (row, column) => Cell {
+        text: step_cell(app.study.ladder, steps[row], column),
+        style: if column == 5 { Mark.gap.style() } else { Style {} },
+      },
+    )
 
     if ui.is_pressed(:char('e'), help: "type its points") { app.begin_editing_step() }
   })

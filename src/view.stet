@@ -9,6 +9,7 @@ import ./chiller { Tenths }
 import ./ladder { Ladder }
 import ./lineup { Machine }
 import ./chart { Mark }
+import ./paged_table { Cell }
 import ./stage { Member, Stage }
 import ./step_form { StepForm }
 import ./step_table

@@ -684,6 +684,29 @@ test "at 80 by 24, all of a long stage's machines can be read, and why it waits"
   expect shows(text, "Waits: stage 39 has the same capacity")
 }
 
+test "a cell that would just fit is read whole beside one that doesn't, from either direction" {
+  var plant = Plant {}
+  for i in 1..=6 { plant.lineup.add(helpers.plain("North Hall {i}", 100, 500)) }
+  for i in 1..=5 { plant.lineup.add(helpers.plain("South Hall {i}", 100, 610)) }
+  plant.lineup.set_extra(none, List.filled_by(11, row => row >= 6))
+  var rig = Rig(plant)
+  _ = rig.press("3" + each(down.repeat(5), down.repeat(8) + up.repeat(3)))
+  text = rig.read_chosen_row().join("\n")
+  for i in 1..=5 {
+    expect shows(text, "North Hall {i + 1}") and shows(text, "South Hall {i}")
+  }
+
+  expect shows(text, "North Hall 1")
+}
+
+test "another row starts at its first line, and a form keeps Page Down for itself" {
+  var rig = Rig(north_hall())
+  expect shows(rig.press("3{down.repeat(5)}{page_down}"), "Lines 3–6 of this row's 6.")
+  expect shows(rig.press(down), "Lines 1–4 of this row's 6.")
+  _ = rig.press("e{page_down}")
+  expect shows(rig.press(escape), "Lines 1–4 of this row's 6.")
+}
+
 // No two names share a word. Those of the first machines are the longest.
 fn long_named_plant(name_size: u8, masks: [u16]) -> Plant {
   var plant = Plant {}
