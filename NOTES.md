@@ -94,8 +94,9 @@ None.
   was edited by hand gives several machines one name, `namesake` says which is meant.
 - While an extra stage is in use, the Chillers page gives each machine's stages by number, in place
   of a bar.
-- At 80 by 24 or larger, the keys reach all of any row on pages 3 and 5. Page Down and Page Up move
-  to another row only from the end or the start of a tall one.
+- At 80 by 24 or larger, the keys reach all of any row on pages 3 and 5, and all of a machine's
+  stages on page 1. Page Down and Page Up move to another row only from the end or the start of a
+  tall one.
 - A stage's hours include those in which it cycles or is short.
 - A row of the table warns of cycling only up to the load at which its upper stage steps up again.
 - If a save finds that something else has changed the plant's file, or it fails, the screen says so.

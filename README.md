@@ -87,8 +87,8 @@ back. If you quit before that message has been in view for 4 seconds, it's print
 | 4 Week | The arrows choose an hour, `n` finds the next marked one, `e` types or pastes loads from that hour on, Page Up and Page Down scroll its machines |
 | 5 Stages | ↑ ↓ choose a stage, `a` adds an extra stage, `e` changes one, `d` deletes one |
 
-If the chosen row on page 3 or 5 is too tall for its list, a line below it says so, and Page Down and
-Page Up go through the rest of it.
+If the chosen row on page 1, 3 or 5 is too tall for its list, a line below it says so, and Page Down
+and Page Up go through the rest of it.
 
 ← and → alternately join a machine to the neighboring stage of the starting order and give it a
 stage of its own. Power use is typed as `load=power` pairs in kW, such as

@@ -26,18 +26,18 @@ fn machine_list(edit app: App) {
       return
     }
 
-    app.machine_row = ui.table_list(
+    has_form = app.dialog is not none
+    app.machine_row = paged_table.show(
       "machines",
       machine_columns,
       count,
       app.machine_row,
-      (row, column) => {
-        style = Style { dim: app.plant.lineup.machines[row].stage is none }
-        cell = machine_cell(app, row, column)
-
+      has_form,
+      (row, column) => Cell {
+        text: machine_cell(app, row, column),
+        style: Style { dim: app.plant.lineup.machines[row].stage is none },
         // A list of stages' numbers wraps, so that none is cut off.
-        if column == 6 and app.study.ladder.has_extra_stage() { return ui.text(cell, style: style) }
-        ui.label(cell, style: style, align: machine_columns[column].align)
+        wraps: column == 6 and app.study.ladder.has_extra_stage(),
       },
     )
 

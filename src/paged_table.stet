@@ -3,7 +3,7 @@ import bytes { encode_to, try_decode }
 import extra/term_ui as ui
 import extra/tui { Run, Style }
 
-pub data Cell { text: Text, style: Style = Style {} }
+pub data Cell { text: Text, style: Style = Style {}, wraps: Bool = true }
 
 // The chosen row, and which of its pages is shown, from 0. Stet would take a record that's kept as
 // bytes for saved data.
@@ -29,6 +29,9 @@ pub fn show(
       now_chosen = ui.table_list(name, columns, count, chosen, (row, column) => {
         content = cell(row, column)
         align = columns[column].align
+        if not content.wraps {
+          return ui.label(content.text, style: content.style, align: align)
+        }
 
         // A column that fits its cells has to see their widths, and never wraps them.
         if row == chosen and columns[column].width is not :fit {

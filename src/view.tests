@@ -880,6 +880,20 @@ test "none of a machine's stages is cut off, on a ladder of every choice of mach
   expect lines[4].ends_with(" 11 2, 4, 6, 8, 10,") and lines[5] == "●11"
 }
 
+test "at 80 by 24, all of a machine's stages can be read, however many there are" {
+  // Every choice of machines has its own capacity, and the first is in every other stage.
+  var plant = Plant {}
+  for row in 0..6 { plant.lineup.add(helpers.plain("M{row}", 1, 100 << row)) }
+  for mask in 1..64 {
+    plant.lineup.set_extra(none, List.filled_by(6, row => (mask >> row) % 2 == 1))
+  }
+
+  var rig = Rig(plant)
+  _ = rig.press("")
+  listed = (rig.read_chosen_row().join(" ") + ",").replace("●", " ")
+  for number in 1..64 by 2 { expect listed.words().has("{number},") }
+}
+
 test "a rising load that's left cycling is marked, and explained without blaming a fall" {
   var rig = Rig()
   _ = rig.press(adding(2) + adding(3))
