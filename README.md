@@ -217,7 +217,8 @@ These two start from an entry's cells, and from what the file system says of the
   reaches the screen.
 - How a load is divided among the running machines, within their ranges.
 - The screen: which key does what, and that each figure and mark is drawn in its place. That
-  includes the list of stages, their hours, the wording of each wait and the bands' explanations.
+  includes the list of stages, their hours, the wording of each wait, the bands' explanations and
+  that all of a tall row can be reached.
 - The forms and `--help`. That includes reading a typed point, and accepting every one that fits.
 - Splitting an entry into cells, reading the number in each, and reading a file of loads.
 - The text of the table. A separate controller is given that text, and has to agree with the replay.

@@ -1,4 +1,5 @@
 # Reviews
+The five bugs below have since been fixed, and a wasteful band's kW is now for its worst hour.
 
 ## 2027-01-08, of 3fdab14
 All of this was done with the built program, on a terminal.
