@@ -88,6 +88,7 @@ pub fn Lineup.ladder(self, tuning: Tuning) -> Ladder {
       @matches(stage) and @is_in_service(stage.origin) and is_before(stage.origin, index)
     }
 
+    // Each older extra stage is already in use or waiting, as it should be.
     invariant every done in 0..index { @is_used_rightly(done, built) }
 
     extra = @extra_stage(index)

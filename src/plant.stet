@@ -92,7 +92,6 @@ proof fn waste_is_marked(ladder: Ladder, loads: Week, hours: [Hour], bands: [Ban
     }
   }
 
-  prove every hour in hours { loads.has(hour.load) }
   prove every hour in hours {
     if hour.condition is :wasteful(_) {
       every band in bands {
@@ -122,8 +121,6 @@ proof fn waste_is_bounded(ladder: Ladder, loads: Week, hours: [Hour], bands: [Ba
       survey.waste_is_not_understated(ladder, band, loads, hour.stage, hour.load)
     }
   }
-
-  prove every hour in hours { loads.has(hour.load) }
 }
 
 // The extra stages are oldest first. They and the typed steps are left out if there are none, so

@@ -325,6 +325,8 @@ pub fn bands(ladder: Ladder, hourly: [Load]) -> List<Band> {
     // There may be several changes of verdict on the way to this probe.
     loop {
       invariant found.size > 0 and covers(found, reach(found))
+
+      // Growing the last band keeps its verdict true.
       invariant every each in found { is_marked_truly(ladder, each) }
 
       // No edge lies between the last band and the probe, so one judged load speaks for the rest.
