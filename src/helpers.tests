@@ -1,9 +1,11 @@
-// Machines for tests.
+// Machines, ladders and plants for tests.
 import ./chiller { Chiller, Output, Power, Reading }
 import ./example
 import ./ladder { Ladder, Points, Tuning }
+import ./lineup { Lineup }
 import ./plant { Plant }
 import ./stage { Stage }
+import ./week { Load }
 
 // Small figures, so that generated ranges often touch, overlap and tie.
 pub data Sketch { lowest: Small, room: u8, idle_power: Small, extra_power: Small }
@@ -96,6 +98,37 @@ pub fn with_typed(take ladder: Ladder, typings: [Typing]) -> Ladder {
 
   ladder
 }
+
+// `names` are joined by plus signs, as in "North+South".
+pub fn machines_named(lineup: Lineup, names: Str) -> List<Bool> {
+  lineup.machines.map(machine => names.split('+').has(machine.chiller.name))
+}
+
+// Returns the machines whose rows' bits are set.
+pub fn machines_in_mask(lineup: Lineup, mask: Int) -> List<Bool> {
+  List.filled_by(lineup.machines.size, row => (mask >> row) % 2 == 1)
+}
+
+// Each extra stage is given by its machines' names, as for `machines_named`.
+pub fn with_extras(take plant: Plant, extras: [Str]) -> Plant {
+  for names in extras {
+    ticks = machines_named(plant.lineup, names)
+    plant.lineup.set_extra(none, ticks) catch _ { panic("{names} was refused") }
+  }
+
+  plant
+}
+
+// Each machine starts in a stage of its own, and every hour has the same load.
+pub fn plant_of(chillers: [Chiller], load: Load = 0) -> Plant {
+  var plant = Plant {}
+  for machine in chillers { plant.lineup.add(machine) }
+  plant.loads.fill(load)
+  plant
+}
+
+// The example, with these extra stages.
+pub fn hall_with(extras: [Str]) -> Plant { with_extras(example.hall(), extras) }
 
 // The example, with these points typed for the step from that stage.
 pub fn typed_hall(number: Size, points: Points) -> Plant {

@@ -1,9 +1,7 @@
-import ./helpers { plain }
+import ./helpers { machines_named, plain, plant_of, with_extras }
 
 fn lineup_of(names: Str) -> Lineup {
-  var lineup = Lineup.new()
-  for name in names.words() { lineup.add(plain(name, 100, 500)) }
-  lineup
+  plant_of(names.words().map(name => plain(name, 100, 500))).lineup
 }
 
 // Returns the starting order, such as "A B+C".
@@ -74,19 +72,10 @@ test "each stage runs just the machines that start in it or before it" (actions:
   }
 }
 
-// The machines are A, B, C and so on, with these highest outputs. Each word is an extra stage.
-fn with_extras(highest: [chiller.Output], extras: Str) -> Lineup {
-  var lineup = Lineup.new()
-  for row, output in highest { lineup.add(plain("ABCD"[row..row + 1], 1, output)) }
-  for names in extras.words() {
-    lineup.set_extra(none, ticks_for(lineup, names)) catch _ { panic("refused") }
-  }
-
-  lineup
-}
-
-fn ticks_for(lineup: Lineup, names: Str) -> List<Bool> {
-  lineup.machines.map(machine => names.contains(machine.chiller.name))
+// The machines are A, B, C and so on, with these highest outputs.
+fn lettered(highest: [chiller.Output], extras: [Str] = []) -> Lineup {
+  chillers = List.filled_by(highest.size, row => plain("ABCD"[row..row + 1], 1, highest[row]))
+  with_extras(plant_of(chillers), extras).lineup
 }
 
 // Returns the ladder, such as "A B* AB", with a star on each extra stage.
@@ -104,11 +93,11 @@ fn wait_of(lineup: Lineup, index: Size) -> Wait? {
 }
 
 test "extra stages join the ladder by capacity" {
-  expect stages_in_use(with_extras([200, 400, 100], "BC C B")) == "C* A B* BC* AB ABC"
+  expect stages_in_use(lettered([200, 400, 100], ["B+C", "C", "B"])) == "C* A B* BC* AB ABC"
 }
 
 test "an extra stage waits for a machine that's out of service" {
-  var lineup = with_extras([100, 200, 400], "BC")
+  var lineup = lettered([100, 200, 400], ["B+C"])
   lineup.toggle_service(1)
   expect stages_in_use(lineup) == "A AC" and wait_of(lineup, 0) == :out_of_service([1])
   lineup.toggle_service(1)
@@ -116,7 +105,7 @@ test "an extra stage waits for a machine that's out of service" {
 }
 
 test "the starting order wins a tie, and then the oldest extra stage that can run" {
-  var lineup = with_extras([100, 300, 300, 400], "D C B")
+  var lineup = lettered([100, 300, 300, 400], ["D", "C", "B"])
   expect stages_in_use(lineup) == "A C* AB ABC ABCD"
   expect wait_of(lineup, 0) == :same_capacity(3) and wait_of(lineup, 2) == :same_capacity(2)
   lineup.toggle_service(2)
@@ -124,22 +113,22 @@ test "the starting order wins a tie, and then the oldest extra stage that can ru
 }
 
 test "a changed stage keeps its age" {
-  var lineup = with_extras([100, 300, 300], "A B")
-  lineup.set_extra(0, ticks_for(lineup, "C"))
+  var lineup = lettered([100, 300, 300], ["A", "B"])
+  lineup.set_extra(0, machines_named(lineup, "C"))
   expect stages_in_use(lineup) == "A C* AB ABC"
 }
 
 test "no machines, or those of another extra stage, are refused" {
-  var lineup = with_extras([100, 300, 300], "A B")
+  var lineup = lettered([100, 300, 300], ["A", "B"])
   index: Size? = each(none, some(Size(1)))
-  expect lineup.set_extra(index, ticks_for(lineup, "")) fails :no_machines
-  expect lineup.set_extra(index, ticks_for(lineup, "A")) fails :repeated
-  lineup.set_extra(1, ticks_for(lineup, "B"))
-  expect lineup == with_extras([100, 300, 300], "A B")
+  expect lineup.set_extra(index, machines_named(lineup, "")) fails :no_machines
+  expect lineup.set_extra(index, machines_named(lineup, "A")) fails :repeated
+  lineup.set_extra(1, machines_named(lineup, "B"))
+  expect lineup == lettered([100, 300, 300], ["A", "B"])
 }
 
 test "an extra stage follows its machines, and goes when one of them does" {
-  var lineup = with_extras([100, 200, 400, 800], "B BC D")
+  var lineup = lettered([100, 200, 400, 800], ["B", "B+C", "D"])
   lineup.replace(3, plain("E", 1, 50))
   lineup.move(3, :earlier)
   expect stages_in_use(lineup) == "E* A B* AB BC* ABCE"
@@ -160,19 +149,19 @@ fn typed_ups(edit lineup: Lineup) -> List<Int> {
 }
 
 test "typed points follow their step when machines are edited, added or deleted" {
-  var lineup = with_extras([50, 100, 200, 400], "")
+  var lineup = lettered([50, 100, 200, 400])
   lineup.toggle_service(0)
   type_up(edit lineup, 2, 250)
   lineup.replace(1, plain("Renamed", 1, 150))
   lineup.add(plain("E", 1, 20))
   lineup.remove(0)
   expect typed_ups(edit lineup) == [0, 250, 0]
-  lineup.set_extra(none, ticks_for(lineup, "E"))
+  lineup.set_extra(none, machines_named(lineup, "E"))
   expect typed_ups(edit lineup) == [0, 0, 250, 0]
 }
 
 test "typed points stay when an extra stage gives way to the same machines in the starting order" {
-  var lineup = with_extras([100, 200], "B")
+  var lineup = lettered([100, 200], ["B"])
   type_up(edit lineup, 2, 150)
   lineup.move(1, :earlier)
   lineup.move(1, :earlier)
@@ -180,7 +169,7 @@ test "typed points stay when an extra stage gives way to the same machines in th
 }
 
 test "typed points are forgotten with their step, and don't come back with it" {
-  var lineup = with_extras([100, 200, 400], "")
+  var lineup = lettered([100, 200, 400])
   type_up(edit lineup, 1, 80)
   type_up(edit lineup, 2, 250)
   lineup.toggle_service(2)
@@ -190,14 +179,14 @@ test "typed points are forgotten with their step, and don't come back with it" {
 }
 
 test "a deleted machine's typed points don't pass to the step that's left without it" {
-  var lineup = with_extras([100, 200, 400], "")
+  var lineup = lettered([100, 200, 400])
   type_up(edit lineup, 2, 150)
   lineup.remove(0)
   expect typed_ups(edit lineup) == [0] and lineup.typed.is_empty()
 }
 
 test "two stages that change places have a new step between them" {
-  var lineup = with_extras([100, 200], "B")
+  var lineup = lettered([100, 200], ["B"])
   type_up(edit lineup, 1, 40)
   lineup.replace(1, plain("B", 1, 50))
   expect stages_in_use(lineup) == "B* A AB" and typed_ups(edit lineup) == [0, 0]
@@ -250,7 +239,7 @@ test "after any edits, the ladder and its typed points are what the picked names
   masks: [u8; 5],
   edits: List<Edit>,
 ) {
-  var lineup = with_extras([100, 300, 300, 200], ""), picked = List<List<Text>>()
+  var lineup = lettered([100, 300, 300, 200]), picked = List<List<Text>>()
   var typed = Map<(List<Text>, List<Text>), Int>()
   opening = masks.map(mask => Edit.add_extra(mask)) + masks.map(mask => Edit.type_point(mask))
   for serial, action in opening + edits.first_items(25) {

@@ -1,7 +1,7 @@
 // A Session runs the view with no terminal.
 import ./chiller { Chiller }
 import ./example
-import ./helpers { sloped, typed_hall }
+import ./helpers { hall_with, machines_in_mask, plain, plant_of, sloped, typed_hall, with_extras }
 import ./ladder { Points }
 import ./plant { Plant }
 
@@ -346,7 +346,7 @@ fn mixed_plant() -> Plant {
   var plant = example.hall()
   plant.lineup.move(2, :earlier)
   plant.lineup.move(2, :earlier)
-  plant.lineup.add(helpers.plain("Retired", 100, 9000))
+  plant.lineup.add(plain("Retired", 100, 9000))
   plant.lineup.toggle_service(4)
   plant.loads[..3].fill(5000)
   plant.loads[3] = 0
@@ -413,16 +413,6 @@ test "the Loads page lists every band, and nothing else" {
   for i, band in listed { expect shows(lines[6 + i], "│ {band} │".replace("  ", " ")) }
 }
 
-// Each machine starts in a stage of its own, and there's an extra stage of the last one alone.
-fn plant_with_last_alone(chillers: [Chiller], load: week.Load = 0) -> Plant {
-  var plant = Plant {}
-  for machine in chillers { plant.lineup.add(machine) }
-  ticks = List.filled_by(chillers.size, row => row == chillers.size - 1)
-  plant.lineup.set_extra(none, ticks) catch _ { panic("it was refused") }
-  plant.loads.fill(load)
-  plant
-}
-
 fn wasteful_lines(plant: Plant) -> List<Text> {
   var rig = Rig(plant, size: (80, 40))
   listed_lines(rig.press("2")).filter(line => line.contains("$"))
@@ -430,10 +420,8 @@ fn wasteful_lines(plant: Plant) -> List<Text> {
 
 // The plant steps up to stage 2 in the first hour, and stays there, inside the deadband.
 fn deadband_plant(second: Chiller) -> Plant {
-  var plant = plant_with_last_alone(
-    [sloped("A", 100, 1000, 22, 220), second, sloped("C", 100, 3000, 20, 600)],
-    850,
-  )
+  chillers = [sloped("A", 100, 1000, 22, 220), second, sloped("C", 100, 3000, 20, 600)]
+  var plant = with_extras(plant_of(chillers, load: 850), ["C"])
   plant.loads[0] = 1500
   plant
 }
@@ -457,7 +445,8 @@ test "of two wasteful stages that draw the same, a band names the lower" {
 
 test "a band's kW is for the week's worst load in it, or for its middle if it has no hour" {
   bent = helpers.curved("A", [(100, 30), (1500, 330), (2700, 900), (3000, 1050)])
-  expect wasteful_lines(plant_with_last_alone([bent, sloped("B", 100, 4000, 20, 800)], 2600)) == [
+  plant = plant_of([bent, sloped("B", 100, 4000, 20, 800)], load: 2600)
+  expect wasteful_lines(with_extras(plant, ["B"])) == [
     "100–2,700 168 $ Stage 1 draws 332.5 kW more than stage 2, at 2,600",
     "3,528–4,000 0 $ Stage 3 draws 63.0 kW more than stage 2, at 3,764",
   ]
@@ -469,12 +458,7 @@ test "a band's kW is for the week's worst load in it, or for its middle if it ha
 }
 
 test "a band's line can be read whole at 80 by 24, however large its figures" {
-  var plant = Plant {}
-  for name in ["A", "B", "C"] {
-    plant.lineup.add(sloped(name, 1, 1_000_000, 900_000, 900_000))
-  }
-
-  var rig = Rig(plant)
+  var rig = Rig(plant_of(["A", "B", "C"].map(name => sloped(name, 1, 1_000_000, 900_000, 900_000))))
   _ = rig.press("2\x1b[F")
   said = "1,600,000–2,000,000 0 $ Stage 3 draws 900,000.0 kW more than stage 2, at 1,800,000"
   expect listed_lines(rig.press(up)).join(" ").contains(said)
@@ -557,17 +541,6 @@ test "each hour of a day says whether it has a spare, and which machines started
   }
 }
 
-// The example, with an extra stage of each of these machines alone.
-fn hall_with(names: [Str]) -> Plant {
-  var plant = example.hall()
-  for name in names {
-    ticks = plant.lineup.machines.map(machine => machine.chiller.name == name)
-    plant.lineup.set_extra(none, ticks) catch _ { panic("it was refused") }
-  }
-
-  plant
-}
-
 // Returns the lines of the page's first panel that lie below its headings and aren't blank.
 fn listed_lines(screen: Str) -> List<Text> {
   inside = screen.lines()[6..].split_where(line => not line.starts_with("│"))[0]
@@ -631,9 +604,8 @@ test "a waiting stage is listed last with its reason, and comes into use when th
 
 test "a list of machines that's too long for its column wraps" {
   var plant = example.hall()
-  for name in ["Basement East", "Basement West"] { plant.lineup.add(helpers.plain(name, 1, 900)) }
-  plant.lineup.set_extra(none, [false, false, false, false, true, true])
-  var rig = Rig(plant, size: (80, 30))
+  for name in ["Basement East", "Basement West"] { plant.lineup.add(plain(name, 1, 900)) }
+  var rig = Rig(with_extras(plant, ["Basement East+Basement West"]), size: (80, 30))
   expect listed_lines(rig.press("3"))[..2] == ["1 ↔ 2 450 400 Basement East, Pony", "Basement West"]
   expect listed_lines(rig.press("5")).last_items(2)
     == ["7 order Pony, North, South, Veteran, Basement East, 1,772–6,700 0", "Basement West"]
@@ -657,7 +629,7 @@ fn Rig.read_chosen_row(edit self) -> List<Text> {
 
 fn north_hall() -> Plant {
   small = List.filled_by(6, i => sloped("North Hall {i + 1}", 100, 500, 20, 100))
-  plant_with_last_alone(small + [sloped("Big", 800, 3500, 160, 700)])
+  with_extras(plant_of(small + [sloped("Big", 800, 3500, 160, 700)]), ["Big"])
 }
 
 test "at 80 by 24, every machine that a step stops or starts can be read" {
@@ -670,13 +642,9 @@ test "at 80 by 24, every machine that a step stops or starts can be read" {
 }
 
 test "at 80 by 24, all of a long stage's machines can be read, and why it waits" {
-  var plant = Plant {}
-  for i in 1..=40 {
-    plant.lineup.add(sloped("Trane CVHF Chiller {i}", 100, 500, 20, 100))
-  }
-
-  plant.lineup.set_extra(none, List.filled_by(40, row => row > 0))
-  var rig = Rig(plant)
+  names = List.filled_by(40, row => "Trane CVHF Chiller {row + 1}")
+  plant = plant_of(names.map(name => sloped(name, 100, 500, 20, 100)))
+  var rig = Rig(with_extras(plant, [names[1..].join("+")]))
   _ = rig.press("5\x1b[F")
   text = rig.read_chosen_row().join(" ")
   numbers = text.replace(",", " ").words().filter_map(word => word.to_int())
@@ -685,11 +653,9 @@ test "at 80 by 24, all of a long stage's machines can be read, and why it waits"
 }
 
 test "a cell that would just fit is read whole beside one that doesn't, from either direction" {
-  var plant = Plant {}
-  for i in 1..=6 { plant.lineup.add(helpers.plain("North Hall {i}", 100, 500)) }
-  for i in 1..=5 { plant.lineup.add(helpers.plain("South Hall {i}", 100, 610)) }
-  plant.lineup.set_extra(none, List.filled_by(11, row => row >= 6))
-  var rig = Rig(plant)
+  north = List.filled_by(6, i => plain("North Hall {i + 1}", 100, 500))
+  south = List.filled_by(5, i => plain("South Hall {i + 1}", 100, 610))
+  var rig = Rig(with_extras(plant_of(north + south), [south.map(each => each.name).join("+")]))
   _ = rig.press("3" + each(down.repeat(5), down.repeat(8) + up.repeat(3)))
   text = rig.read_chosen_row().join("\n")
   for i in 1..=5 {
@@ -712,12 +678,12 @@ fn long_named_plant(name_size: u8, masks: [u16]) -> Plant {
   var plant = Plant {}
   for row in 0..12 {
     words = List.filled_by(name_size / (row + 8) + 1, word => "m{row}w{word}.")
-    plant.lineup.add(helpers.plain(words.join(" "), 1, 10 + row))
+    plant.lineup.add(plain(words.join(" "), 1, 10 + row))
   }
 
   for mask in masks {
     // One that's empty, or is there already, is left out.
-    plant.lineup.set_extra(none, List.filled_by(12, row => (mask >> row) % 2 == 1)) catch _ {}
+    plant.lineup.set_extra(none, machines_in_mask(plant.lineup, mask)) catch _ {}
   }
 
   plant
@@ -834,7 +800,7 @@ test "a machine that's out of service can be ticked, even if they all are" {
 
 test "at 80 by 24, the last of many machines can be ticked" {
   var plant = example.hall()
-  for i in 0..30 { plant.lineup.add(helpers.plain("CH-{i}", 1, 900)) }
+  for i in 0..30 { plant.lineup.add(plain("CH-{i}", 1, 900)) }
   var rig = Rig(plant)
   screen = rig.press("5a\r\x1b[F ")
   expect shows(screen, "[x] CH-29")
@@ -869,7 +835,7 @@ test "a machine is shown in every stage that runs it, and marked where the order
 test "none of a machine's stages is cut off, on a ladder of every choice of machines" {
   var plant = example.hall()
   for mask in 1..16 {
-    plant.lineup.set_extra(none, List.filled_by(4, row => (mask >> row) % 2 == 1))
+    plant.lineup.set_extra(none, machines_in_mask(plant.lineup, mask))
   }
 
   // By capacity, the stages are P, V, N, PV, PN, NV, NS, PNV, PNS, NSV and PNSV.
@@ -882,10 +848,9 @@ test "none of a machine's stages is cut off, on a ladder of every choice of mach
 
 test "at 80 by 24, all of a machine's stages can be read, however many there are" {
   // Every choice of machines has its own capacity, and the first is in every other stage.
-  var plant = Plant {}
-  for row in 0..6 { plant.lineup.add(helpers.plain("M{row}", 1, 100 << row)) }
+  var plant = plant_of(List.filled_by(6, row => plain("M{row}", 1, 100 << row)))
   for mask in 1..64 {
-    plant.lineup.set_extra(none, List.filled_by(6, row => (mask >> row) % 2 == 1))
+    plant.lineup.set_extra(none, machines_in_mask(plant.lineup, mask))
   }
 
   var rig = Rig(plant)
