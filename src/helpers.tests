@@ -136,3 +136,15 @@ pub fn typed_hall(number: Size, points: Points) -> Plant {
   plant.lineup.set_points(plant.lineup.sides_of(plant.study().ladder, number), points)
   plant
 }
+
+// The list isn't in starting order, one machine is out of service, and every kind of hour comes up.
+pub fn mixed_plant() -> Plant {
+  var plant = example.hall()
+  plant.lineup.move(2, :earlier)
+  plant.lineup.move(2, :earlier)
+  plant.lineup.add(plain("Retired", 100, 9000))
+  plant.lineup.toggle_service(4)
+  plant.loads[..3].fill(5000)
+  plant.loads[3] = 0
+  plant
+}

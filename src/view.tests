@@ -1,39 +1,12 @@
-// A Session runs the view with no terminal.
 import ./chiller { Chiller }
 import ./example
-import ./helpers { hall_with, machines_in_mask, plain, plant_of, sloped, typed_hall, with_extras }
+import ./helpers {
+  hall_with, machines_in_mask, mixed_plant, plain, plant_of, sloped, typed_hall, with_extras,
+}
 import ./ladder { Points }
 import ./plant { Plant }
-
-const up = "\x1b[A"
-const down = "\x1b[B"
-const right = "\x1b[C"
-const left = "\x1b[D"
-const page_up = "\x1b[5~"
-const page_down = "\x1b[6~"
-const escape = "\x1b"
-const erase_line = "\x15"
-
-type Rig { app: App, session: ui.Session }
-
-fn Rig.new(plant: Plant = example.hall(), size: (Int, Int) = (80, 24)) -> Rig {
-  Rig { app: App.new(plant), session: ui.Session.new(size) }
-}
-
-// Types the keys, and returns the screen's text.
-fn Rig.press(edit self, keys: Str) -> Text {
-  @session.send_keys(keys)
-  @session.render((edit provider) => with ui.View = edit provider { show(edit @app) }).text()
-}
-
-fn Rig.stages(self) -> List<Int> {
-  @app.plant.lineup.machines.map(machine => machine.stage else 0)
-}
-
-// Returns true if a line of the screen has these words, whatever the spaces between them.
-fn shows(screen: Str, words: Str) -> Bool {
-  screen.lines().any(line => line.words().list().join(" ").contains(words))
-}
+import ./rig { Rig, adding, listed_lines, pasted, shows, typing }
+import ./rig { down, end, erase_line, escape, left, page_down, page_up, right, up }
 
 test "an empty plant offers the example" {
   var rig = Rig(Plant {})
@@ -176,8 +149,6 @@ test "loads are typed or pasted into the week, and replayed at once" {
   expect rig.app.plant.loads[3..5] == [10, 20] and rig.app.dialog is none
 }
 
-fn pasted(text: Str) -> Text { "\x1b[200~{text}\x1b[201~" }
-
 test "a pasted week that lacks a reading is refused, and the hour is named" {
   var rig = Rig(), cells = example.hall().loads.map(load => "{load}\r\n")
   cells[2] = "\r\n"
@@ -301,17 +272,17 @@ const gestures: List<Text> = [
   left,
   right,
   escape,
-  "\x1b[F",
+  end,
   "1aTiny\r1\r1\r1=0.1\r",
   "1aHuge\r900000\r1000000\r1=1000000 1000000=0.1\r",
   "4e0 1 1000000\r",
   " ",
   "5a \r",
-  "5a\x1b[B\x1b[B \r",
-  "5a \x1b[F \r",
+  "5a{down}{down} \r",
+  "5a {end} \r",
   "3e400\r\r",
-  "3\x1b[Be\r1790\r",
-  "3\x1b[Fe2000\r1800\r",
+  "3{down}e\r1790\r",
+  "3{end}e2000\r1800\r",
 ]
 
 test "whatever is pressed, at any size, the screen matches the plant and undo leads back" (
@@ -339,18 +310,6 @@ test "a short screen gives up the chart, and keeps the machines" {
   var rig = Rig(size: (80, 16))
   screen = rig.press("")
   expect shows(screen, "Veteran") and not shows(screen, "Ladder")
-}
-
-// The list isn't in starting order, one machine is out of service, and every kind of hour comes up.
-fn mixed_plant() -> Plant {
-  var plant = example.hall()
-  plant.lineup.move(2, :earlier)
-  plant.lineup.move(2, :earlier)
-  plant.lineup.add(plain("Retired", 100, 9000))
-  plant.lineup.toggle_service(4)
-  plant.loads[..3].fill(5000)
-  plant.loads[3] = 0
-  plant
 }
 
 test "each of the week's totals is under its own heading" {
@@ -459,7 +418,7 @@ test "a band's kW is for the week's worst load in it, or for its middle if it ha
 
 test "a band's line can be read whole at 80 by 24, however large its figures" {
   var rig = Rig(plant_of(["A", "B", "C"].map(name => sloped(name, 1, 1_000_000, 900_000, 900_000))))
-  _ = rig.press("2\x1b[F")
+  _ = rig.press("2{end}")
   said = "1,600,000–2,000,000 0 $ Stage 3 draws 900,000.0 kW more than stage 2, at 1,800,000"
   expect listed_lines(rig.press(up)).join(" ").contains(said)
 }
@@ -541,14 +500,6 @@ test "each hour of a day says whether it has a spare, and which machines started
   }
 }
 
-// Returns the lines of the page's first panel that lie below its headings and aren't blank.
-fn listed_lines(screen: Str) -> List<Text> {
-  inside = screen.lines()[6..].split_where(line => not line.starts_with("│"))[0]
-  inside
-    .map(line => line.replace("│", "").replace("┃", "").words().list().join(" "))
-    .filter(line => not line.is_empty())
-}
-
 test "a stage of South alone ends the example's cycling" {
   var rig = Rig(hall_with(["South"]))
   screen = rig.press("5")
@@ -611,22 +562,6 @@ test "a list of machines that's too long for its column wraps" {
     == ["7 order Pony, North, South, Veteran, Basement East, 1,772–6,700 0", "Basement West"]
 }
 
-fn Rig.chosen_row(edit self) -> Text {
-  frame = @session.render((edit provider) => with ui.View = edit provider { show(edit @app) })
-  ui.highlighted_text(frame).lines()[1..].join("\n")  // The first line is the page's tab.
-}
-
-// Returns each view of the chosen row, pressing Page Down for as long as the screen says to.
-fn Rig.read_chosen_row(edit self) -> List<Text> {
-  var views: List<Text> = [@chosen_row()]
-  while shows(@press(""), "Page Down") {
-    _ = @press(page_down)
-    views.push(@chosen_row())
-  }
-
-  views
-}
-
 fn north_hall() -> Plant {
   small = List.filled_by(6, i => sloped("North Hall {i + 1}", 100, 500, 20, 100))
   with_extras(plant_of(small + [sloped("Big", 800, 3500, 160, 700)]), ["Big"])
@@ -645,7 +580,7 @@ test "at 80 by 24, all of a long stage's machines can be read, and why it waits"
   names = List.filled_by(40, row => "Trane CVHF Chiller {row + 1}")
   plant = plant_of(names.map(name => sloped(name, 100, 500, 20, 100)))
   var rig = Rig(with_extras(plant, [names[1..].join("+")]))
-  _ = rig.press("5\x1b[F")
+  _ = rig.press("5{end}")
   text = rig.read_chosen_row().join(" ")
   numbers = text.replace(",", " ").words().filter_map(word => word.to_int())
   for number in 2..=40 { expect numbers.has(number) }
@@ -718,9 +653,6 @@ test "from 80 by 24 up, the keys reach all of any row, and the screen says when 
     expect rig.chosen_row() == view
   }
 }
-
-// The keys that add an extra stage of the machine in that row alone.
-fn adding(row: Size) -> Text { "5a{down.repeat(row)} \r" }
 
 test "an extra stage is added by ticking its machines, and is then the chosen one" {
   var rig = Rig()
@@ -802,7 +734,7 @@ test "at 80 by 24, the last of many machines can be ticked" {
   var plant = example.hall()
   for i in 0..30 { plant.lineup.add(plain("CH-{i}", 1, 900)) }
   var rig = Rig(plant)
-  screen = rig.press("5a\r\x1b[F ")
+  screen = rig.press("5a\r{end} ")
   expect shows(screen, "[x] CH-29")
     and shows(screen, "at least one")
     and shows(screen, "esc cancel")
@@ -1094,19 +1026,6 @@ test "a machine that shrinks below a typed step-up point sets it aside, and no h
   var reopened = Rig(Plant.from_json(rig.app.plant.to_json()))
   expect shows(reopened.press(""), said)
   expect shows(rig.press("1e\t\t{erase_line}1500\r\r3"), "3 ↔ 4 * 3,500 * 3,300")
-}
-
-// The keys that give the step from that stage these points, in place of any that it has.
-fn typing(from: Size, up_point: Str, down_point: Str) -> Text {
-  "3\x1b[H{down.repeat(from - 1)}e{erase_line}{up_point}\r{erase_line}{down_point}\r"
-}
-
-fn Rig.table_rows(self) -> List<Text> {
-  step_table.to_csv(@app.study.ladder).lines()[1..].map(line => Text(line))
-}
-
-fn Rig.steps(self) -> Text {
-  step_table.rows(@app.study.ladder).map(row => "{row.up}/{row.down}").join(" ")
 }
 
 test "a step is brought forward to keep a spare, and the others stay as they were" {
