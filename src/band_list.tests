@@ -144,20 +144,7 @@ test "what's said of a gap or a trap is true of every load in it" (
   masks: [u8; 8],
   tuning: ladder.Tuning,
 ) {
-  built = helpers.swapping_ladder(sketches, masks, tuning)
-  for band in survey.bands(built, []) {
-    if band.verdict is not :gap | :trapped(_) { continue }
-    said = explain(built, band, [])
-    numbers = said.replace(",", "").words().filter_map(word => word.to_int())
-    named = numbers[numbers.size - 1]
-    for load in band.first..=band.last {
-      arrives_from = List.filled_by(built.stages.size, from => built.settle(from, load) == named)
-      expect load < built.stages[named].lowest and arrives_from.has(true)
-      expect built.stages.any(stage => stage.can_hold(load)) == said.starts_with("Stage")
-      if said.starts_with("Too much") { expect load > built.stages[numbers[0]].highest }
-      if said.ends_with("steps down") { expect not arrives_from[..named].has(true) }
-    }
-  }
+  expect_explanations_are_true(helpers.swapping_ladder(sketches, masks, tuning))
 }
 
 test "what's said of a gap or a trap is still true, whatever points are typed" (
@@ -166,7 +153,13 @@ test "what's said of a gap or a trap is still true, whatever points are typed" (
   tuning: ladder.Tuning,
   typings: [helpers.Typing; 7],
 ) {
-  built = helpers.with_typed(helpers.swapping_ladder(sketches, masks, tuning), typings)
+  built = helpers.swapping_ladder(sketches, masks, tuning)
+  expect_explanations_are_true(helpers.with_typed(built, typings))
+}
+
+fn expect_explanations_are_true(built: Ladder) {
+  // Only a typed point can take the plant past the first stage that's too large for a load.
+  has_typed_point = built.typed.any(points => points.count() > 0)
   for band in survey.bands(built, []) {
     if band.verdict is not :gap | :trapped(_) { continue }
     said = explain(built, band, [])
@@ -174,14 +167,14 @@ test "what's said of a gap or a trap is still true, whatever points are typed" (
     for load in band.first..=band.last {
       expect built.stages.any(stage => stage.can_hold(load)) == said.starts_with("Stage")
       if said == "Too little for any stage" {
-        expect built.stages[1..].all(stage => load < stage.lowest)
+        expect has_typed_point and built.stages[1..].all(stage => load < stage.lowest)
         continue
       }
 
       named = numbers[numbers.size - 1]
       arrives_from = List.filled_by(built.stages.size, from => built.settle(from, load) == named)
       expect load < built.stages[named].lowest
-      if said.contains("cycles") { expect arrives_from.has(true) }
+      if said.contains("cycles") or not has_typed_point { expect arrives_from.has(true) }
       if said.starts_with("Too much") { expect load > built.stages[numbers[0]].highest }
       if said.ends_with("steps down") { expect not arrives_from[..named].has(true) }
     }
