@@ -19,6 +19,10 @@ with Env = FakeEnv { vars: Map(), arguments: ["hall.json"] },
   Stdout, Console = FakeStdout.new(),
   Terminal = FakeTerminal.new()
 
+fn write_plant(plant: Plant = example.hall()) {
+  Fs.files["hall.json"] = plant.to_json().into_bytes()
+}
+
 fn saved_plant() -> Plant { Plant.from_json(Fs.files["hall.json"]) }
 
 fn has_logged(words: Str) -> Bool { Log.lines.any(line => line.contains(words)) }
@@ -68,7 +72,7 @@ test "typed points are there in the next run, and in its table" {
 
 test "forgotten points are told of on the screen, and again at the end if it came too soon" {
   run_as_written()
-  Fs.files["hall.json"] = helpers.typed_hall(1, Points { down: 480 }).to_json().into_bytes()
+  write_plant(helpers.typed_hall(1, Points { down: 480 }))
   is_hasty = each(true, false)
   Stdin.after(1s, if is_hasty { "oq" } else { "o" })
   if not is_hasty { Stdin.after(6s, "q") }
@@ -149,7 +153,7 @@ test "the table goes where --table says, and the screen says so" {
 test "the table never replaces an input" {
   run_as_written()
   with_arguments("hall.json --loads week.csv --table {each("hall.json", "week.csv")}")
-  Fs.files["hall.json"] = example.hall().to_json().into_bytes()
+  write_plant()
   Fs.files["week.csv"] = "900\n".repeat(168).into_bytes()
   Stdin.after(1s, "s")
   Stdin.after(2s, "q")
@@ -159,7 +163,7 @@ test "the table never replaces an input" {
 
 test "the table never replaces the plant under another name" {
   run_as_written()
-  Fs.files["hall.json"] = example.hall().to_json().into_bytes()
+  write_plant()
   if each(true, false) {
     file_details.make_hard_link("hall.json", "steps.csv")
   } else {
@@ -181,7 +185,7 @@ test "an empty ladder doesn't replace an earlier table" {
 
 test "a table that can't be saved is reported" {
   run_as_written()
-  Fs.files["hall.json"] = example.hall().to_json().into_bytes()
+  write_plant()
   Fs.free_bytes = 0
   Stdin.after(1s, "s")
   Stdin.after(2s, "q")
@@ -191,7 +195,7 @@ test "a table that can't be saved is reported" {
 test "--loads replaces the week, and u brings the old one back" {
   run_as_written()
   with_arguments("hall.json --loads week.csv")
-  Fs.files["hall.json"] = example.hall().to_json().into_bytes()
+  write_plant()
   Fs.files["week.csv"] = "900\n".repeat(168).into_bytes()
   Stdin.after(1s, "uq")
   expect main() == 0 and saved_plant() == example.hall()
@@ -217,7 +221,7 @@ test "an empty line among the loads is refused, though the others would fill a w
   var lines = rising_lines(169)
   lines[2] = "\n"
   Fs.files["week.csv"] = (heading + lines.join("")).into_bytes()
-  Fs.files["hall.json"] = example.hall().to_json().into_bytes()
+  write_plant()
   Stdin.after(1s, "q")
   expect main() == 1 and has_logged("line {empty_line}:")
   expect Fs.files["hall.json"] == example.hall().to_json()
@@ -227,7 +231,7 @@ test "empty lines after the last load are ignored" {
   run_as_written()
   with_arguments("hall.json --loads week.csv")
   Fs.files["week.csv"] = (rising_lines(168).join("") + "\n\n").into_bytes()
-  Fs.files["hall.json"] = example.hall().to_json().into_bytes()
+  write_plant()
   Stdin.after(1s, "q")
   expect main() == 0 and saved_plant().loads[2] == 420 and saved_plant().loads[167] == 2070
 }
@@ -242,7 +246,7 @@ test "an empty row in a file of several columns is refused, though the others wo
   var rows = rising_rows(each(168, 169))
   if rows.size == 169 { rows[2] = "\n" } else { rows.insert(2, "\n") }
   Fs.files["week.csv"] = "hour,load_kw\n{rows.join("")}".into_bytes()
-  Fs.files["hall.json"] = example.hall().to_json().into_bytes()
+  write_plant()
   Stdin.after(1s, "q")
   expect main() == 1 and has_logged("line 4:")
   expect Fs.files["hall.json"] == example.hall().to_json()
@@ -255,7 +259,7 @@ test "empty lines above the heading, after the last row or in a quoted cell are 
   noted = rows.replace("\n", ",\n").replace("1,410,", "1,410,\"wet\n\nday\"")
   file = each("hour,load_kw\n{rows}\n\n", "\nhour,load_kw\n{rows}", "hour,load_kw,note\n{noted}")
   Fs.files["week.csv"] = copy file.bytes
-  Fs.files["hall.json"] = example.hall().to_json().into_bytes()
+  write_plant()
   Stdin.after(1s, "q")
   expect main() == 0 and saved_plant().loads[2] == 420 and saved_plant().loads[167] == 2070
 }
@@ -293,15 +297,10 @@ test "the table never takes the name of a new plant that hasn't been saved yet" 
 
 test "a plant that someone else changes is left alone, and mine is printed" {
   run_as_written()
-  Fs.files["hall.json"] = example.hall().to_json().into_bytes()
+  write_plant()
   Stdin.after(2s, "-")
   Stdin.after(3s, "q")
-  tasks.each_index(2, turn => if turn == 0 {
-    expect main() == 1
-  } else {
-    _ = tasks.sleep(1s)
-    Fs.files["hall.json"] = copy "half typed".bytes
-  })
+  expect run_and_act(1s, () => Fs.files["hall.json"] = copy "half typed".bytes) == 1
 
   var mine = example.hall()
   mine.tuning.step_up_percent = 89
@@ -327,16 +326,15 @@ test "once a full disk has room, the plant is saved and the warning goes" {
   room = replace(edit Fs.free_bytes, 0)
   Stdin.after(1s, "x")
   Stdin.after(4s, "q")
-  tasks.each_index(2, turn => if turn == 0 {
-    expect main() == 0
-  } else {
-    _ = tasks.sleep(2s)
+  code = run_and_act(2s, () => {
     expect screen_text().contains("isn't saved")
     Fs.free_bytes = room
     _ = tasks.sleep(1s)
     expect saved_plant() == example.hall()
     expect screen_text().contains("Pony") and not screen_text().contains("isn't saved")
   })
+
+  expect code == 0
 }
 
 fn screen_text() -> Text {
@@ -370,37 +368,40 @@ test "the table never takes the file of a new plant that can't be saved" {
 
 test "the table never takes the place of a plant's file that was deleted" {
   run_as_written()
-  Fs.files["hall.json"] = example.hall().to_json().into_bytes()
+  write_plant()
   file_details.make_symlink("hall.json", "steps.csv")
   Stdin.after(2s, "s")
   Stdin.after(3s, "q")
-  expect run_and_delete("hall.json") == 0
+  expect run_and_act(1s, () => io.remove("hall.json")) == 0
   expect Stdout.out.contains("would replace an input") and saved_plant() == example.hall()
 }
 
-// Runs the program, and deletes the file after a second. Returns the exit code.
-fn run_and_delete(path: Path) -> u8 {
+// Runs the program, and does something else once it has run for that long. Returns the exit code.
+fn run_and_act<E>(delay: Duration, action: fn() fails E) -> u8 {
   codes = tasks.map([true, false], is_program => {
     if is_program { return main() }
-    _ = tasks.sleep(1s)
-    io.remove(path)
+    _ = tasks.sleep(delay)
+    action()
     0
   })
 
   codes[0]
 }
 
-test "however the two names lead to one file, it ends up holding the plant" {
-  run_as_written()
+// Returns four names for site/hall.json: its own, and ones that reach it through a linked folder, a
+// link and two links. The file itself isn't made.
+fn make_linked_names() -> List<Text> {
   io.make_folders("site")
   file_details.make_symlink("site", "alias")
-
-  // Each name is the file itself, or reaches it through a linked folder, a link or two links.
   file_details.make_symlink("site/hall.json", "near")
   file_details.make_symlink("near", "far")
-  plant_name = each("site/hall.json", "alias/hall.json", "near", "far")
-  table_name = each("site/hall.json", "alias/hall.json", "near", "far")
-  with_arguments("{plant_name} --table {table_name}")
+  ["site/hall.json", "alias/hall.json", "near", "far"]
+}
+
+test "however the two names lead to one file, it ends up holding the plant" {
+  run_as_written()
+  names = make_linked_names()
+  with_arguments("{each(names)} --table {each(names)}")
 
   if each(true, false) { io.save("site/hall.json", Plant {}.to_json()) }
   Stdin.after(1s, "xs")
@@ -413,13 +414,8 @@ test "whatever has become of the plant's file, and whatever it's called, it neve
   run_as_written()
   set_time_limit(120s)
   Fs.ignores_case = true
-  io.make_folders("site")
-  file_details.make_symlink("site", "alias")
-  file_details.make_symlink("site/hall.json", "near")
-  file_details.make_symlink("near", "far")
-  plant_name = each("site/hall.json", "alias/hall.json", "near", "far")
-  table_name = each("site/hall.json", "alias/hall.json", "near", "far", "site/HALL.JSON")
-  with_arguments("{plant_name} --table {table_name}")
+  names = make_linked_names()
+  with_arguments("{each(names)} --table {each(names + ["site/HALL.JSON"])}")
 
   // The plant is new, or its file is there at first. The file may be deleted, and saves may fail.
   (is_new, is_deleted) = each((true, false), (false, true), (false, false))
@@ -429,7 +425,7 @@ test "whatever has become of the plant's file, and whatever it's called, it neve
 
   Stdin.after(2s, "xs")
   Stdin.after(3s, "q")
-  _ = if is_deleted { run_and_delete("site/hall.json") } else { main() }
+  _ = run_and_act(1s, () => if is_deleted { io.remove("site/hall.json") })
   if io.exists("site/hall.json") {
     expect io.read("site/hall.json") == example.hall().to_json()
   } else {
@@ -463,7 +459,7 @@ test "whatever has become of the loads, s writes any table that wouldn't replace
   loads = rising_lines(168).join("")
   io.make_folders("u")
   io.save("u/w", loads)
-  io.save("hall.json", example.hall().to_json())
+  write_plant()
   io.save("earlier.csv", "earlier")
   file_details.make_symlink("u/w", "link")
 
@@ -471,12 +467,7 @@ test "whatever has become of the loads, s writes any table that wouldn't replace
   table_name = each("steps.csv", "earlier.csv", "u/w", "link")
   with_arguments("hall.json --loads {each("u/w", "link")} --table {table_name}")
   Stdin.after(2s, "sq")
-  tasks.each_index(2, turn => if turn == 0 {
-    expect main() == 0
-  } else {
-    _ = tasks.sleep(1s)
-    fate.befall_loads()
-  })
+  expect run_and_act(1s, () => fate.befall_loads()) == 0
 
   has_loads = fate is :kept | :linked_to_steps
   is_refused = match table_name {
@@ -493,13 +484,13 @@ test "whatever has become of the loads, s writes any table that wouldn't replace
 
 test "a table of its own is refused only while the plant has no file and can't be saved" {
   run_as_written()
-  Fs.files["hall.json"] = example.hall().to_json().into_bytes()
+  write_plant()
   Fs.files["steps.csv"] = copy "earlier".bytes
   (is_deleted, can_save) = (each(true, false), each(true, false))
   if not can_save { Fs.max_file_size = too_small_for_plant }
   Stdin.after(2s, each("s", "-+s", "-s+"))
   Stdin.after(3s, "q")
-  _ = if is_deleted { run_and_delete("hall.json") } else { main() }
+  _ = run_and_act(1s, () => if is_deleted { io.remove("hall.json") })
 
   is_refused = is_deleted and not can_save
   expect has_logged("the plant has no file and can't be saved") == is_refused
@@ -516,7 +507,7 @@ test "a table that wasn't saved is reported, even if q comes before the screen i
 
 test "whenever the last s wrote no table, the reason is left on the terminal" {
   run_as_written()
-  Fs.files["hall.json"] = example.hall().to_json().into_bytes()
+  write_plant()
   Fs.files["folder/inside"] = []
   (table_name, keys, reason) = each(
     ("missing/points.csv", "s", "The table isn't saved"),
