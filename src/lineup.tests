@@ -4,12 +4,45 @@ fn lineup_of(names: Str) -> Lineup {
   plant_of(names.words().map(name => plain(name, 100, 500))).lineup
 }
 
+// The machines are A, B, C and so on, with these highest outputs.
+fn lettered(highest: [chiller.Output], extras: [Str] = []) -> Lineup {
+  chillers = List.filled_by(highest.size, row => plain("ABCD"[row..row + 1], 1, highest[row]))
+  with_extras(plant_of(chillers), extras).lineup
+}
+
 // Returns the starting order, such as "A B+C".
 fn starting_order(lineup: Lineup) -> Text {
   built = lineup.ladder(Tuning {})
   steps = List.filled_by(built.top(), i => built.stages[i + 1].members_not_in(built.stages[i]))
   steps.map(starters => starters.map(each => each.name).join("+")).join(" ")
 }
+
+// Returns the ladder, such as "A B* AB", with a star on each extra stage.
+fn stages_in_use(lineup: Lineup) -> Text {
+  words = lineup.ladder(Tuning {}).stages[1..].map(stage => {
+    star = if stage.origin is :extra(_) { "*" } else { "" }
+    stage.chillers.map(each => each.name).join("") + star
+  })
+
+  words.join(" ")
+}
+
+fn wait_of(lineup: Lineup, index: Size) -> Wait? {
+  lineup.reason_to_wait(lineup.extra_stage(index), lineup.ladder(Tuning {}))
+}
+
+fn type_up(edit lineup: Lineup, number: Size, up: ladder.UpPoint) {
+  lineup.set_points(lineup.sides_of(lineup.ladder(Tuning {}), number), Points { up })
+}
+
+// Returns the step-up point that's typed for each step, or 0.
+fn typed_ups(edit lineup: Lineup) -> List<Int> {
+  lineup.forget_missing_steps(Tuning {})
+  built = lineup.ladder(Tuning {})
+  List.filled_by(max(built.top() - 1, 0), below => built.typed_at(below + 1).up else 0)
+}
+
+// The starting order
 
 test "a machine moves through the ladder by joining and leaving each stage" {
   var lineup = lineup_of("A B C")
@@ -72,25 +105,7 @@ test "each stage runs just the machines that start in it or before it" (actions:
   }
 }
 
-// The machines are A, B, C and so on, with these highest outputs.
-fn lettered(highest: [chiller.Output], extras: [Str] = []) -> Lineup {
-  chillers = List.filled_by(highest.size, row => plain("ABCD"[row..row + 1], 1, highest[row]))
-  with_extras(plant_of(chillers), extras).lineup
-}
-
-// Returns the ladder, such as "A B* AB", with a star on each extra stage.
-fn stages_in_use(lineup: Lineup) -> Text {
-  words = lineup.ladder(Tuning {}).stages[1..].map(stage => {
-    star = if stage.origin is :extra(_) { "*" } else { "" }
-    stage.chillers.map(each => each.name).join("") + star
-  })
-
-  words.join(" ")
-}
-
-fn wait_of(lineup: Lineup, index: Size) -> Wait? {
-  lineup.reason_to_wait(lineup.extra_stage(index), lineup.ladder(Tuning {}))
-}
+// Extra stages
 
 test "extra stages join the ladder by capacity" {
   expect stages_in_use(lettered([200, 400, 100], ["B+C", "C", "B"])) == "C* A B* BC* AB ABC"
@@ -137,16 +152,7 @@ test "an extra stage follows its machines, and goes when one of them does" {
   expect stages_in_use(lineup) == "E* A ACE ACEB" and lineup.extras.size == 1
 }
 
-fn type_up(edit lineup: Lineup, number: Size, up: ladder.UpPoint) {
-  lineup.set_points(lineup.sides_of(lineup.ladder(Tuning {}), number), Points { up })
-}
-
-// Returns the step-up point that's typed for each step, or 0.
-fn typed_ups(edit lineup: Lineup) -> List<Int> {
-  lineup.forget_missing_steps(Tuning {})
-  built = lineup.ladder(Tuning {})
-  List.filled_by(max(built.top() - 1, 0), below => built.typed_at(below + 1).up else 0)
-}
+// Typed points
 
 test "typed points follow their step when machines are edited, added or deleted" {
   var lineup = lettered([50, 100, 200, 400])
@@ -191,6 +197,8 @@ test "two stages that change places have a new step between them" {
   lineup.replace(1, plain("B", 1, 50))
   expect stages_in_use(lineup) == "B* A AB" and typed_ups(edit lineup) == [0, 0]
 }
+
+// All of that against a model
 
 // The ladder as its owner describes it, with each stage as the sorted names of its machines.
 fn model_ladder(machines: [Machine], picked: [List<Text>]) -> List<List<Text>> {
