@@ -3,7 +3,7 @@ import ./chiller { Chiller }
 import ./example
 import ./helpers { mixed_plant, plant_of, sloped, with_extras }
 import ./plant { Plant }
-import ./rig { Rig, adding, listed_lines, shows }
+import ./rig { Rig, adding, listed_lines, shows, typing }
 import ./rig { down, end, up }
 
 fn wasteful_lines(plant: Plant) -> List<Text> {
@@ -137,6 +137,17 @@ test "a rising load that's left cycling is marked, and explained without blaming
   _ = rig.press("-".repeat(50))
   expect step_table.to_csv(rig.app.study.ladder).lines()[1..3]
     == ["1,2,500,450,Veteran,Pony,cycles from 450 to 590 kW", "2,3,590,450,South,Veteran,"]
+}
+
+test "a typed point that takes the plant past stage 1 changes what's said of low loads" {
+  var rig = Rig(size: (80, 40))
+  _ = rig.press(typing(1, "100", ""))
+  expect rig.table_rows()[0] == "1,2,100,50,North,,cycles from 50 to 619 kW"
+  expect listed_lines(rig.press("2"))[..3] == [
+    "1–119 0 x Too little for any stage",
+    "120–500 5 ~ Stage 2 cycles, but another stage could hold it",
+    "501–619 7 x Too much for stage 1, too little for stage 2",
+  ]
 }
 
 test "what's said of a gap or a trap is true of every load in it" (

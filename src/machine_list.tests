@@ -1,6 +1,6 @@
 // Page 1, and the form for a chiller.
 import ./example
-import ./helpers { machines_in_mask, mixed_plant }
+import ./helpers { hall_with, machines_in_mask, mixed_plant }
 import ./plant { Plant }
 import ./rig { Rig, adding, listed_lines, shows }
 import ./rig { down, erase_line, escape, left, right, up }
@@ -130,6 +130,16 @@ test "a machine is shown in every stage that runs it, and marked where the order
   ] {
     expect stages[row].starts_with(start)
   }
+}
+
+test "a machine that's out of service has no figures, and the others' stages close up" {
+  var rig = Rig(hall_with(["South"]))
+  lines = listed_lines(rig.press("{down}{down}{down}o"))
+  expect lines[0].starts_with("Pony") and lines[0].ends_with(" 1 ●1, 3–4")
+  expect lines[1].starts_with("North") and lines[1].ends_with(" 3 ●3–4")
+  expect lines[2].starts_with("South") and lines[2].ends_with(" 4 2, ●4")
+  expect lines[3] == "Veteran 700–1,400 out of service"
+  expect rig.app.study.totals is Totals { starts: 20, hours_short: 4, .. }
 }
 
 test "none of a machine's stages is cut off, on a ladder of every choice of machines" {

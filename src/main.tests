@@ -296,6 +296,29 @@ test "empty lines above the heading, after the last row or in a quoted cell are 
   expect main() == 0 and saved_plant().loads[2] == 420 and saved_plant().loads[167] == 2070
 }
 
+test "the first of two load_kw columns is used, and a point in a load begins a fraction" {
+  run_as_written()
+  with_arguments("hall.json --loads week.csv")
+  Fs.files["week.csv"] = ("load_kw,load_kw\n1.200,900\n" + "700,900\n".repeat(167)).into_bytes()
+  write_plant()
+  Stdin.after(1s, "q")
+  expect main() == 0 and saved_plant().loads[0] == 2
+  expect saved_plant().loads[1..].all(load => load == 700)
+}
+
+test "an empty line is a missing reading above a row of totals, but not if nothing follows it" {
+  run_as_written()
+  with_arguments("hall.json --loads week.csv")
+  hours = List.filled_by(168, hour => "{hour},700\n").join("")
+  (rows, message) = each(
+    (hours + "\ntotal,117600\n", "line 170: there's no load here"),
+    ("\n", "a week has 168 hourly loads, and this has 0"),
+  )
+  Fs.files["week.csv"] = "hour,load_kw\n{rows}".into_bytes()
+  write_plant()
+  expect main() == 1 and has_logged(message) and saved_plant() == example.hall()
+}
+
 // Saving the table
 
 test "s saves the table as it stands at that key" {

@@ -4,7 +4,10 @@ import ./helpers { typed_hall }
 import ./ladder { Points }
 import ./plant { Plant }
 import ./rig { Rig, adding, listed_lines, pasted, shows, typing }
-import ./rig { down, erase_line, escape, left, up }
+import ./rig { down, erase_line, escape, home, left, up }
+
+// Returns what the plant's file would hold, without its spaces and line breaks.
+fn Rig.saved_text(self) -> Text { @app.plant.to_json().words().list().join("") }
 
 // What the list shows
 
@@ -139,6 +142,32 @@ test "typed points stay with their step when it's renumbered, and a machine is r
   _ = rig.press("1{down}{down}{down}e{erase_line}Old\r\r\r\r")
   expect rig.table_rows()[2..] == ["3,4,1800,1600,South,,", "4,5,2000,1800,Old,,"]
   expect rig.app.study.totals is Totals { starts: 25, hours_without_spare: 89, .. }
+}
+
+test "an extra stage and a typed step keep their machines when one is added, and another deleted" {
+  var rig = Rig()
+  _ = rig.press("5a{down} {down} \r" + typing(4, "3000", "2500"))
+  _ = rig.press("1aNew\r200\r800\r200=50 800=160\r")
+  expect rig.app.study.totals is Totals { starts: 35, kwh: 52_156, .. }
+  expect rig.table_rows() == [
+    "1,2,500,450,North,,cycles from 450 to 619 kW",
+    "2,3,1800,1600,South,Pony,",
+    "3,4,2700,2400,Pony,,",
+    "4,5,3000,2500,Veteran,,",
+    "5,6,4410,3920,New,,",
+  ]
+
+  extras = `"extra_stages":[[{"name":"North"},{"name":"South"}]]`
+  three = `{"name":"Pony"},{"name":"North"},{"name":"South"}`
+  expect rig.saved_text().contains(extras)
+  expect rig.saved_text()
+    .contains(`"lower":[` + three + `],"upper":[` + three + `,{"name":"Veteran"}]`)
+
+  expect shows(rig.press("{home}d"), "2 typed points were forgotten")
+  expect rig.app.study.totals is Totals { starts: 13, kwh: 50_743, .. }
+  expect rig.saved_text().contains(extras) and not rig.saved_text().contains("typed_steps")
+  expect rig.table_rows()
+    == ["1,2,1350,1200,South,,", "2,3,2700,2400,Veteran,,", "3,4,3960,3520,New,,"]
 }
 
 test "an edit that leaves a typed step alone says nothing of it" {

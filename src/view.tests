@@ -29,6 +29,13 @@ test "the totals show what the last change did" {
   expect before.hours_short == 0 and shows(screen, " 4 +4")
 }
 
+test "= raises the step-up setting, as + does" {
+  var rig = Rig()
+  expect shows(rig.press(each("=", "+")), "Step up at 91% of capacity")
+  expect rig.steps() == "500/450 1820/1620 3185/2835"
+  expect rig.app.study.totals is Totals { kwh: 52_450, hours_without_spare: 140, .. }
+}
+
 test "an empty week says how to fill it, and the example doesn't replace it once it's filled" {
   var rig = Rig(Plant {})
   expect shows(rig.press(""), "no loads to replay")
