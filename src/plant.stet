@@ -1,4 +1,6 @@
 // All that the technician has entered, and all that follows from it.
+part plant_json, proofs/plant
+
 import json { Json }
 import ./ladder { DownPoint, Ladder, Points, Tuning, UpPoint }
 import ./lineup { Lineup, Machine, Sides }
@@ -66,182 +68,4 @@ pub fn Plant.study(self) -> Study {
   proof waste_is_marked(ladder, @loads, hours, bands)
   proof waste_is_bounded(ladder, @loads, hours, bands)
   Study { ladder, bands, hours, totals: replay.totals(hours) }
-}
-
-proof fn spares_are_real(entered: Lineup, ladder: Ladder, loads: Week, hours: [Hour]) {
-  require hours == replay.replay(ladder, loads)
-  require every stage in ladder.stages { entered.matches(stage) }
-
-  claim every at, hour in hours {
-    if hour.has_spare and loads[at] > 0 {
-      entered.survives_any_loss(ladder.stages[hour.stage], loads[at])
-    }
-  } by {
-    if hour.has_spare and loads[at] > 0 {
-      lineup.spare_is_real(entered, ladder.stages[hour.stage], loads[at])
-    }
-  }
-}
-
-proof fn waste_is_marked(ladder: Ladder, loads: Week, hours: [Hour], bands: [Band]) {
-  require hours == replay.replay(ladder, loads), bands == survey.bands(ladder, loads)
-
-  claim every hour in hours {
-    every band in bands {
-      if hour.condition is :wasteful(_) and band.has(hour.load) { band.verdict is not :steady }
-    }
-  }
-
-  prove every hour in hours {
-    if hour.condition is :wasteful(_) {
-      every band in bands {
-        if band.has(hour.load) { band.verdict is not :steady }
-      }
-    }
-  } by {
-    if hour.condition is :wasteful(better) {
-      survey.waste_is_not_steady(ladder, bands, loads, hour.stage, hour.load, better)
-    }
-  }
-}
-
-proof fn waste_is_bounded(ladder: Ladder, loads: Week, hours: [Hour], bands: [Band]) {
-  require hours == replay.replay(ladder, loads), bands == survey.bands(ladder, loads)
-
-  claim every hour in hours {
-    every band in bands {
-      if band.verdict is :wasteful(_, _) and band.has(hour.load) {
-        if survey.waste_in(ladder, band, loads) returns waste {
-          survey.saves_at_most(ladder, hour.stage, hour.load, waste.watts + 100)
-        }
-      }
-    }
-  } by {
-    if band.verdict is :wasteful(_, _) and band.has(hour.load) {
-      survey.waste_is_not_understated(ladder, band, loads, hour.stage, hour.load)
-    }
-  }
-}
-
-// The extra stages are oldest first. They and the typed steps are left out if there are none, so
-// that an earlier version of the program can still open the file.
-data Saved {
-  machines: List<Machine>,
-  extra_stages: List<List<Pick>>? = none,
-  typed_steps: List<SavedStep>? = none,
-  tuning: Tuning,
-  hourly_loads: Week,
-}
-
-Saved is Json { is_saved = true }
-
-data SavedStep {
-  lower: List<Pick>,
-  upper: List<Pick>,
-  up_above: UpPoint? = none,
-  down_below: DownPoint? = none,
-}
-
-// A machine of a stage. It goes by name, so that reordering the file's machines by hand can't
-// change the stage. Such a file can also give several one name, and `namesake` counts those from 1.
-data Pick { name: Text, namesake: Int? = none }
-
-fn picks_for(machines: [Machine]) -> List<Pick> {
-  List.filled_by(machines.size, row => {
-    name = machines[row].chiller.name
-    is_shared = machines.count(machine => machine.chiller.name == name) > 1
-    namesake = machines[..row + 1].count(machine => machine.chiller.name == name)
-    Pick { name, namesake: if is_shared { namesake } else { none } }
-  })
-}
-
-pub data Unreadable { reason: Text }
-
-pub fn Plant.to_json(self) -> Text {
-  var saved = Saved { machines: @lineup.machines, tuning: @tuning, hourly_loads: @loads }
-  if not @lineup.extras.is_empty() {
-    picks = picks_for(@lineup.machines)
-    saved.extra_stages = List.filled_by(
-      @lineup.extras.size,
-      index => @lineup.extra_stage(index).rows.map(row => picks[row]),
-    )
-  }
-
-  if not @lineup.typed.is_empty() {
-    picks = picks_for(@lineup.machines)
-    saved.typed_steps = @lineup.typed.map(step => SavedStep {
-      lower: ticked(picks, step.sides.lower),
-      upper: ticked(picks, step.sides.upper),
-      up_above: step.points.up,
-      down_below: step.points.down,
-    })
-  }
-
-  json.pretty(json.encode(saved)) + "\n"
-}
-
-fn ticked(picks: [Pick], ticks: [Bool]) -> List<Pick> {
-  var found = List<Pick>()
-  for row, pick in picks {
-    if ticks[row] { found.push(pick) }
-  }
-
-  found
-}
-
-// An unknown field is refused, because the next save would drop it.
-pub fn Plant.from_json(bytes: [u8]) -> Plant {
-  saved = json.decode_saved<Saved>(bytes) catch e { fail Unreadable { reason: "{e}" } }
-  var lineup = Lineup.of(saved.machines)
-    else fail Unreadable { reason: "stages must be numbered from 1, with none left out" }
-  if saved.extra_stages is some(extras) { read_extras(edit lineup, extras) }
-  if saved.typed_steps is some(steps) { read_typed_steps(edit lineup, saved.tuning, steps) }
-  Plant { lineup, tuning: saved.tuning, loads: saved.hourly_loads }
-}
-
-fn read_extras(edit lineup: Lineup, extras: [List<Pick>]) {
-  known = picks_for(lineup.machines)
-  for index, picks in extras {
-    place = "extra_stages[{index}]"
-    ticks = read_ticks(known, picks, place)
-    lineup.set_extra(none, ticks) catch e { fail Unreadable { reason: "{place}: {e.message}" } }
-  }
-}
-
-// A step that the ladder lacks is refused, because its points would be forgotten with no undo.
-fn read_typed_steps(edit lineup: Lineup, tuning: Tuning, steps: [SavedStep]) {
-  known = picks_for(lineup.machines)
-  present = lineup.steps_of(lineup.ladder(tuning))
-  for index, step in steps {
-    place = "typed_steps[{index}]"
-    sides = Sides {
-      lower: read_ticks(known, step.lower, place),
-      upper: read_ticks(known, step.upper, place),
-    }
-
-    if not present.has(sides) {
-      fail Unreadable { reason: "{place}: the ladder has no such step" }
-    }
-
-    if lineup.points_for(sides) != Points {} {
-      fail Unreadable { reason: "{place}: that step is there twice" }
-    }
-
-    lineup.set_points(sides, Points { up: step.up_above, down: step.down_below })
-  }
-}
-
-fn read_ticks(known: [Pick], picks: [Pick], place: Str) -> List<Bool> {
-  var ticks = List.filled(known.size, false)
-  for pick in picks {
-    row = known.find(pick)
-      else fail Unreadable { reason: "{place}: \"{pick.name}\" isn't a known machine" }
-    if ticks[row] {
-      fail Unreadable { reason: "{place}: \"{pick.name}\" is there twice" }
-    }
-
-    ticks[row] = true
-  }
-
-  ticks
 }
