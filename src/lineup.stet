@@ -207,17 +207,11 @@ pub fn Lineup.move(edit self, index: Size, direction: Direction) {
   claim @extras == old @extras and @typed == old @typed
   claim (@machines[index].stage is none) == ((old @machines)[index].stage is none)
 
+  // It never goes the wrong way, or passes a machine without first joining it.
   claim has_stepped(old @machines, @machines, index, direction)
 
-  // It never goes the wrong way, or passes a machine without first joining it.
-  spec step = if direction is :later { 1 } else { -1 }
-  claim every other in 0..@machines.size {
-    if order((old @machines)[index], (old @machines)[other]) is some(was) {
-      order(@machines[index], @machines[other]) is some(now) and (now == was or now == was + step)
-    }
-  }
-
   // It stays where it is only if there's no machine left to get past.
+  spec step = if direction is :later { 1 } else { -1 }
   claim (@machines == old @machines) == every other in 0..@machines.size {
     other == index
       or order((old @machines)[index], (old @machines)[other]) is not some(was)

@@ -84,18 +84,9 @@ pub spec fn is_true_of(ladder: Ladder, verdict: Verdict, load: Size) -> Bool {
 
 // Inside a deadband the plant may be in more than one stage, so a load is judged by the worst.
 pub fn judge(ladder: Ladder, load: Size) -> Verdict {
-  // **Marked.** A load is a gap or an overload exactly when no stage can hold it.
-  claim (result is :gap | :overload)
-    == every stage in ladder.stages { load < stage.lowest or load > stage.highest }
-
-  claim (result is :overload) == every stage in ladder.stages { load > stage.highest }
-
-  // A load that isn't marked as cycling never makes a machine cycle, however it was reached.
-  claim if result is :steady | :wasteful(_, _) {
-    every number, stage in ladder.stages {
-      if ladder.can_be_in(number, load) { stage.lowest <= load <= stage.highest }
-    }
-  }
+  // **Marked.** A load is a gap or an overload exactly when no stage can hold it. One that isn't
+  // marked as cycling never makes a machine cycle, however it was reached.
+  claim is_true_of(ladder, result, load)
 
   claim if result is :wasteful(running, better) {
     running < ladder.stages.size
@@ -105,9 +96,6 @@ pub fn judge(ladder: Ladder, load: Size) -> Verdict {
   }
 
   claim if result is :steady { is_never_wasteful(ladder, load) }
-
-  // This is the form in which the bands pass it on.
-  claim is_true_of(ladder, result, load)
 
   if load > ladder.capacity() { return :overload }
   if not ladder.stages.any(stage => stage.can_hold(load)) { return :gap }
