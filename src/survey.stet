@@ -137,7 +137,8 @@ spec fn is_worst(ladder: Ladder, running: Size, load: Size) -> Bool {
   }
 }
 
-// Returns the worst of the wasteful stages that the plant could be in, if there are any.
+// Returns the worst of the wasteful stages that the plant could be in, if there are any. That takes
+// two passes, since which stages tie for worst isn't known until the most that any draws is.
 fn judge_waste(ladder: Ladder, load: Size) -> Verdict {
   proved require every number, stage in ladder.stages {
     if ladder.can_be_in(number, load) { stage.can_hold(load) }
@@ -152,24 +153,24 @@ fn judge_waste(ladder: Ladder, load: Size) -> Verdict {
     result is :steady and is_never_wasteful(ladder, load)
   }
 
+  // The first pass finds what each stage draws, or none if the plant couldn't be in it.
   var drawn = List<Int?>(), most = 0
-  spec var heaviest = -1
+
+  // The stage that draws `most`, once there is one. Only the proof needs it, to show that the
+  // second pass comes to that stage.
+  spec var heaviest: Size? = none
   for number, stage in ladder.stages {
     invariant drawn.size == number and every done in 0..number {
       if ladder.can_be_in(done, load) {
         drawn[done] == some(ladder.stages[done].power_at(load))
           and ladder.stages[done].power_at(load) <= most
-          and heaviest >= 0
+          and heaviest is not none
       } else {
         drawn[done] is none
       }
     }
 
-    invariant if heaviest < 0 {
-      most == 0
-    } else {
-      heaviest < number and drawn[heaviest] == some(most)
-    }
+    invariant if heaviest is some(at) { at < number and drawn[at] == some(most) } else { most == 0 }
 
     watts = if ladder.can_be_in(number, load) { some(stage.power_at(load)) } else { none }
     if watts is some(found) and found >= most {
@@ -180,6 +181,7 @@ fn judge_waste(ladder: Ladder, load: Size) -> Verdict {
     drawn.push(watts)
   }
 
+  // The second pass returns the lowest wasteful stage that ties for drawing most.
   for number, watts in drawn {
     invariant every lower in 0..number {
       if drawn[lower] is some(found) and most - found <= tie_watts {
@@ -188,7 +190,7 @@ fn judge_waste(ladder: Ladder, load: Size) -> Verdict {
     }
 
     // If the stage that draws most isn't wasteful, none is.
-    invariant if 0 <= heaviest < number {
+    invariant if heaviest is some(at) and at < number {
       every other in ladder.stages {
         if other.can_hold(load) { most * 100 <= other.power_at(load) * 105 }
       }
