@@ -91,11 +91,7 @@ pub type SketchedLoad = Int where 0 <= it <= 700
 
 // The first typing is for the step from stage 1.
 pub fn with_typed(take ladder: Ladder, typings: [Typing]) -> Ladder {
-  ladder.typed = [Points {}]
-  for typing in typings {
-    ladder.typed.push(Points { up: typing.up.map(load => load + 1), down: typing.down })
-  }
-
+  ladder.typed = typings.map(each => Points { up: each.up.map(load => load + 1), down: each.down })
   ladder
 }
 

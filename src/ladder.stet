@@ -20,8 +20,8 @@ pub fn Points.count(self) -> Size {
   (if @up is none { 0 } else { 1 }) + if @down is none { 0 } else { 1 }
 }
 
-// `stages` is indexed by a stage's number. In stage 0 nothing runs. `typed` is indexed by the
-// number of the stage below each step, so it's set only once all the stages are there.
+// `stages` is indexed by a stage's number. In stage 0 nothing runs. The first step is from
+// stage 1, and `typed` has each step's points in order, so it's set only once the stages are there.
 pub type Ladder {
   pub readonly stages: List<Stage>,
   pub readonly tuning: Tuning,
@@ -66,7 +66,8 @@ pub fn Ladder.top(self) -> Size { @stages.size - 1 }
 
 pub fn Ladder.capacity(self) -> Int { @stages[@top()].highest }
 
-pub fn Ladder.typed_at(self, number: Size) -> Points { @typed.get(number) else Points {} }
+// Returns what was typed for the step between this stage and the next.
+pub fn Ladder.typed_at(self, number: Size) -> Points { @typed.get(number - 1) else Points {} }
 
 // Returns the step between this stage and the next.
 pub fn Ladder.step(self, number: Size) -> Step {
@@ -90,8 +91,14 @@ pub fn Ladder.step(self, number: Size) -> Step {
     result.up - result.down == min(@own_step(number).up - @own_step(number).down, result.up)
   }
 
+  @step_with(number, @typed_at(number))
+}
+
+// Returns the step as it would be if these points were typed for it.
+pub fn Ladder.step_with(self, number: Size, typed: Points) -> Step {
+  require 1 <= number < @top()
+
   own = @own_step(number)
-  typed = @typed_at(number)
   up = if typed.up is some(point) and point <= @stages[number].highest {
     Int(point)
   } else {
@@ -111,9 +118,16 @@ pub fn Ladder.unused_at(self, number: Size) -> Points {
   claim result.up == if entered.up == some(@step(number).up) { none } else { entered.up }
   claim result.down == if entered.down == some(@step(number).down) { none } else { entered.down }
 
-  var unused = @typed_at(number)
-  if unused.up is some(up) and up <= @stages[number].highest { unused.up = none }
-  if unused.down is some(down) and down < @step(number).up { unused.down = none }
+  @unused_with(number, @typed_at(number))
+}
+
+// Returns those of the points that the step wouldn't use, if they were typed for it.
+pub fn Ladder.unused_with(self, number: Size, typed: Points) -> Points {
+  require 1 <= number < @top()
+
+  var unused = typed
+  if typed.up is some(up) and up <= @stages[number].highest { unused.up = none }
+  if typed.down is some(down) and down < @step_with(number, typed).up { unused.down = none }
   unused
 }
 

@@ -31,7 +31,7 @@ test "even the smallest machine has a deadband" {
 // The program's own step is up above 900 and down below 800, and stage 1 gives up to 1,000.
 fn typed_ladder(typed: Points) -> Ladder {
   var ladder = ladder_of([plain("A", 100, 1000), plain("B", 100, 2000)])
-  ladder.typed = [Points {}, typed]
+  ladder.typed = [typed]
   ladder
 }
 

@@ -102,7 +102,7 @@ pub fn Lineup.ladder(self, tuning: Tuning) -> Ladder {
     }
   }
 
-  built.typed = List.filled_by(built.top(), number => @points_for(@sides_of(built, number)))
+  built.typed = @steps_of(built).map(sides => @points_for(sides))
   proof top_runs_all_in_service(self, built, @stage_count())
   built
 }

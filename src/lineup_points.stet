@@ -9,7 +9,7 @@ pub data TypedStep { sides: Sides, points: Points }
 
 // Returns the sides of the step between this stage and the next.
 pub fn Lineup.sides_of(self, built: Ladder, number: Size) -> Sides {
-  require number < built.top()
+  require 1 <= number < built.top()
 
   claim result.lower.size == @machines.size and result.upper.size == @machines.size
   claim every row in 0..@machines.size {

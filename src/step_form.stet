@@ -66,11 +66,9 @@ fn read_point(typed: Str, field: Field) -> Int? {
 fn check_usable(ladder: Ladder, number: Size, points: Points) {
   require 1 <= number < ladder.top()
 
-  var trial = ladder
-  trial.typed = List.filled(number + 1, points)
-  unused = trial.unused_at(number)
+  unused = ladder.unused_with(number, points)
   if unused.up is not none {
-    capacity = trial.stages[number].highest.with_commas()
+    capacity = ladder.stages[number].highest.with_commas()
     fail Mistake {
       field: :up,
       message: "Stage {number} gives only {capacity} kW, so the plant has to step up by then.",
@@ -78,7 +76,7 @@ fn check_usable(ladder: Ladder, number: Size, points: Points) {
   }
 
   if unused.down is not none {
-    up = trial.step(number).up.with_commas()
+    up = ladder.step_with(number, points).up.with_commas()
     fail Mistake {
       field: :down,
       message: "The step-down point has to be below the step-up point, {up} kW.",
