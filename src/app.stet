@@ -4,6 +4,7 @@ import ./chiller_form { ChillerForm }
 import ./example
 import ./ladder { DeadbandPercent, StepUpPercent }
 import ./lineup { Direction, Machine }
+import ./machine_set { MachineSet }
 import ./plant { Plant, Study }
 import ./replay { Totals }
 import ./stage { Origin }
@@ -27,7 +28,7 @@ pub data LoadsEntry { typed: Editor = Editor.new([]), mistake: Text = "" }
 
 // `index` is the extra stage that's being changed, or none for a new one. `row` is the chosen
 // machine.
-pub data ExtraEntry { ticks: List<Bool>, index: Size? = none, row: Size = 0, mistake: Text = "" }
+pub data ExtraEntry { ticked: MachineSet, index: Size? = none, row: Size = 0, mistake: Text = "" }
 
 // `from` is the number of the stage below the step.
 pub data StepEntry { form: StepForm, from: Size, mistake: Text = "" }
@@ -200,7 +201,7 @@ pub fn App.listed_stages(self) -> List<Origin> {
 }
 
 pub fn App.begin_new_extra(edit self) {
-  @dialog = :extra(ExtraEntry { ticks: List.filled(@plant.lineup.machines.size, false) })
+  @dialog = :extra(ExtraEntry { ticked: MachineSet.empty() })
 }
 
 // Returns the index of the chosen stage if it's an extra one, and otherwise says where to change
@@ -213,7 +214,7 @@ fn App.chosen_extra(edit self) -> Size? {
 
 pub fn App.begin_editing_extra(edit self) {
   index = @chosen_extra() else return
-  @dialog = :extra(ExtraEntry { ticks: @plant.lineup.extras[index], index })
+  @dialog = :extra(ExtraEntry { ticked: @plant.lineup.extras[index], index })
 }
 
 pub fn App.remove_extra(edit self) {
@@ -224,7 +225,7 @@ pub fn App.remove_extra(edit self) {
 // Chooses the stage, wherever the list now has it.
 pub fn App.submit_extra(edit self, entry: ExtraEntry) {
   var changed = @plant.lineup
-  changed.set_extra(entry.index, entry.ticks)
+  changed.set_extra(entry.index, entry.ticked)
   @change((edit plant) => plant.lineup = changed)
 
   index = entry.index else @plant.lineup.extras.size - 1
@@ -239,7 +240,7 @@ pub fn App.begin_editing_step(edit self) {
 pub fn App.submit_step(edit self, entry: StepEntry) {
   // The step gets what was typed, and no other step's points are lost. A refusal changes nothing.
   spec before = (old @study).ladder
-  spec sides = (old @plant).lineup.sides_of(before, entry.from)
+  spec sides = before.sides_at(entry.from)
   claim if succeeds {
     @plant.lineup.points_for(sides) == entry.form.read(before, entry.from)
   } else {
@@ -252,7 +253,7 @@ pub fn App.submit_step(edit self, entry: StepEntry) {
 
   points = entry.form.read(@study.ladder, entry.from)
   var changed = @plant
-  changed.lineup.set_points(@plant.lineup.sides_of(@study.ladder, entry.from), points)
+  changed.lineup.set_points(@study.ladder.sides_at(entry.from), points)
   @advance_to(changed)
 }
 

@@ -126,16 +126,16 @@ const most_ticks_shown = 14
 fn extra_dialog(edit app: App, take entry: ExtraEntry) {
   title = if entry.index is none { "Add an extra stage" } else { "Edit an extra stage" }
   ui.dialog("extra", title, width: :fixed(76), () => {
-    count = entry.ticks.size
+    count = app.plant.lineup.machines.size
     height: ui.Length = :fixed(min(count, most_ticks_shown))
     entry.row = ui.list("ticks", count, entry.row, height: height, row => {
-      tick_line(app.plant.lineup.machines[row], entry.ticks[row])
+      tick_line(app.plant.lineup.machines[row], entry.ticked.has(row))
     })
 
     ui.label("")
     ui.text(entry.mistake, style: mistake_style)
     ui.label("↑ ↓ choose  space tick or untick  enter accept  esc cancel", style: muted)
-    if ui.is_pressed(:char(' ')) { entry.ticks[entry.row] = not entry.ticks[entry.row] }
+    if ui.is_pressed(:char(' ')) { entry.ticked.toggle(entry.row) }
     if ui.is_pressed(:escape) { return }
     if ui.is_pressed(:enter) {
       app.submit_extra(entry) catch refusal {

@@ -3,6 +3,7 @@ import ./chiller { Chiller, Output, Power, Reading }
 import ./example
 import ./ladder { Ladder, Points, Tuning }
 import ./lineup { Lineup }
+import ./machine_set { MachineSet }
 import ./plant { Plant }
 import ./stage { Stage }
 import ./week { Load }
@@ -95,21 +96,25 @@ pub fn with_typed(take ladder: Ladder, typings: [Typing]) -> Ladder {
   ladder
 }
 
+pub fn machines_where(lineup: Lineup, is_chosen: fn(Size) -> Bool) -> MachineSet {
+  MachineSet.of(List.filled_by(lineup.machines.size, row => Size(row)).filter(is_chosen))
+}
+
 // `names` are joined by plus signs, as in "North+South".
-pub fn machines_named(lineup: Lineup, names: Str) -> List<Bool> {
-  lineup.machines.map(machine => names.split('+').has(machine.chiller.name))
+pub fn machines_named(lineup: Lineup, names: Str) -> MachineSet {
+  machines_where(lineup, row => names.split('+').has(lineup.machines[row].chiller.name))
 }
 
 // Returns the machines whose rows' bits are set.
-pub fn machines_in_mask(lineup: Lineup, mask: Int) -> List<Bool> {
-  List.filled_by(lineup.machines.size, row => (mask >> row) % 2 == 1)
+pub fn machines_in_mask(lineup: Lineup, mask: Int) -> MachineSet {
+  machines_where(lineup, row => (mask >> row) % 2 == 1)
 }
 
 // Each extra stage is given by its machines' names, as for `machines_named`.
 pub fn with_extras(take plant: Plant, extras: [Str]) -> Plant {
   for names in extras {
-    ticks = machines_named(plant.lineup, names)
-    plant.lineup.set_extra(none, ticks) catch _ { panic("{names} was refused") }
+    chosen = machines_named(plant.lineup, names)
+    plant.lineup.set_extra(none, chosen) catch _ { panic("{names} was refused") }
   }
 
   plant
@@ -129,7 +134,7 @@ pub fn hall_with(extras: [Str]) -> Plant { with_extras(example.hall(), extras) }
 // The example, with these points typed for the step from that stage.
 pub fn typed_hall(number: Size, points: Points) -> Plant {
   var plant = example.hall()
-  plant.lineup.set_points(plant.lineup.sides_of(plant.study().ladder, number), points)
+  plant.lineup.set_points(plant.study().ladder.sides_at(number), points)
   plant
 }
 

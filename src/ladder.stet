@@ -1,4 +1,5 @@
 // The numbered stages, and the loads at which the plant steps from one to the next.
+import ./machine_set { MachineSet }
 import ./stage { Origin, Stage }
 
 // Both are percentages of the capacity of the stage below a step.
@@ -18,6 +19,21 @@ pub type DownPoint = Int where it >= 0
 
 pub fn Points.count(self) -> Size {
   (if @up is none { 0 } else { 1 }) + if @down is none { 0 } else { 1 }
+}
+
+// A step, as the machines that run below it and above it.
+pub data Sides { lower: MachineSet, upper: MachineSet }
+
+pub fn Sides.has(self, row: Size) -> Bool { @lower.has(row) or @upper.has(row) }
+
+pub fn Sides.is_within(self, count: Size) -> Bool {
+  @lower.is_within(count) and @upper.is_within(count)
+}
+
+pub fn Sides.after_deleting(self, deleted: Size) -> Sides {
+  require not @has(deleted)
+
+  Sides { lower: @lower.after_deleting(deleted), upper: @upper.after_deleting(deleted) }
 }
 
 // `stages` is indexed by a stage's number. In stage 0 nothing runs. The first step is from
@@ -65,6 +81,26 @@ pub fn Ladder.has_extra_stage(self) -> Bool { @stages.any(stage => stage.origin 
 pub fn Ladder.top(self) -> Size { @stages.size - 1 }
 
 pub fn Ladder.capacity(self) -> Int { @stages[@top()].highest }
+
+// Returns the sides of the step between this stage and the next.
+pub fn Ladder.sides_at(self, number: Size) -> Sides {
+  require 1 <= number < @top()
+
+  claim every row: Size {
+    result.lower.has(row) == @stages[number].rows.has(row)
+      and result.upper.has(row) == @stages[number + 1].rows.has(row)
+  }
+
+  Sides { lower: @stages[number].machines(), upper: @stages[number + 1].machines() }
+}
+
+// Returns the sides of each step, in the same order as `typed`.
+pub fn Ladder.all_sides(self) -> List<Sides> {
+  claim result.size == max(@stages.size - 2, 0)
+  claim every at, sides in result { sides == @sides_at(at + 1) }
+
+  List.filled_by(max(@top() - 1, 0), at => @sides_at(at + 1))
+}
 
 // Returns what was typed for the step between this stage and the next.
 pub fn Ladder.typed_at(self, number: Size) -> Points { @typed.get(number - 1) else Points {} }

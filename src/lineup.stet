@@ -2,30 +2,29 @@
 part lineup_ladder, lineup_points, proofs/lineup
 
 import ./chiller { Chiller }
-import ./ladder { Ladder, Points, Tuning }
+import ./ladder { Ladder, Points, Sides, Tuning }
+import ./machine_set { MachineSet }
 import ./stage { Origin, Stage }
 
 // `stage` is its number in the starting order. A machine with none is out of service.
 pub data Machine { chiller: Chiller, stage: StageNumber? = none }
 pub type StageNumber = Int where it >= 1
 
-// `extras` has the extra stages, oldest first. Each has a tick or none for every machine.
+// `extras` has the extra stages, oldest first.
 pub type Lineup {
   pub readonly machines: List<Machine> = [],
-  pub readonly extras: List<List<Bool>> = [],
+  pub readonly extras: List<MachineSet> = [],
   pub readonly typed: List<TypedStep> = [],
 }
   // The starting order is numbered from 1, and each of its stages starts a machine.
   claim has_no_empty_stage(@machines)
   // Every extra stage has a machine, and no two have the same ones.
-  claim every ticks in @extras { ticks.size == @machines.size and ticks.has(true) }
+  claim every extra in @extras { extra.is_within(@machines.size) and extra.rows.size > 0 }
   claim every later in 0..@extras.size {
     every earlier in 0..later { @extras[earlier] != @extras[later] }
   }
   // No step has two sets of typed points.
-  claim every step in @typed {
-    step.sides.lower.size == @machines.size and step.sides.upper.size == @machines.size
-  }
+  claim every step in @typed { step.sides.is_within(@machines.size) }
   claim every later in 0..@typed.size {
     every earlier in 0..later { @typed[earlier].sides != @typed[later].sides }
   }
@@ -126,19 +125,15 @@ pub fn Lineup.add(edit self, take chiller: Chiller) {
   spec added = (old @machines).size
   claim @machines.size == added + 1 and @machines[..added] == old @machines
   claim @machines[added].chiller == chiller and starts_last(@machines, added)
-  claim @extras == (old @extras).map(ticks => ticks + [false])
-  claim @typed.size == (old @typed).size and every at, was in old @typed {
-    @typed[at].points == was.points
-      and @typed[at].sides.lower == was.sides.lower + [false]
-      and @typed[at].sides.upper == was.sides.upper + [false]
+
+  // The extra stages and the typed steps keep their machines, so it's in none of them.
+  claim @extras == old @extras and @typed == old @typed
+  claim every extra in @extras { not extra.has(added) }
+  claim every step in @typed {
+    not step.sides.lower.has(added) and not step.sides.upper.has(added)
   }
 
   @machines.push(Machine { chiller, stage: @stage_count() + 1 })
-  for edit ticks in @extras { ticks.push(false) }
-  for edit step in @typed {
-    step.sides.lower.push(false)
-    step.sides.upper.push(false)
-  }
 }
 
 pub fn Lineup.replace(edit self, index: Size, take chiller: Chiller) {
@@ -159,26 +154,26 @@ pub fn Lineup.remove(edit self, index: Size) {
 
   // The extra stages that name it go too, and the rest keep their machines and their ages.
   claim @extras
-    == (old @extras).filter(ticks => not ticks[index]).map(ticks => ticks.without(index))
+    == (old @extras).filter(extra => not extra.has(index)).map(extra => extra.after_deleting(index))
 
   // So do the typed points of the steps that name it, and the rest keep their machines.
   spec kept =
-    (old @typed).filter(step => not step.sides.lower[index] and not step.sides.upper[index])
+    (old @typed).filter(step => not step.sides.lower.has(index) and not step.sides.upper.has(index))
   claim @typed.size == kept.size and every at, was in kept {
     @typed[at].points == was.points
-      and @typed[at].sides.lower == was.sides.lower.without(index)
-      and @typed[at].sides.upper == was.sides.upper.without(index)
+      and @typed[at].sides.lower == was.sides.lower.after_deleting(index)
+      and @typed[at].sides.upper == was.sides.upper.after_deleting(index)
   }
 
   reassign(edit @machines, index, none)
+
+  // Closing its stage keeps the others' order, and so does taking out its row.
+  prove keeps_others(old @machines, @machines, index)
   @machines.remove(index)
-  @extras.retain(ticks => not ticks[index])
-  for edit ticks in @extras { ticks.remove(index) }
-  @typed.retain(step => not step.sides.lower[index] and not step.sides.upper[index])
-  for edit step in @typed {
-    step.sides.lower.remove(index)
-    step.sides.upper.remove(index)
-  }
+  @extras.retain(extra => not extra.has(index))
+  for edit extra in @extras { extra = extra.after_deleting(index) }
+  @typed.retain(step => not step.sides.has(index))
+  for edit step in @typed { step.sides = step.sides.after_deleting(index) }
 }
 
 // Takes a machine out of service, or puts it back as the last to start.
@@ -256,27 +251,27 @@ fn shift_stages(edit machines: List<Machine>, first: Int, change: Int) {
 }
 
 // Changes the extra stage at `index`, which keeps its age, or adds one if that's none.
-pub fn Lineup.set_extra(edit self, index: Size?, ticks: [Bool]) {
-  require ticks.size == @machines.size, index is not some(at) or at < @extras.size
+pub fn Lineup.set_extra(edit self, index: Size?, chosen: MachineSet) {
+  require chosen.is_within(@machines.size), index is not some(at) or at < @extras.size
 
   claim succeeds
-    == (ticks.has(true)
-      and every other, taken in old @extras { some(other) == index or taken != ticks })
+    == (not chosen.is_empty()
+      and every other, taken in old @extras { some(other) == index or taken != chosen })
   claim @machines == old @machines and @typed == old @typed
   claim if fails {
     @extras == old @extras
   } else if index is some(at) {
-    @extras == (old @extras).with_item_at(at, ticks)
+    @extras == (old @extras).with_item_at(at, chosen)
   } else {
-    @extras == old @extras + [ticks]
+    @extras == old @extras + [chosen]
   }
 
-  if not ticks.has(true) { fail Refusal.no_machines }
-  if @extras.find_where(taken => taken == ticks) is some(other) and some(other) != index {
+  if chosen.is_empty() { fail Refusal.no_machines }
+  if @extras.find_where(taken => taken == chosen) is some(other) and some(other) != index {
     fail Refusal.repeated
   }
 
-  if index is some(at) { @extras[at] = ticks } else { @extras.push(ticks) }
+  if index is some(at) { @extras[at] = chosen } else { @extras.push(chosen) }
 }
 
 pub fn Lineup.remove_extra(edit self, index: Size) {

@@ -32,7 +32,7 @@ fn wait_of(lineup: Lineup, index: Size) -> Wait? {
 }
 
 fn type_up(edit lineup: Lineup, number: Size, up: ladder.UpPoint) {
-  lineup.set_points(lineup.sides_of(lineup.ladder(Tuning {}), number), Points { up })
+  lineup.set_points(lineup.ladder(Tuning {}).sides_at(number), Points { up })
 }
 
 // Returns the step-up point that's typed for each step, or 0.
@@ -292,15 +292,16 @@ test "after any edits, the ladder and its typed points are what the picked names
 }
 
 fn pick_in_both(edit lineup: Lineup, edit picked: List<List<Text>>, index: Size?, mask: u8) {
-  var ticks = List<Bool>(), names = List<Text>()
+  var chosen = MachineSet.empty(), names = List<Text>()
   for row, machine in lineup.machines {
-    ticks.push((mask >> (row % 8)) % 2 == 1)
-    if ticks[row] { names.push(machine.chiller.name) }
+    if (mask >> (row % 8)) % 2 == 0 { continue }
+    chosen.toggle(row)
+    names.push(machine.chiller.name)
   }
 
   names.sort()
   is_allowed = not names.is_empty() and (not picked.has(names) or picked.find(names) == index)
-  lineup.set_extra(index, ticks) catch _ {
+  lineup.set_extra(index, chosen) catch _ {
     expect not is_allowed
     return
   }

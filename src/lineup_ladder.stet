@@ -9,7 +9,7 @@ pub spec fn Machine.runs_in(self, number: Int) -> Bool { @stage is some(own) and
 pub spec fn Lineup.calls_for(self, origin: Origin, row: Int) -> Bool {
   0 <= row < @machines.size and match origin {
     :order(number) => @machines[row].runs_in(number)
-    :extra(index) => index < @extras.size and @extras[index][row]
+    :extra(index) => index < @extras.size and @extras[index].rows.has(row)
   }
 }
 
@@ -79,7 +79,7 @@ pub fn Lineup.ladder(self, tuning: Tuning) -> Ladder {
 
   // **Typed.** Each step has the points that were typed for its two sets of machines.
   claim every number in 1..result.top() {
-    result.typed_at(number) == @points_for(@sides_of(result, number))
+    result.typed_at(number) == @points_for(result.sides_at(number))
   }
 
   var built = @starting_order(tuning)
@@ -102,7 +102,7 @@ pub fn Lineup.ladder(self, tuning: Tuning) -> Ladder {
     }
   }
 
-  built.typed = @steps_of(built).map(sides => @points_for(sides))
+  built.typed = built.all_sides().map(sides => @points_for(sides))
   proof top_runs_all_in_service(self, built, @stage_count())
   built
 }
@@ -127,15 +127,27 @@ fn Lineup.starting_order(self, tuning: Tuning) -> Ladder {
 
     proof stages_below_are_filled(@machines, below + 1)
     proof capacity_grows(self, below)
-    @extend(
-      edit stage,
-      :order(below + 1),
-      @machines.map(machine => machine.stage == some(below + 1)),
-    )
+    @extend(edit stage, :order(below + 1), @starters_of(below + 1))
     built.add(stage)
   }
 
   built
+}
+
+// Returns the machines that this stage of the starting order brings in.
+fn Lineup.starters_of(self, number: Int) -> MachineSet {
+  claim every row, machine in @machines { result.has(row) == (machine.stage == some(number)) }
+
+  var rows = List<Size>()
+  for row, machine in @machines {
+    invariant every done, each in @machines {
+      rows.has(done) == (done < row and each.stage == some(number))
+    }
+
+    if machine.stage == some(number) { rows.push(row) }
+  }
+
+  MachineSet.of(rows)
 }
 
 // Returns the stage as it would be if it were in use.
@@ -149,12 +161,11 @@ pub fn Lineup.extra_stage(self, index: Size) -> Stage {
   stage
 }
 
-// Turns the stage into another, by adding the machines that it lacks, which are the ticked ones.
-fn Lineup.extend(self, edit stage: Stage, origin: Origin, ticks: [Bool]) {
-  require ticks.size == @machines.size
+// Turns the stage into another, by adding the machines that it lacks.
+fn Lineup.extend(self, edit stage: Stage, origin: Origin, lacking: MachineSet) {
   proved require @matches(stage)
   proved require every row in 0..@machines.size {
-    if ticks[row] {
+    if lacking.has(row) {
       @calls_for(origin, row) and not @calls_for(stage.origin, row)
     } else {
       @calls_for(origin, row) == @calls_for(stage.origin, row)
@@ -178,7 +189,7 @@ fn Lineup.extend(self, edit stage: Stage, origin: Origin, ticks: [Bool]) {
       each < @machines.size and stage.chillers[place] == @machines[each].chiller
     }
 
-    if ticks[row] { stage.add(row, machine.chiller) }
+    if lacking.has(row) { stage.add(row, machine.chiller) }
   }
 }
 

@@ -2,8 +2,9 @@
 part plant_json, proofs/plant
 
 import json { Json }
-import ./ladder { DownPoint, Ladder, Points, Tuning, UpPoint }
-import ./lineup { Lineup, Machine, Sides }
+import ./ladder { DownPoint, Ladder, Points, Sides, Tuning, UpPoint }
+import ./lineup { Lineup, Machine }
+import ./machine_set { MachineSet }
 import ./replay { Hour, Totals }
 import ./survey { Band }
 import ./week { Week }

@@ -38,18 +38,15 @@ pub data Unreadable { reason: Text }
 pub fn Plant.to_json(self) -> Text {
   var saved = Saved { machines: @lineup.machines, tuning: @tuning, hourly_loads: @loads }
   if not @lineup.extras.is_empty() {
-    picks = picks_for(@lineup.machines)
-    saved.extra_stages = List.filled_by(
-      @lineup.extras.size,
-      index => @lineup.extra_stage(index).rows.map(row => picks[row]),
-    )
+    known = picks_for(@lineup.machines)
+    saved.extra_stages = @lineup.extras.map(extra => write_set(known, extra))
   }
 
   if not @lineup.typed.is_empty() {
-    picks = picks_for(@lineup.machines)
+    known = picks_for(@lineup.machines)
     saved.typed_steps = @lineup.typed.map(step => SavedStep {
-      lower: ticked(picks, step.sides.lower),
-      upper: ticked(picks, step.sides.upper),
+      lower: write_set(known, step.sides.lower),
+      upper: write_set(known, step.sides.upper),
       up_above: step.points.up,
       down_below: step.points.down,
     })
@@ -58,13 +55,8 @@ pub fn Plant.to_json(self) -> Text {
   json.pretty(json.encode(saved)) + "\n"
 }
 
-fn ticked(picks: [Pick], ticks: [Bool]) -> List<Pick> {
-  var found = List<Pick>()
-  for row, pick in picks {
-    if ticks[row] { found.push(pick) }
-  }
-
-  found
+fn write_set(known: [Pick], machines: MachineSet) -> List<Pick> {
+  machines.rows.map(row => known[row])
 }
 
 // An unknown field is refused, because the next save would drop it.
@@ -81,20 +73,20 @@ fn read_extras(edit lineup: Lineup, extras: [List<Pick>]) {
   known = picks_for(lineup.machines)
   for index, picks in extras {
     place = "extra_stages[{index}]"
-    ticks = read_ticks(known, picks, place)
-    lineup.set_extra(none, ticks) catch e { fail Unreadable { reason: "{place}: {e.message}" } }
+    machines = read_set(known, picks, place)
+    lineup.set_extra(none, machines) catch e { fail Unreadable { reason: "{place}: {e.message}" } }
   }
 }
 
 // A step that the ladder lacks is refused, because its points would be forgotten with no undo.
 fn read_typed_steps(edit lineup: Lineup, tuning: Tuning, steps: [SavedStep]) {
   known = picks_for(lineup.machines)
-  present = lineup.steps_of(lineup.ladder(tuning))
+  present = lineup.ladder(tuning).all_sides()
   for index, step in steps {
     place = "typed_steps[{index}]"
     sides = Sides {
-      lower: read_ticks(known, step.lower, place),
-      upper: read_ticks(known, step.upper, place),
+      lower: read_set(known, step.lower, place),
+      upper: read_set(known, step.upper, place),
     }
 
     if not present.has(sides) {
@@ -109,17 +101,17 @@ fn read_typed_steps(edit lineup: Lineup, tuning: Tuning, steps: [SavedStep]) {
   }
 }
 
-fn read_ticks(known: [Pick], picks: [Pick], place: Str) -> List<Bool> {
-  var ticks = List.filled(known.size, false)
+fn read_set(known: [Pick], picks: [Pick], place: Str) -> MachineSet {
+  var rows = List<Size>()
   for pick in picks {
     row = known.find(pick)
       else fail Unreadable { reason: "{place}: \"{pick.name}\" isn't a known machine" }
-    if ticks[row] {
+    if rows.has(row) {
       fail Unreadable { reason: "{place}: \"{pick.name}\" is there twice" }
     }
 
-    ticks[row] = true
+    rows.push(row)
   }
 
-  ticks
+  MachineSet.of(rows)
 }

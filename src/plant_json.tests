@@ -1,5 +1,5 @@
 import ./example
-import ./helpers { Sketch }
+import ./helpers { Sketch, machines_where }
 
 test "a plant is the same after it's saved and read back" (sketches: List<Sketch>, tuning: Tuning) {
   var plant = Plant { ..example.hall(), tuning }
@@ -37,7 +37,7 @@ test "extra stages are read back in their order, even where machines share a nam
   for sketch in sketches { plant.lineup.add(sketch.chiller("South")) }
   plant.lineup.toggle_service(1)
   for ticks in choices {
-    plant.lineup.set_extra(none, ticks) catch _ {}
+    plant.lineup.set_extra(none, machines_where(plant.lineup, row => ticks[row])) catch _ {}
   }
 
   expect Plant.from_json(plant.to_json()) == plant
@@ -50,7 +50,7 @@ fn file_with_extras(extras: Str) -> Text {
 
 test "a file names the machines of an extra stage, in any order" {
   plant = Plant.from_json(file_with_extras(`[[{"name": "Veteran"}, {"name": "North"}]]`))
-  expect plant.lineup.extras == [[false, true, false, true]]
+  expect plant.lineup.extras == [MachineSet.of([1, 3])]
   expect not example.hall().to_json().contains("extra_stages")
 }
 
@@ -87,10 +87,10 @@ test "typed points are read back, used or not, even where machines share a name"
   var plant = example.hall()
   for sketch in sketches { plant.lineup.add(sketch.chiller("South")) }
   for ticks in choices {
-    plant.lineup.set_extra(none, ticks) catch _ {}
+    plant.lineup.set_extra(none, machines_where(plant.lineup, row => ticks[row])) catch _ {}
   }
 
-  for at, sides in reverse plant.lineup.steps_of(plant.lineup.ladder(plant.tuning)) {
+  for at, sides in reverse plant.lineup.ladder(plant.tuning).all_sides() {
     plant.lineup.set_points(sides, typings[at])
   }
 

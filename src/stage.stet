@@ -1,5 +1,6 @@
 // A stage is a set of chillers that run together, and share the load.
 import ./chiller { Chiller, watts_per_kw }
+import ./machine_set { MachineSet }
 
 // A stage's number in the starting order, or its index among the extra stages. Neither need be its
 // number on the ladder.
@@ -9,6 +10,7 @@ pub type Stage {
   pub origin: Origin = :order(0),
   pub readonly chillers: List<Chiller>,
   // Which machine each of those is, as its row on the Chillers page. Two may be alike in all else.
+  // They're in the order in which they share a load, so compare stages by `machines()`.
   pub readonly rows: List<Size>,
   // The range of loads that the stage can hold, in kW.
   pub readonly lowest: Int,
@@ -49,6 +51,12 @@ pub fn Stage.add(edit self, row: Size, take chiller: Chiller) {
 }
 
 pub fn Stage.runs(self, row: Size) -> Bool { @rows.has(row) }
+
+pub fn Stage.machines(self) -> MachineSet {
+  claim every row: Size { result.has(row) == @rows.has(row) }
+
+  MachineSet.of(@rows)
+}
 
 pub data Member { row: Size, name: Text }
 

@@ -19,7 +19,7 @@ fn plant_of_fourteen() -> Plant {
   }
 
   plant.loads.fill(1000)
-  plant.lineup.set_points(plant.lineup.sides_of(plant.study().ladder, 1), Points { up: 800 })
+  plant.lineup.set_points(plant.study().ladder.sides_at(1), Points { up: 800 })
   plant
 }
 
