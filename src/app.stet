@@ -19,19 +19,20 @@ pub table Page | key: Char | title: Str {
   stages       | '5'       | "Stages"
 }
 
-pub type Dialog = chiller(ChillerEntry) | loads(LoadsEntry) | extra(ExtraEntry) | step(StepEntry)
+// An open form. `mistake` says why its entry was last refused.
+pub data Dialog { entry: Entry, mistake: Text = "" }
+
+pub type Entry = chiller(ChillerEntry) | loads(Editor) | extra(ExtraEntry) | step(StepEntry)
 
 // `row` is the machine that's being edited, or none for a new one.
-pub data ChillerEntry { form: ChillerForm, row: Size? = none, mistake: Text = "" }
-
-pub data LoadsEntry { typed: Editor = Editor.new([]), mistake: Text = "" }
+pub data ChillerEntry { form: ChillerForm, row: Size? = none }
 
 // `index` is the extra stage that's being changed, or none for a new one. `row` is the chosen
 // machine.
-pub data ExtraEntry { ticked: MachineSet, index: Size? = none, row: Size = 0, mistake: Text = "" }
+pub data ExtraEntry { ticked: MachineSet, index: Size? = none, row: Size = 0 }
 
 // `from` is the number of the stage below the step.
-pub data StepEntry { form: StepForm, from: Size, mistake: Text = "" }
+pub data StepEntry { form: StepForm, from: Size }
 
 pub type Notice = done(Text) | problem(Text)
 
@@ -171,13 +172,17 @@ pub fn App.remove_machine(edit self) {
   }
 }
 
+pub fn App.has_form(self) -> Bool { @dialog is not none }
+
+fn App.open_form(edit self, take entry: Entry) { @dialog = Dialog { entry } }
+
 pub fn App.begin_new_chiller(edit self) {
-  @dialog = :chiller(ChillerEntry { form: ChillerForm {} })
+  @open_form(:chiller(ChillerEntry { form: ChillerForm {} }))
 }
 
 pub fn App.begin_editing_chiller(edit self) {
   machine = @selected_machine() else return
-  @dialog = :chiller(ChillerEntry { form: ChillerForm.of(machine.chiller), row: @machine_row })
+  @open_form(:chiller(ChillerEntry { form: ChillerForm.of(machine.chiller), row: @machine_row }))
 }
 
 pub fn App.submit_chiller(edit self, entry: ChillerEntry) {
@@ -201,7 +206,7 @@ pub fn App.listed_stages(self) -> List<Origin> {
 }
 
 pub fn App.begin_new_extra(edit self) {
-  @dialog = :extra(ExtraEntry { ticked: MachineSet.empty() })
+  @open_form(:extra(ExtraEntry { ticked: MachineSet.empty() }))
 }
 
 // Returns the index of the chosen stage if it's an extra one, and otherwise says where to change
@@ -214,7 +219,7 @@ fn App.chosen_extra(edit self) -> Size? {
 
 pub fn App.begin_editing_extra(edit self) {
   index = @chosen_extra() else return
-  @dialog = :extra(ExtraEntry { ticked: @plant.lineup.extras[index], index })
+  @open_form(:extra(ExtraEntry { ticked: @plant.lineup.extras[index], index }))
 }
 
 pub fn App.remove_extra(edit self) {
@@ -234,7 +239,7 @@ pub fn App.submit_extra(edit self, entry: ExtraEntry) {
 
 pub fn App.begin_editing_step(edit self) {
   from = @step_row + 1
-  @dialog = :step(StepEntry { form: StepForm.of(@study.ladder.typed_at(from)), from })
+  @open_form(:step(StepEntry { form: StepForm.of(@study.ladder.typed_at(from)), from }))
 }
 
 pub fn App.submit_step(edit self, entry: StepEntry) {
@@ -279,6 +284,8 @@ pub fn App.go_to_marked_hour(edit self) {
 }
 
 pub fn App.replace_loads(edit self, loads: Week) { @change((edit plant) => plant.loads = loads) }
+
+pub fn App.begin_typing_loads(edit self) { @open_form(:loads(Editor.new([]))) }
 
 // Moves on to the hour after the last one that was typed, ready for the next.
 pub fn App.submit_loads(edit self, typed: Str) {

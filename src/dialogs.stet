@@ -1,108 +1,116 @@
 // The dialogs in which figures are typed, and machines are picked.
 part of view
 
-// Each dialog is handed its entry, and puts it back in the app to stay open.
+// The words around a form's fields. `advice` goes below them, and `keys` on the last line.
+// `name` isn't shown, but keeps one form's focus and cursor from passing to another.
+data Captions { name: Text, title: Text, advice: Text = "", keys: Text }
+
+const next_field_keys = "enter next field, or accept at the last  esc cancel"
+
+// Draws the open form, which stays open until it's canceled or its entry is accepted.
 fn open_dialog(edit app: App) {
-  dialog = app.dialog.take() else return
-  match dialog {
-    :chiller(entry) => chiller_dialog(edit app, entry)
-    :loads(entry) => loads_dialog(edit app, entry)
-    :extra(entry) => extra_dialog(edit app, entry)
-    :step(entry) => step_dialog(edit app, entry)
-  }
-}
-
-fn chiller_dialog(edit app: App, take entry: ChillerEntry) {
-  title = if entry.row is none { "Add a chiller" } else { "Edit a chiller" }
-  ui.dialog("chiller", title, width: :fixed(76), () => {
-    is_submitted = chiller_fields(edit entry.form)
+  var dialog = app.dialog.take() else return
+  captions = captions_for(dialog.entry, app.hour)
+  ui.dialog(captions.name, captions.title, width: :fixed(76), () => {
+    is_submitted = fields(edit dialog.entry, app)
     ui.label("")
-    ui.text("Give power use as load=power pairs, from lowest output to highest.", style: muted)
-    ui.text(entry.mistake, style: mistake_style)
-    ui.label("enter next field, or accept at the last  esc cancel", style: muted)
+    if not captions.advice.is_empty() { ui.text(captions.advice, style: muted) }
+    ui.text(dialog.mistake, style: mistake_style)
+    ui.label(captions.keys, style: muted)
     if ui.is_pressed(:escape) { return }
-    if is_submitted {
-      app.submit_chiller(entry) catch mistake {
-        ui.focus(mistake.field.name)
-        app.dialog = :chiller(ChillerEntry { ..entry, mistake: mistake.message })
-      }
-
-      return
-    }
-
-    app.dialog = :chiller(entry)
+    if is_submitted { dialog.mistake = submit(edit app, dialog.entry) else return }
+    app.dialog = dialog
   })
 }
 
-// Returns true at Enter in the last field.
-fn chiller_fields(edit form: ChillerForm) -> Bool {
+fn captions_for(entry: Entry, hour: week.HourOfWeek) -> Captions {
+  match entry {
+    :chiller(typed) => Captions {
+      name: "chiller",
+      title: if typed.row is none { "Add a chiller" } else { "Edit a chiller" },
+      advice: "Give power use as load=power pairs, from lowest output to highest.",
+      keys: next_field_keys,
+    }
+    :step(typed) => Captions {
+      name: "step",
+      title: "Step {typed.from} ↔ {typed.from + 1}, in kW",
+      advice: "Type whole kW, or leave a field blank for the program to choose.",
+      keys: next_field_keys,
+    }
+    :loads(_) => Captions {
+      name: "loads",
+      title: "Load from {week.hour_name(hour)}, in kW",
+      advice: "Type or paste more numbers, one space apart, to fill the next hours.",
+      keys: "enter accept  esc cancel",
+    }
+    :extra(picked) => Captions {
+      name: "extra",
+      title: if picked.index is none { "Add an extra stage" } else { "Edit an extra stage" },
+      keys: "↑ ↓ choose  space tick or untick  enter accept  esc cancel",
+    }
+  }
+}
+
+// Returns true when the technician submits the entry.
+fn fields(edit entry: Entry, app: App) -> Bool {
+  match edit entry {
+    :chiller(typed) => fields_in_turn(
+      chiller_form.Field.all,
+      field => field.name,
+      field => {
+        text_field(field.name, field.title, edit typed.form.text(field), field.example)
+      },
+    )
+    :step(typed) => fields_in_turn(
+      step_form.Field.all,
+      field => field.name,
+      field => {
+        text_field(field.name, field.title, edit typed.form.text(field))
+      },
+    )
+    :loads(typed) => loads_field(edit typed, "{app.plant.loads[app.hour]}")
+    :extra(picked) => tick_list(edit picked, app.plant.lineup.machines)
+  }
+}
+
+// Returns the mistake if the entry is refused, and moves to the field that has it.
+fn submit(edit app: App, entry: Entry) -> Text? {
+  match entry {
+    :chiller(typed) => app.submit_chiller(typed) catch mistake {
+      ui.focus(mistake.field.name)
+      return mistake.message
+    }
+    :step(typed) => app.submit_step(typed) catch mistake {
+      ui.focus(mistake.field.name)
+      return mistake.message
+    }
+    :loads(typed) => app.submit_loads(typed.text()) catch e { return "Not accepted: {e.message}." }
+    :extra(picked) => app.submit_extra(picked) catch refusal { return Text(refusal.message) }
+  }
+
+  none
+}
+
+// Enter moves on to the next field, and this returns true at Enter in the last.
+fn fields_in_turn<F>(all: [F], name_of: fn(F) -> Str, draw: fn(F) -> Bool) -> Bool {
   var is_submitted = false
-  for i, field in Field.all {
-    ui.row(() => {
-      ui.label(field.title, width: :fixed(20))
-      if ui.text_input(field.name, edit form.text(field), placeholder: field.example) {
-        if Field.all.get(i + 1) is some(next) { ui.focus(next.name) } else { is_submitted = true }
-      }
-    })
+  for at, field in all {
+    if not draw(field) { continue }
+    if all.get(at + 1) is some(next) { ui.focus(name_of(next)) } else { is_submitted = true }
   }
 
   is_submitted
 }
 
-fn step_dialog(edit app: App, take entry: StepEntry) {
-  ui.dialog("step", "Step {entry.from} ↔ {entry.from + 1}, in kW", width: :fixed(76), () => {
-    is_submitted = step_fields(edit entry.form)
-    ui.label("")
-    ui.text("Type whole kW, or leave a field blank for the program to choose.", style: muted)
-    ui.text(entry.mistake, style: mistake_style)
-    ui.label("enter next field, or accept at the last  esc cancel", style: muted)
-    if ui.is_pressed(:escape) { return }
-    if is_submitted {
-      app.submit_step(entry) catch mistake {
-        ui.focus(mistake.field.name)
-        app.dialog = :step(StepEntry { ..entry, mistake: mistake.message })
-      }
-
-      return
-    }
-
-    app.dialog = :step(entry)
+// Returns true at Enter.
+fn text_field(name: Str, title: Str, edit text: Text, example: Str = "") -> Bool {
+  var is_entered = false
+  ui.row(() => {
+    ui.label(title, width: :fixed(20))
+    is_entered = ui.text_input(name, edit text, placeholder: example)
   })
-}
 
-// Returns true at Enter in the last field.
-fn step_fields(edit form: StepForm) -> Bool {
-  var is_submitted = false
-  for field in step_form.Field.all {
-    ui.row(() => {
-      ui.label(field.title, width: :fixed(20))
-      if ui.text_input(field.name, edit form.text(field)) {
-        if field is :up { ui.focus(step_form.Field.down.name) } else { is_submitted = true }
-      }
-    })
-  }
-
-  is_submitted
-}
-
-fn loads_dialog(edit app: App, take entry: LoadsEntry) {
-  ui.dialog("loads", "Load from {week.hour_name(app.hour)}, in kW", width: :fixed(76), () => {
-    is_submitted = loads_field(edit entry.typed, "{app.plant.loads[app.hour]}")
-    ui.label("")
-    ui.text("Type or paste more numbers, one space apart, to fill the next hours.", style: muted)
-    ui.text(entry.mistake, style: mistake_style)
-    ui.label("enter accept  esc cancel", style: muted)
-    if ui.is_pressed(:escape) { return }
-    if is_submitted {
-      app.submit_loads(entry.typed.text()) catch e {
-        app.dialog = :loads(LoadsEntry { ..entry, mistake: "Not accepted: {e.message}." })
-      }
-
-      return
-    }
-
-    app.dialog = :loads(entry)
-  })
+  is_entered
 }
 
 // Returns true at Enter. Every separator is put in as a space, since the widget by itself would
@@ -123,30 +131,15 @@ fn loads_field(edit typed: Editor, placeholder: Str) -> Bool {
 // A longer list of machines scrolls, so that the whole dialog fits in 24 rows.
 const most_ticks_shown = 14
 
-fn extra_dialog(edit app: App, take entry: ExtraEntry) {
-  title = if entry.index is none { "Add an extra stage" } else { "Edit an extra stage" }
-  ui.dialog("extra", title, width: :fixed(76), () => {
-    count = app.plant.lineup.machines.size
-    height: ui.Length = :fixed(min(count, most_ticks_shown))
-    entry.row = ui.list("ticks", count, entry.row, height: height, row => {
-      tick_line(app.plant.lineup.machines[row], entry.ticked.has(row))
-    })
-
-    ui.label("")
-    ui.text(entry.mistake, style: mistake_style)
-    ui.label("↑ ↓ choose  space tick or untick  enter accept  esc cancel", style: muted)
-    if ui.is_pressed(:char(' ')) { entry.ticked.toggle(entry.row) }
-    if ui.is_pressed(:escape) { return }
-    if ui.is_pressed(:enter) {
-      app.submit_extra(entry) catch refusal {
-        app.dialog = :extra(ExtraEntry { ..entry, mistake: refusal.message })
-      }
-
-      return
-    }
-
-    app.dialog = :extra(entry)
+// Returns true at Enter.
+fn tick_list(edit entry: ExtraEntry, machines: [Machine]) -> Bool {
+  height: ui.Length = :fixed(min(machines.size, most_ticks_shown))
+  entry.row = ui.list("ticks", machines.size, entry.row, height: height, row => {
+    tick_line(machines[row], entry.ticked.has(row))
   })
+
+  if ui.is_pressed(:char(' ')) { entry.ticked.toggle(entry.row) }
+  ui.is_pressed(:enter)
 }
 
 fn tick_line(machine: Machine, is_ticked: Bool) {

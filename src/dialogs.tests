@@ -3,12 +3,12 @@ import ./example
 import ./helpers { hall_with }
 import ./rig { Rig, down, escape, shows }
 
-const next_field_keys = "enter next field, or accept at the last  esc cancel"
+const field_by_field = "enter next field, or accept at the last  esc cancel"
 
 test "each form has its own title and last line, and Esc closes it" {
   (keys, title, last_line) = each(
-    ("a", "Add a chiller", next_field_keys),
-    ("3e", "Step 1 ↔ 2, in kW", next_field_keys),
+    ("a", "Add a chiller", field_by_field),
+    ("3e", "Step 1 ↔ 2, in kW", field_by_field),
     ("4e", "Load from Mon 00:00, in kW", "enter accept  esc cancel"),
     ("5a", "Add an extra stage", "↑ ↓ choose  space tick or untick  enter accept  esc cancel"),
   )

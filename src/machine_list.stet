@@ -26,13 +26,12 @@ fn machine_list(edit app: App) {
       return
     }
 
-    has_form = app.dialog is not none
     app.machine_row = paged_table.show(
       "machines",
       machine_columns,
       count,
       app.machine_row,
-      has_form,
+      app.has_form(),
       (row, column) => Cell {
         text: machine_cell(app, row, column),
         style: Style { dim: app.plant.lineup.machines[row].stage is none },

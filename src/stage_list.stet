@@ -20,13 +20,12 @@ fn stages_page(edit app: App) {
     listed = app.listed_stages()
     if listed.is_empty() { return ui.text("There are no chillers in service.") }
 
-    has_form = app.dialog is not none
     app.stage_row = paged_table.show(
       "stages",
       stage_columns,
       listed.size,
       app.stage_row,
-      has_form,
+      app.has_form(),
       (row, column) => {
         if app.study.ladder.number_of(listed[row]) is some(at) {
           return Cell { text: stage_cell(app, app.study.ladder.stages[at], at, column) }

@@ -17,13 +17,12 @@ fn steps_page(edit app: App, rows: Size) {
       return ui.text("There are no steps until there are two stages.")
     }
 
-    has_form = app.dialog is not none
     app.step_row = paged_table.show(
       "steps",
       step_columns,
       steps.size,
       app.step_row,
-      has_form,
+      app.has_form(),
       (row, column) => Cell {
         text: step_cell(app.study.ladder, steps[row], column),
         style: if column == 5 { Mark.gap.style() } else { Style {} },

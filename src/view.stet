@@ -3,15 +3,15 @@ part machine_list, band_list, step_list, week_page, stage_list, dialogs
 
 import extra/term_ui as ui
 import extra/tui { Editor, Frame, Run, Style }
-import ./app { App, ChillerEntry, ExtraEntry, LoadsEntry, Page, StepEntry }
-import ./chiller_form { ChillerForm, Field }
+import ./app { App, Entry, ExtraEntry, Page }
+import ./chiller_form
 import ./chiller { Tenths }
 import ./ladder { Ladder }
 import ./lineup { Machine }
 import ./chart { Mark }
 import ./paged_table { Cell }
 import ./stage { Member, Stage }
-import ./step_form { StepForm }
+import ./step_form
 import ./step_table
 import ./timed_message
 import ./week
@@ -42,9 +42,10 @@ fn status_lines(edit app: App) {
   if not app.warning.is_empty() { ui.text(app.warning, style: mistake_style) }
   unused_points_line(app)
 
-  has_form = app.dialog is not none
   if app.forgotten_message() is some(forgotten) {
-    if timed_message.show("loss", forgotten, mistake_style, has_form) { app.dismiss_forgotten() }
+    if timed_message.show("loss", forgotten, mistake_style, app.has_form()) {
+      app.dismiss_forgotten()
+    }
   }
 
   (message, style) = match app.notice {
@@ -53,7 +54,7 @@ fn status_lines(edit app: App) {
     some(:problem(text)) => (text, mistake_style)
   }
 
-  if timed_message.show("notice", message, style, has_form) { app.notice = none }
+  if timed_message.show("notice", message, style, app.has_form()) { app.notice = none }
 }
 
 // The keys that work on every page are named here, and each page's own are at the bottom.

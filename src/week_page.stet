@@ -32,7 +32,7 @@ fn week_page(edit app: App) {
   if ui.is_pressed(:up) { app.move_hour(-week.hours_per_day) }
   if ui.is_pressed(:down) { app.move_hour(week.hours_per_day) }
   if ui.is_pressed(:char('e'), help: "edit loads") or ui.is_pressed(:enter) {
-    app.dialog = :loads(LoadsEntry {})
+    app.begin_typing_loads()
   }
 
   if ui.is_pressed(:char('n'), help: "next marked hour") { app.go_to_marked_hour() }
