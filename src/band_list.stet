@@ -58,6 +58,3 @@ fn explain(ladder: Ladder, band: Band, hourly: [week.Load]) -> Text {
     :overload => "More than all the machines in service can give"
   }
 }
-
-// Shows watts as kW, rounded to one place.
-fn kw_text(watts: Int) -> Text { Tenths.units((watts + 50) / 100).text().with_commas() }

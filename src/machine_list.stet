@@ -91,7 +91,3 @@ fn stages_running(ladder: Ladder, row: Size, marked: Size) -> Text {
 
   parts.join(", ")
 }
-
-fn kw_range(first: Int, last: Int) -> Text {
-  if first == last { first.with_commas() } else { "{first.with_commas()}–{last.with_commas()}" }
-}

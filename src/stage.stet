@@ -60,40 +60,47 @@ pub fn Stage.machines(self) -> MachineSet {
 
 pub data Member { row: Size, name: Text }
 
+// Returns all of its machines, in the Chillers page's order.
+pub fn Stage.members(self) -> List<Member> { @members_except([]) }
+
 // Returns the machines that this stage runs and the other doesn't, in the Chillers page's order.
-pub fn Stage.members_not_in(self, other: Stage) -> List<Member> {
-  claim lists_difference(result, self, other)
+pub fn Stage.members_not_in(self, other: Stage) -> List<Member> { @members_except(other.rows) }
+
+fn Stage.members_except(self, left_out: [Size]) -> List<Member> {
+  claim lists_difference(result, self, left_out)
 
   var members = List<Member>()
   for place, row in @rows {
     invariant every member in members {
-      not other.runs(member.row) and any done in 0..place {
+      not left_out.has(member.row) and any done in 0..place {
         @rows[done] == member.row and @chillers[done].name == member.name
       }
     }
 
     invariant every done in 0..place {
-      other.runs(@rows[done]) or members.any(member => member.row == @rows[done])
+      left_out.has(@rows[done]) or members.any(member => member.row == @rows[done])
     }
 
     invariant every later in 0..members.size {
       every earlier in 0..later { members[earlier].row != members[later].row }
     }
 
-    if not other.runs(row) { members.push(Member { row, name: @chillers[place].name }) }
+    if not left_out.has(row) { members.push(Member { row, name: @chillers[place].name }) }
   }
 
   members.sort_by(member => member.row)
   members
 }
 
-pub spec fn lists_difference(members: [Member], stage: Stage, other: Stage) -> Bool {
+pub spec fn lists_difference(members: [Member], stage: Stage, left_out: [Size]) -> Bool {
   (every member in members {
-    not other.runs(member.row) and any place, row in stage.rows {
+    not left_out.has(member.row) and any place, row in stage.rows {
       row == member.row and stage.chillers[place].name == member.name
     }
   })
-    and (every row in stage.rows { other.runs(row) or members.any(member => member.row == row) })
+    and (every row in stage.rows {
+      left_out.has(row) or members.any(member => member.row == row)
+    })
     and every i in 1..members.size { members[i - 1].row < members[i].row }
 }
 

@@ -53,7 +53,7 @@ fn stage_cell(app: App, stage: Stage, number: Size?, column: Size) -> Text {
     0 => if number is some(own) { "{own}" } else { "" }
     1 => if stage.origin is :extra(_) { "extra" } else { "order" }
     2 => {
-      names = names_of(stage.members_not_in(Stage.off()))
+      names = names_of(stage.members())
       if number is none { "{names}\n{why_waiting(app, stage)}" } else { names }
     }
     3 => kw_range(stage.lowest, stage.highest)
@@ -75,5 +75,3 @@ fn why_waiting(app: App, stage: Stage) -> Text {
     :same_capacity(number) => "Waits: stage {number} has the same capacity"
   }
 }
-
-fn names_of(members: [Member]) -> Text { members.map(member => member.name).join(", ") }

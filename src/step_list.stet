@@ -58,44 +58,3 @@ fn point_cell(in_use: Int, typed: Int?) -> Text {
   if point == in_use { return "* {point.with_commas()}" }
   "{in_use.with_commas()}\n({point.with_commas()})"
 }
-
-// Returns a sentence about each typed point that isn't in use.
-fn unused_points(ladder: Ladder) -> List<Text> {
-  var sentences = List<Text>()
-  for from in 1..ladder.top() {
-    unused = ladder.unused_at(from)
-    if unused.up is some(point) {
-      capacity = ladder.stages[from].highest.with_commas()
-      sentences.push(not_using(from, point, "stage {from} gives only {capacity} kW"))
-    }
-
-    if unused.down is some(point) {
-      sentences.push(not_using(from, point, "it isn't below the step-up point"))
-    }
-  }
-
-  sentences
-}
-
-fn not_using(from: Size, point: Int, reason: Str) -> Text {
-  "Step {from} ↔ {from + 1} isn't using your typed {point.with_commas()}: {reason}."
-}
-
-// This is on every page, for as long as it's true.
-fn unused_points_line(app: App) {
-  sentences = unused_points(app.study.ladder)
-  first = sentences.first() else return
-  more = if sentences.size > 1 { " Page 3 shows {sentences.size - 1} more." } else { "" }
-  ui.text("{first}{more}", style: mistake_style)
-}
-
-fn tuning_line(edit app: App) {
-  tuning = app.plant.tuning
-  ui.label(
-    " Step up at {tuning.step_up_percent}% of capacity (- +), with a deadband of {tuning.deadband_percent}% ([ ])"
-  )
-  if ui.is_pressed(:char('-')) { app.adjust_step_up(-1) }
-  if ui.is_pressed(:char('+')) or ui.is_pressed(:char('=')) { app.adjust_step_up(1) }
-  if ui.is_pressed(:char('[')) { app.adjust_deadband(-1) }
-  if ui.is_pressed(:char(']')) { app.adjust_deadband(1) }
-}

@@ -27,8 +27,8 @@ pub fn rows(ladder: Ladder) -> List<Row> {
 
   // A row names the machines that its step starts and stops.
   claim every i, row in result {
-    lists_difference(row.started, ladder.stages[i + 2], ladder.stages[i + 1])
-      and lists_difference(row.stopped, ladder.stages[i + 1], ladder.stages[i + 2])
+    lists_difference(row.started, ladder.stages[i + 2], ladder.stages[i + 1].rows)
+      and lists_difference(row.stopped, ladder.stages[i + 1], ladder.stages[i + 2].rows)
   }
 
   // It warns of just the loads that keep the upper stage running, and are too low for it.

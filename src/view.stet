@@ -1,5 +1,5 @@
 // What the screen shows, and what each key does.
-part machine_list, band_list, step_list, week_page, stage_list, dialogs
+part machine_list, band_list, step_list, week_page, stage_list, dialogs, wording
 
 import extra/term_ui as ui
 import extra/tui { Editor, Frame, Run, Style }
@@ -57,6 +57,14 @@ fn status_lines(edit app: App) {
   if timed_message.show("notice", message, style, app.has_form()) { app.notice = none }
 }
 
+// Unlike a timed message, this stays for as long as it's true.
+fn unused_points_line(app: App) {
+  sentences = unused_points(app.study.ladder)
+  first = sentences.first() else return
+  more = if sentences.size > 1 { " Page 3 shows {sentences.size - 1} more." } else { "" }
+  ui.text("{first}{more}", style: mistake_style)
+}
+
 // The keys that work on every page are named here, and each page's own are at the bottom.
 fn top_line(edit app: App) {
   ui.row(() => {
@@ -109,6 +117,17 @@ fn total(app: App, title: Str, weight: u16, pick: fn(Totals) -> Int) {
     ui.label(title, style: muted)
     ui.styled_text(runs, wraps: false)
   })
+}
+
+fn tuning_line(edit app: App) {
+  tuning = app.plant.tuning
+  ui.label(
+    " Step up at {tuning.step_up_percent}% of capacity (- +), with a deadband of {tuning.deadband_percent}% ([ ])"
+  )
+  if ui.is_pressed(:char('-')) { app.adjust_step_up(-1) }
+  if ui.is_pressed(:char('+')) or ui.is_pressed(:char('=')) { app.adjust_step_up(1) }
+  if ui.is_pressed(:char('[')) { app.adjust_deadband(-1) }
+  if ui.is_pressed(:char(']')) { app.adjust_deadband(1) }
 }
 
 // The chart leaves the rest of the page at least this many rows.
