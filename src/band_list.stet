@@ -1,24 +1,26 @@
 // The list of bands of load, which says what's wrong with each one that's marked.
 part of view
 
-const band_columns = [
-  ui.TableColumn { title: "Load, kW", width: :fit, align: :right },
-  ui.TableColumn { title: "Hours", width: :fixed(5), align: :right },
-  ui.TableColumn { title: "Verdict" },
-]
+table BandColumn | heading: ui.TableColumn {
+  loads          | ui.TableColumn { title: "Load, kW", width: :fit, align: :right }
+  hours          | ui.TableColumn { title: "Hours", width: :fixed(5), align: :right }
+  verdict        | ui.TableColumn { title: "Verdict" }
+}
+
+const band_headings = BandColumn.all.map(column => column.heading)
 
 fn loads_page(edit app: App, rows: Size) {
   ui.panel("Loads", height: :fill, padding: (1, 0), () => {
     count = app.study.bands.size
     if count == 0 { return ui.text("There are no chillers in service.") }
 
-    app.band_row = ui.table_list("bands", band_columns, count, app.band_row, (row, column) => {
+    app.band_row = ui.table_list("bands", band_headings, count, app.band_row, (row, column) => {
       band = app.study.bands[row]
       mark = chart.mark_for(band.verdict)
-      match column {
-        0 => ui.label(kw_range(band.first, band.last), align: :right)
-        1 => ui.label("{app.study.hours.count(hour => band.has(hour.load))}", align: :right)
-        else => {
+      match BandColumn.all[column] {
+        :loads => ui.label(kw_range(band.first, band.last), align: :right)
+        :hours => ui.label("{app.study.hours.count(hour => band.has(hour.load))}", align: :right)
+        :verdict => {
           explanation = explain(app.study.ladder, band, app.plant.loads)
           ui.text("{mark.symbol} {explanation}", style: mark.style())
         }

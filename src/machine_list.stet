@@ -1,15 +1,17 @@
 // The list of machines, in which the technician moves them among the stages.
 part of view
 
-const machine_columns = [
-  ui.TableColumn { title: "Name" },
-  ui.TableColumn { title: "Output, kW", width: :fixed(15), align: :right },
-  ui.TableColumn { title: "Starts", width: :fixed(6), align: :right },
-  ui.TableColumn { title: "Hours", width: :fixed(5), align: :right },
-  ui.TableColumn { title: "kWh", width: :fixed(9), align: :right },
-  ui.TableColumn { title: "Stage", width: :fixed(5), align: :right },
-  ui.TableColumn { title: "Runs in" },
-]
+table MachineColumn | heading: ui.TableColumn {
+  chiller_name      | ui.TableColumn { title: "Name" }
+  output            | ui.TableColumn { title: "Output, kW", width: :fixed(15), align: :right }
+  starts            | ui.TableColumn { title: "Starts", width: :fixed(6), align: :right }
+  hours             | ui.TableColumn { title: "Hours", width: :fixed(5), align: :right }
+  kwh               | ui.TableColumn { title: "kWh", width: :fixed(9), align: :right }
+  stage             | ui.TableColumn { title: "Stage", width: :fixed(5), align: :right }
+  runs_in           | ui.TableColumn { title: "Runs in" }
+}
+
+const machine_headings = MachineColumn.all.map(column => column.heading)
 
 fn chillers_page(edit app: App, rows: Size) {
   machine_list(edit app)
@@ -28,16 +30,11 @@ fn machine_list(edit app: App) {
 
     app.machine_row = paged_table.show(
       "machines",
-      machine_columns,
+      machine_headings,
       count,
       app.machine_row,
       app.has_form(),
-      (row, column) => Cell {
-        text: machine_cell(app, row, column),
-        style: Style { dim: app.plant.lineup.machines[row].stage is none },
-        // A list of stages' numbers wraps, so that none is cut off.
-        wraps: column == 6 and app.study.ladder.has_extra_stage(),
-      },
+      (row, column) => machine_cell(app, row, MachineColumn.all[column]),
     )
 
     if ui.is_pressed(:char('e'), help: "edit") or ui.is_pressed(:enter) {
@@ -51,25 +48,35 @@ fn machine_list(edit app: App) {
   })
 }
 
-fn machine_cell(app: App, row: Size, column: Size) -> Text {
-  machine = app.plant.lineup.machines[row]
-  if column == 0 { return machine.chiller.name }
-  if column == 1 {
-    return kw_range(machine.chiller.lowest, machine.chiller.highest)
+fn machine_cell(app: App, row: Size, column: MachineColumn) -> Cell {
+  Cell {
+    text: machine_text(app, row, column),
+    style: Style { dim: app.plant.lineup.machines[row].stage is none },
+    // A list of stages' numbers wraps, so that none is cut off.
+    wraps: column is :runs_in and app.study.ladder.has_extra_stage(),
   }
+}
 
-  own = machine.stage else return if column == 6 { "out of service" } else { "" }
+fn machine_text(app: App, row: Size, column: MachineColumn) -> Text {
+  machine = app.plant.lineup.machines[row]
   ladder = app.study.ladder
-  stage = ladder.number_in_order(own)
-  usage = replay.usage(app.study.hours, row)
-  match column {
-    2 => usage.starts.with_commas()
-    3 => "{usage.hours_run}"
-    4 => usage.kwh.with_commas()
-    5 => "{stage}"
-    _ if ladder.has_extra_stage() => stages_running(ladder, row, stage)
-    else => "· ".repeat(stage - 1) + "●" + "━━".repeat(ladder.top() - stage)
+  match (column, machine.stage) {
+    (:chiller_name, _) => machine.chiller.name
+    (:output, _) => kw_range(machine.chiller.lowest, machine.chiller.highest)
+    (:starts | :hours | :kwh | :stage, none) => ""
+    (:runs_in, none) => "out of service"
+    (:starts, some(_)) => replay.usage(app.study.hours, row).starts.with_commas()
+    (:hours, some(_)) => "{replay.usage(app.study.hours, row).hours_run}"
+    (:kwh, some(_)) => replay.usage(app.study.hours, row).kwh.with_commas()
+    (:stage, some(own)) => "{ladder.number_in_order(own)}"
+    (:runs_in, some(own)) => runs_in_text(ladder, row, ladder.number_in_order(own))
   }
+}
+
+// `marked` is the stage at which the starting order brings the machine in.
+fn runs_in_text(ladder: Ladder, row: Size, marked: Size) -> Text {
+  if ladder.has_extra_stage() { return stages_running(ladder, row, marked) }
+  "· ".repeat(marked - 1) + "●" + "━━".repeat(ladder.top() - marked)
 }
 
 // Lists the stages that run the machine, as in "1, ●4–6". The mark always begins a range.

@@ -1,13 +1,15 @@
 // The list of stages: those on the ladder, and then the extra ones that are waiting.
 part of view
 
-const stage_columns = [
-  ui.TableColumn { title: "Stage", width: :fixed(5), align: :right },
-  ui.TableColumn { title: "Kind", width: :fixed(5) },
-  ui.TableColumn { title: "Machines" },
-  ui.TableColumn { title: "Range, kW", width: :fit, align: :right },
-  ui.TableColumn { title: "Hours", width: :fixed(5), align: :right },
-]
+table StageColumn | heading: ui.TableColumn {
+  number          | ui.TableColumn { title: "Stage", width: :fixed(5), align: :right }
+  kind            | ui.TableColumn { title: "Kind", width: :fixed(5) }
+  machines        | ui.TableColumn { title: "Machines" }
+  range           | ui.TableColumn { title: "Range, kW", width: :fit, align: :right }
+  hours           | ui.TableColumn { title: "Hours", width: :fixed(5), align: :right }
+}
+
+const stage_headings = StageColumn.all.map(column => column.heading)
 
 fn stages_page(edit app: App) {
   ui.panel("Stages", height: :fill, padding: (1, 0), () => {
@@ -22,21 +24,11 @@ fn stages_page(edit app: App) {
 
     app.stage_row = paged_table.show(
       "stages",
-      stage_columns,
+      stage_headings,
       listed.size,
       app.stage_row,
       app.has_form(),
-      (row, column) => {
-        if app.study.ladder.number_of(listed[row]) is some(at) {
-          return Cell { text: stage_cell(app, app.study.ladder.stages[at], at, column) }
-        }
-
-        :extra(index) = listed[row] else panic("only an extra stage waits")
-        Cell {
-          text: stage_cell(app, app.plant.lineup.extra_stage(index), none, column),
-          style: muted,
-        }
-      },
+      (row, column) => stage_cell(app, listed[row], StageColumn.all[column]),
     )
 
     if ui.is_pressed(:char('e'), help: "edit") or ui.is_pressed(:enter) {
@@ -47,17 +39,26 @@ fn stages_page(edit app: App) {
   })
 }
 
+fn stage_cell(app: App, origin: Origin, column: StageColumn) -> Cell {
+  if app.study.ladder.number_of(origin) is some(number) {
+    return Cell { text: stage_text(app, app.study.ladder.stages[number], number, column) }
+  }
+
+  :extra(index) = origin else panic("only an extra stage waits")
+  Cell { text: stage_text(app, app.plant.lineup.extra_stage(index), none, column), style: muted }
+}
+
 // A stage that's waiting has no number.
-fn stage_cell(app: App, stage: Stage, number: Size?, column: Size) -> Text {
+fn stage_text(app: App, stage: Stage, number: Size?, column: StageColumn) -> Text {
   match column {
-    0 => if number is some(own) { "{own}" } else { "" }
-    1 => if stage.origin is :extra(_) { "extra" } else { "order" }
-    2 => {
+    :number => if number is some(own) { "{own}" } else { "" }
+    :kind => if stage.origin is :extra(_) { "extra" } else { "order" }
+    :machines => {
       names = names_of(stage.members())
       if number is none { "{names}\n{why_waiting(app, stage)}" } else { names }
     }
-    3 => kw_range(stage.lowest, stage.highest)
-    else => if number is some(own) {
+    :range => kw_range(stage.lowest, stage.highest)
+    :hours => if number is some(own) {
       "{app.study.hours.count(hour => hour.stage == own)}"
     } else {
       ""

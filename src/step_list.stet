@@ -1,14 +1,16 @@
 // The table of step-up and step-down points, and the two settings that place them.
 part of view
 
-const step_columns = [
-  ui.TableColumn { title: "Stages", width: :fixed(7) },
-  ui.TableColumn { title: "Up above", width: :fixed(9), align: :right },
-  ui.TableColumn { title: "Down below", width: :fixed(10), align: :right },
-  ui.TableColumn { title: "Up starts" },
-  ui.TableColumn { title: "Up stops" },
-  ui.TableColumn { title: "Cycles at", width: :fixed(15), align: :right },
-]
+table StepColumn | heading: ui.TableColumn {
+  stages         | ui.TableColumn { title: "Stages", width: :fixed(7) }
+  up             | ui.TableColumn { title: "Up above", width: :fixed(9), align: :right }
+  down           | ui.TableColumn { title: "Down below", width: :fixed(10), align: :right }
+  started        | ui.TableColumn { title: "Up starts" }
+  stopped        | ui.TableColumn { title: "Up stops" }
+  cycles         | ui.TableColumn { title: "Cycles at", width: :fixed(15), align: :right }
+}
+
+const step_headings = StepColumn.all.map(column => column.heading)
 
 fn steps_page(edit app: App, rows: Size) {
   steps = step_table.rows(app.study.ladder)
@@ -19,14 +21,11 @@ fn steps_page(edit app: App, rows: Size) {
 
     app.step_row = paged_table.show(
       "steps",
-      step_columns,
+      step_headings,
       steps.size,
       app.step_row,
       app.has_form(),
-      (row, column) => Cell {
-        text: step_cell(app.study.ladder, steps[row], column),
-        style: if column == 5 { Mark.gap.style() } else { Style {} },
-      },
+      (row, column) => step_cell(app.study.ladder, steps[row], StepColumn.all[column]),
     )
 
     if ui.is_pressed(:char('e'), help: "type its points") { app.begin_editing_step() }
@@ -42,18 +41,20 @@ fn steps_title(app: App) -> Text {
   title
 }
 
-fn step_cell(ladder: Ladder, row: step_table.Row, column: Size) -> Text {
-  match column {
-    0 => "{row.from} ↔ {row.from + 1}"
-    1 => point_cell(row.up, ladder.typed_at(row.from).up)
-    2 => point_cell(row.down, ladder.typed_at(row.from).down)
-    3 => names_of(row.started)
-    4 => names_of(row.stopped)
-    else => if row.cycles is some((first, last)) { kw_range(first, last) } else { "" }
+fn step_cell(ladder: Ladder, row: step_table.Row, column: StepColumn) -> Cell {
+  text = match column {
+    :stages => "{row.from} ↔ {row.from + 1}"
+    :up => point_text(row.up, ladder.typed_at(row.from).up)
+    :down => point_text(row.down, ladder.typed_at(row.from).down)
+    :started => names_of(row.started)
+    :stopped => names_of(row.stopped)
+    :cycles => if row.cycles is some((first, last)) { kw_range(first, last) } else { "" }
   }
+
+  Cell { text, style: if column is :cycles { Mark.gap.style() } else { Style {} } }
 }
 
-fn point_cell(in_use: Int, typed: Int?) -> Text {
+fn point_text(in_use: Int, typed: Int?) -> Text {
   point = typed else return in_use.with_commas()
   if point == in_use { return "* {point.with_commas()}" }
   "{in_use.with_commas()}\n({point.with_commas()})"

@@ -10,7 +10,7 @@ import ./ladder { Ladder }
 import ./lineup { Machine }
 import ./chart { Mark }
 import ./paged_table { Cell }
-import ./stage { Member, Stage }
+import ./stage { Member, Origin, Stage }
 import ./step_form
 import ./step_table
 import ./timed_message

@@ -3,13 +3,13 @@ part of view
 
 const day_label_width = 4
 
-const run_columns = [
-  ui.TableColumn { title: "Running" },
-  ui.TableColumn { title: "Output, kW", width: :fixed(11), align: :right },
-  ui.TableColumn { title: "Range, kW", width: :fixed(15), align: :right },
-  ui.TableColumn { title: "kWh", width: :fixed(11), align: :right },
-  ui.TableColumn { title: "", width: :fixed(7) },
-]
+table RunColumn | heading: ui.TableColumn {
+  machine       | ui.TableColumn { title: "Running" }
+  output        | ui.TableColumn { title: "Output, kW", width: :fixed(11), align: :right }
+  range         | ui.TableColumn { title: "Range, kW", width: :fixed(15), align: :right }
+  kwh           | ui.TableColumn { title: "kWh", width: :fixed(11), align: :right }
+  started       | ui.TableColumn { title: "", width: :fixed(7) }
+}
 
 fn week_page(edit app: App) {
   ui.panel("Stage in each hour", padding: (1, 0), () => {
@@ -83,27 +83,27 @@ fn hour_details(app: App) {
       describe_hour(app.study.ladder, hour),
       style: mark_for_hour(hour.condition)?.style() else Style {},
     )
-    run_line(muted, column => Text(run_columns[column].title))
+    run_line(muted, column => Text(column.heading.title))
     ui.scroll_list("runs", hour.runs.size, takes_focus: false, i => {
       run = hour.runs[i]
       machine = stage.chillers[i]
       run_line(Style {}, column => match column {
-        0 => machine.name
-        1 => kw_text(run.output)
-        2 => kw_range(machine.lowest, machine.highest)
-        3 => kw_text(run.watt_hours)
-        else => if run.has_started { "started" } else { "" }
+        :machine => machine.name
+        :output => kw_text(run.output)
+        :range => kw_range(machine.lowest, machine.highest)
+        :kwh => kw_text(run.watt_hours)
+        :started => if run.has_started { "started" } else { "" }
       })
     })
   })
 }
 
 // A `table_list` would take the arrows, which move around the calendar here.
-fn run_line(style: Style, cell: fn(Size) -> Text) {
+fn run_line(style: Style, cell: fn(RunColumn) -> Text) {
   ui.row(
     gap: 1,
-    () => for i, column in run_columns {
-      ui.label(cell(i), style: style, align: column.align, width: column.width)
+    () => for column in RunColumn.all {
+      ui.label(cell(column), style: style, align: column.heading.align, width: column.heading.width)
     },
   )
 }
