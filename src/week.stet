@@ -1,4 +1,6 @@
 // A week of hourly heat loads, from midnight on Monday.
+part week_csv
+
 import csv
 import ./chiller { max_kw }
 
@@ -76,62 +78,4 @@ pub fn with_typed(take loads: Week, start: HourOfWeek, typed: Str) -> Week {
   }
 
   loads
-}
-
-const load_heading = "load_kw"
-
-// Reads a load on each line, or CSV with a column headed load_kw. Every row has to be as wide as
-// the first, so that 1,200 is refused and not read as two cells. An empty line before the last load
-// is a missing reading, unless it's above a heading of several columns.
-pub fn from_csv(text: Str) -> Week {
-  var reader = csv.reader(text, ','), loads = List<Load>(), column = 0, width = 1
-  var previous_row = 0, first_empty_line: Int? = none
-  while reader.next() catch e { fail BadLoads { message: "{e}" } } {
-    row = reader.row
-    is_first = previous_row == 0
-
-    // The reader skips empty lines, but its row number counts them.
-    skipped = reader.row_number - previous_row - 1
-    previous_row = reader.row_number
-    if skipped > 0 and first_empty_line is none { first_empty_line = reader.line - skipped }
-
-    if is_first and row.find_where(cell => cell.trim() == load_heading) is some(at) {
-      (column, width) = (at, row.size)
-      if width > 1 { first_empty_line = none }
-      continue
-    }
-
-    if first_empty_line is some(line) and has_load_left(reader, column, width) {
-      fail BadLoads { message: "line {line}: there's no load here" }
-    }
-
-    if row.size != width {
-      wanted = if width == 1 {
-        "one number, or a column headed {load_heading}"
-      } else {
-        "{width} cells"
-      }
-
-      fail BadLoads { message: "line {reader.line}: expected {wanted}" }
-    }
-
-    load = read_load(row[column])
-      else fail BadLoads { message: "line {reader.line}: {not_a_load(row[column])}" }
-    loads.push(load)
-  }
-
-  if loads.size != hours_per_week {
-    fail BadLoads { message: "a week has {hours_per_week} hourly loads, and this has {loads.size}" }
-  }
-
-  loads
-}
-
-// Returns true if the reader's row, or a later one, has that width and a load in that column.
-fn has_load_left(reader: csv.Reader, column: Int, width: Int) -> Bool {
-  var ahead = copy reader
-  loop {
-    if ahead.row.size == width and read_load(ahead.row[column]) is not none { return true }
-    if not (ahead.next() catch _ { false }) { return false }
-  }
 }
