@@ -5,11 +5,19 @@ import extra/tui { Run, Style }
 
 pub data Cell { text: Text, style: Style = Style {}, wraps: Bool = true }
 
-// The chosen row, and which of its pages is shown, from 0. Stet would take a record that's kept as
-// bytes for saved data.
-type Place = (Size, Size)
+// The chosen row, and which of its pages is shown, from 0.
+data Place { row: Size = 0, page: Size = 0 }
 
-const start: Place = (0, 0)
+// A widget keeps its state as bytes between frames. `Place is Bytes` would do that, but would also
+// enter it in saved/, as a format that every later version has to read. It never reaches a file, so
+// its fields are written by hand.
+fn write_place(place: Place, edit to: List<u8>) { encode_to((place.row, place.page), edit to) }
+
+fn read_place(written: [u8]) -> Place? {
+  (row, page) = try try_decode<(Size, Size)>(written)
+  Place { row, page }
+}
+
 const hint_style = Style { color: :yellow, bold: true }
 
 // Returns the chosen row, as `ui.table_list` does. While `has_form`, it leaves the keys alone.
@@ -22,10 +30,10 @@ pub fn show(
   cell: fn(Size, Size) -> Cell,
 ) -> Size {
   var now_chosen = chosen
-  ui.with_state("paged", name, start, try_decode<Place>, encode_to<Place>, (edit place) => {
-    if place.0 != chosen { place = (chosen, 0) }
+  ui.with_state("paged", name, Place {}, read_place, write_place, (edit place) => {
+    if place.row != chosen { place = Place { row: chosen } }
     ui.with_size((_, rows) => {
-      var pages = Pages { room: max(rows - 1, 1), number: place.1 }
+      var pages = Pages { room: max(rows - 1, 1), number: place.page }
       now_chosen = ui.table_list(name, columns, count, chosen, (row, column) => {
         content = cell(row, column)
         align = columns[column].align
@@ -46,7 +54,7 @@ pub fn show(
         if not has_form { ui.intercept_keys(event => pages.turn(event)) }
       }
 
-      place.1 = pages.number
+      place.page = pages.number
     })
   })
 
