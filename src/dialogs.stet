@@ -57,16 +57,12 @@ fn fields(edit entry: Entry, app: App) -> Bool {
     :chiller(typed) => fields_in_turn(
       chiller_form.Field.all,
       field => field.name,
-      field => {
-        text_field(field.name, field.title, edit typed.form.text(field), field.example)
-      },
+      field => text_field(field.name, field.title, edit typed.form.text(field), field.example),
     )
     :step(typed) => fields_in_turn(
       step_form.Field.all,
       field => field.name,
-      field => {
-        text_field(field.name, field.title, edit typed.form.text(field))
-      },
+      field => text_field(field.name, field.title, edit typed.form.text(field)),
     )
     :loads(typed) => loads_field(edit typed, "{app.plant.loads[app.hour]}")
     :extra(picked) => tick_list(edit picked, app.plant.lineup.machines)

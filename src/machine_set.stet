@@ -22,7 +22,11 @@ pub fn MachineSet.has(self, row: Size) -> Bool { @rows.has(row) }
 pub fn MachineSet.is_empty(self) -> Bool { @rows.is_empty() }
 
 // Returns true if a plant of that many machines has all of these.
-pub fn MachineSet.is_within(self, count: Size) -> Bool { @rows.all(row => row < count) }
+pub fn MachineSet.is_within(self, count: Size) -> Bool {
+  claim result == every row in @rows { row < count }
+
+  @rows.last() is not some(last) or last < count
+}
 
 // Puts the machine in, or takes it out if it's there.
 pub fn MachineSet.toggle(edit self, row: Size) {

@@ -380,8 +380,25 @@ fn edges_of(ladder: Ladder, hourly: [Load]) -> List<Int> {
   claim every load in hourly { result.has(load) }
 
   var edges = List<Int>()
-  for stage in ladder.stages { edges.extend([stage.lowest - 1, stage.highest]) }
+  for number, stage in ladder.stages {
+    // The limits of the stages so far are there.
+    invariant every done in ladder.stages[..number] {
+      edges.has(done.lowest - 1) and edges.has(done.highest)
+    }
+
+    edges.extend([stage.lowest - 1, stage.highest])
+  }
+
   for number in 1..ladder.top() {
+    // The limits stay, and the points of the steps so far are there.
+    invariant every stage in ladder.stages {
+      edges.has(stage.lowest - 1) and edges.has(stage.highest)
+    }
+
+    invariant every done in 1..number {
+      edges.has(ladder.step(done).down - 1) and edges.has(ladder.step(done).up)
+    }
+
     step = ladder.step(number)
     edges.extend([step.down - 1, step.up])
   }
