@@ -1,29 +1,133 @@
 # Chiller Starting Order
 
-A full-screen terminal program for planning the order in which a data center starts its chillers.
-You enter each machine and move it among numbered stages. The program replays a week of hourly
-loads, counts starts, energy and hours without a spare, marks the loads that waste power or make
-machines cycle, and saves a table of step-up and step-down points.
+This program helps a technician decide in which order a data center should start its chillers, the
+big water coolers that remove its heat. You enter the machines and a week of hourly heat loads. It
+replays that week, counts the starts, the energy and the hours without a spare, and marks the loads
+that your order handles badly. When you're satisfied, it saves a table of the loads at which to
+start and stop each machine. It fills the terminal, and reads single keys.
+
+The screen and this page use these words:
+- A **stage** is a set of machines that run together. In the **starting order**, each stage keeps
+  the machines of the one below it, and starts one or more others.
+- The **ladder** is all the stages in use, numbered by rising capacity.
+- A **step** leads from one stage to the next. The plant steps up when the load is above the step's
+  **step-up point**, and back down when it's below its **step-down point**.
+- The **deadband** is the distance between those two points. It keeps a load that wavers from
+  switching machines back and forth.
+- A stage has a **spare** if it could still carry the load after losing its largest machine. An idle
+  machine doesn't count.
+- A stage is **cycling** when the load is below the least that it can give, so that its machines
+  have to switch on and off.
+- A stage is **wasteful** at a load if it draws over 5% more power than another that could hold it.
+- A **band** is a range of loads that all get the same verdict, such as steady or wasteful.
+
+## Planning a starting order
+This example takes three machines from their data sheets to a saved table.
+
+**1. Give it the loads.** Build the program, and start it with a file of 168 hourly loads in kW.
+These made-up ones rise from 400 to 2,070. You can also leave out `--loads`, and type or paste the
+loads on page 4.
 
     stet build
-    tmp/main hall.json
+    seq 400 10 2070 > week.txt
+    tmp/main plant.json --loads week.txt
 
-Press `x` for an example plant, or `a` to add a chiller. The plant is saved in hall.json as you work.
+The program creates plant.json, and saves your work there as you go.
+
+**2. Enter the machines.** For each of these, press `a`, and type its four fields with Enter after
+each. Power use is a list of `load=power` pairs in kW, which has to reach from the machine's lowest
+output to its highest.
+
+| Name | Lowest output | Highest output | Power use |
+|-|-|-|-|
+| Small | 100 | 500 | `100=30 500=100` |
+| Large | 600 | 1500 | `600=110 1500=240` |
+| Medium | 300 | 1000 | `300=65 1000=175` |
+
+They start in the order that you entered them. The top of the screen counts 39 starts in the week,
+and 19 hours of cycling. The chart shows the loads at which each stage runs, with a mark for each
+load and a bar for how many hours the week spends there:
 
 ```
-│ Stage 4                          ──────────────▼███████▒▒▒▒▒▒▒▒▒▒▒▒▒▒▒▒▒▒▒▒▒ │
-│ Stage 3                ───────▼█████▒▒▒▒▒▒▒▒▒▒▒▒▒▒▒▒▲────                    │
-│ Stage 2        ▼ ▒▒▒▒▒▒▒▒▒▒▒▒▒▒▒▒▲───                                        │
-│ Stage 1   ▒▒▒▒▒▲                                                             │
-│ Loads    xx====xxx===============$=============$$$$$$$$$$=================== │
-│ Hours         ▄▂▅▃▃▁▃▂▁▂▇▅█▅▄████▄▅▇▃▃▃▃▃▄▂▅▃▆ ▆▃▃▃▁▂▁▁▃▂▁▁▂                 │
-│ kW       ╵0           ╵1,000        ╵2,000        ╵3,000       ╵4,000        │
+│ Stage 3                        ─────────────▼▒▒▒▒▒▒▒▒▒▒▒▒▒▒▒▒▒▒▒▒▒▒▒▒▒▒▒▒▒▒▒ │
+│ Stage 2            ▼    ▒▒▒▒▒▒▒▒▒▒▒▒▒▒▒▒▒▒▒▒▒▒▒▒▒▲────                       │
+│ Stage 1    ▒▒▒▒▒▒▒▒▒▲                                                        │
+│ Loads    xxx=======~xxxxx===================$$$$$$$$$$====================== │
+│ Hours            ▂▇█▇█▇█▇█▇█▇█▇█▇█▇▇█▇█▇█▇█▇█▇█▇█▇█▇█▇█▂                     │
+│ kW       ╵0         ╵500       ╵1,000     ╵1,500     ╵2,000     ╵2,500       │
 │ █ has a spare  ▒ no spare  ─ in range, unused  ▲ step up  ▼ step down        │
 │ = steady  $ wasteful  ~ can be left cycling  ! overload  x no stage holds    │
 ```
 
-In that example, loads from 501 to 619 kW are too much for stage 1 and too little for stage 2.
-Choose South and press ← twice, and the gap narrows, saving 6 starts and 601 kWh a week.
+**3. See what's wrong.** Press `2` to list the bands. Small gives at most 500 kW, and Small and
+Large together can't give less than 700, so no stage holds the loads between:
+
+```
+│    Load, kW Hours Verdict                                                    │
+│        1–99     0 x Too little for stage 1, which cycles                   ┃ │
+│     100–449     5 = Steady                                                 ┃ │
+│     450–500     6 ~ Stage 2 cycles before it steps down                    ┃ │
+│     501–699    19 x Too much for stage 1, too little for stage 2           ┃ │
+```
+
+**4. Change the order.** Press `1` to go back to the machines, where Medium is still chosen, and
+press ← twice. The first press starts it together with Large, and the second gives it a stage of its
+own before Large. Now no hour cycles, and the week has 2 starts. The price is energy, which rises
+from 37,685 to 39,248 kWh. If you don't like a change, `u` undoes it.
+
+**5. Check the steps.** Press `3` to see them. The program places them by two settings, which are
+both shares of the lower stage's capacity. `-` and `+` move the step-up point, which is 90% at
+first, and `[` and `]` change the deadband, which is 10%.
+
+**6. Save the table.** Press `s`, and then `q` to quit. The table is in steps.csv:
+
+    lower_stage,upper_stage,step_up_above_kw,step_down_below_kw,machines_started,machines_stopped,warning
+    1,2,450,400,Medium,,
+    2,3,1350,1200,Large,,
+
+To carry on later, run `tmp/main plant.json`. To look around without typing anything, run
+`tmp/main hall.json` and press `x`, which fills an empty plant with an example of four machines and
+a week of loads. The sections on swapping machines and typing points start from that example.
+
+## Keys
+| Page | Keys |
+|-|-|
+| Any | `1` to `5` choose a page, `-` `+` change the step-up point, `[` `]` the deadband, `s` saves the table, `u` undoes, `q` quits |
+| 1 Chillers | ↑ ↓ choose a machine, ← → start it earlier or later, `a` adds, `e` edits, `d` deletes, `o` takes it out of service or puts it back |
+| 2 Loads | ↑ ↓ go through the bands of load, and what's wrong with each |
+| 3 Steps | ↑ ↓ choose a step, `e` types its points |
+| 4 Week | The arrows choose an hour, `n` finds the next marked one, `e` types or pastes loads from that hour on, Page Up and Page Down scroll its machines |
+| 5 Stages | ↑ ↓ choose a stage, `a` adds an extra stage, `e` changes one, `d` deletes one |
+
+If the chosen row on page 1, 3 or 5 is too tall for its list, a line below it says so, and Page Down
+and Page Up go through the rest of it.
+
+← and → alternately join a machine to the neighboring stage of the starting order and give it a
+stage of its own.
+
+## Entering loads
+Loads are in kW, with one for each hour from midnight on Monday.
+
+`--loads FILE` replaces the plant's whole week. The file has one load on each line, or is CSV with a
+column headed `load_kw`. A file is refused if a line before its last load is empty, even if it has
+168 loads, and the first such line is named. Empty lines are ignored only after the last load,
+inside a quoted cell, and above a heading of several columns.
+
+On page 4, `e` lets you type or paste loads from the chosen hour on. One space, tab or line break
+parts each from the next, and CR LF is one line break. Each further one, and each one before the
+first load, is an empty cell, while any after the last load are ignored. An entry with an empty cell
+is refused whole, with the hour named, and stays there to be corrected. An empty cell can't be told
+from an extra space, so a doubled space that you type by hand is refused too.
+
+## Saving
+The plant is saved as you work. If a save fails, or finds that something else has changed the
+plant's file, the screen says so. If that's still so when you quit, the plant is printed and the
+program exits with 1.
+
+`s` writes the table as CSV to steps.csv, or to the file that you name with `--table FILE`, and
+replaces what was there. It never writes to the plant's file, or to the one that the `--loads` name
+leads to, under any name. It can't tell where a name leads until that file exists, so it refuses
+every table while the plant has no file and can't be saved.
 
 ## Swapping machines
 A stage of the starting order keeps all the machines below it. An extra stage runs just the ones
@@ -77,47 +181,36 @@ Typed points stay with their two sets of machines through renaming, editing and 
 edit takes that step off the ladder, the screen says that they're forgotten, and `u` brings them
 back. If you quit before that message has been in view for 4 seconds, it's printed.
 
-## Keys
-| Page | Keys |
-|-|-|
-| Any | `1` to `5` choose a page, `-` `+` change the step-up point, `[` `]` the deadband, `s` saves the table, `u` undoes, `q` quits |
-| 1 Chillers | ↑ ↓ choose a machine, ← → start it earlier or later, `a` adds, `e` edits, `d` deletes, `o` takes it out of service or puts it back |
-| 2 Loads | ↑ ↓ go through the bands of load, and what's wrong with each |
-| 3 Steps | ↑ ↓ choose a step, `e` types its points |
-| 4 Week | The arrows choose an hour, `n` finds the next marked one, `e` types or pastes loads from that hour on, Page Up and Page Down scroll its machines |
-| 5 Stages | ↑ ↓ choose a stage, `a` adds an extra stage, `e` changes one, `d` deletes one |
+## Limits
+- Loads are taken in the order given, whatever another column says. A file with its newest row
+  first is read backward.
+- A point in a load begins a fraction, so `1.200` is rounded up to 2 kW. If two columns are headed
+  `load_kw`, the first is used. A file that's cut off inside its last number is accepted.
+- Loads can't come from standard input, because the keys do.
+- Pasting several lines needs a terminal that marks its pastes (bracketed paste), as most do. In any
+  other, each line break arrives as the Enter key.
+- Page 1 cuts long names short. The table puts ` & ` between names, so a name with ` & ` in it reads
+  as two.
+- A plant that can't be saved is only printed at the end, so closing the terminal loses it.
+- Quitting doesn't check the plant's file again, so you aren't told if something else has
+  overwritten or deleted it since the last save.
 
-If the chosen row on page 1, 3 or 5 is too tall for its list, a line below it says so, and Page Down
-and Page Up go through the rest of it.
+[NOTES.md](NOTES.md) has the finer rules, such as how the figures are worked out.
 
-← and → alternately join a machine to the neighboring stage of the starting order and give it a
-stage of its own. Power use is typed as `load=power` pairs in kW, such as
-`450=88 900=131.5 1500=238`.
+## What's proved, and what's only tested
+The calculation is proved, for any plant and any loads. In particular:
+- No running chiller is credited with output outside its range.
+- An hour has a spare only if its load survives losing the largest running machine.
+- Each step-down point lies below its step-up point, and the replay follows the table's points.
+- A load is marked as one that no stage can hold exactly when that's true.
+- Each stage runs just the machines that you gave it, and the week's totals are what its hours add
+  up to.
 
-When you type or paste loads, one space, tab or line break parts each from the next, and CR LF is
-one line break. Each further one, and each one before the first load, is an empty cell, while any
-after the last load are ignored. An entry with an empty cell is refused whole, with the hour named,
-and stays there to be corrected. An empty cell can't be told from an extra space, so a doubled space
-that you type by hand is refused too. Pasting several lines needs a terminal that marks its pastes
-(bracketed paste), as most do. In any other, each line break arrives as the Enter key.
+The way in and out is only tested. That means the keys, the forms, the screen, reading loads, the
+plant's file and the text of the table. So are the marks for waste at loads that the week doesn't
+have, and that the calculation finishes. The two lists below give the details.
 
-## Files
-    seq 400 10 2070 > week.txt
-    tmp/main hall.json --loads week.txt --table points.csv
-
-`--loads` replaces the plant's week with 168 loads in kW, from midnight on Monday. The file has one
-on each line, or is CSV with a column headed `load_kw`. A file is refused if a line before its last
-load is empty, even if it has 168 loads, and the first such line is named. Empty lines are ignored
-only after the last load, inside a quoted cell, and above a heading of several columns.
-
-`s` writes the table as CSV to the `--table` file, or to steps.csv, and replaces what was there. It
-never writes to the plant's file, or to the one that the `--loads` name leads to, under any name. It
-can't tell where a name leads until that file exists, so it refuses every table while the plant has
-no file and can't be saved.
-
-[NOTES.md](NOTES.md) says how the figures are worked out.
-
-## What's proved
+### Proved
 These hold for any plant and any loads, whenever the calculation finishes. They start from the
 machines, settings, typed points and loads as the program holds them, and stop at the figures that
 it hands to the screen and to the table's file.
@@ -207,7 +300,7 @@ These two start from an entry's cells, and from what the file system says of the
   leads neither there nor to the `--loads` file. That doesn't cover another program's changing those
   files in that instant. That `s` writes the table whenever it safely can is only tested.
 
-## What's only tested
+### Only tested
 - Which loads are marked wasteful, and with which stage, apart from the week's own. That's compared
   with trying every load on plants of up to 2,000 kW. On a larger one they're sampled, as NOTES.md
   says.
@@ -233,12 +326,23 @@ up to 100 machines and 100 extra stages.
 | In src/ | What it has |
 |-|-|
 | chiller, stage, ladder | A machine's power curve, sharing a load, spares and step points |
-| lineup, week, plant | What the technician enters, and its saved form |
+| machine_set | A choice of machines, as an extra stage or a side of a step has |
+| lineup, week | What the technician enters |
 | lineup_ladder | Which stages are in use, and why an extra stage waits |
 | lineup_points | The typed points, and which step each belongs to |
 | survey, replay, step_table | The marks on loads, the week's replay and the table |
+| plant | All that was entered, and the study that follows from it |
+| plant_json, week_csv | The text of a plant's file, and of a file of loads |
 | app, chiller_form, step_form | The state of the interface, and what each action does |
-| view and its parts, chart | The pages and their keys |
+| view, wording, chart | What the pages share |
+| machine_list, band_list, step_list, week_page, stage_list | Pages 1 to 5, and their keys |
+| dialogs | The four forms |
 | timed_message, paged_table | Messages that wait to be read, and rows that are read a page at a time |
 | main, plant_file | The terminal and the files |
-| proofs/ | Lemmas about the lineup and the survey |
+| example | The plant that `x` gives |
+| proofs/ | Lemmas about the lineup, the survey and the study |
+
+Each file's tests are beside it, in a .tests file of the same name. helpers.tests builds machines
+and plants for them, and rig.tests presses keys with no terminal. test/run.py drives the built
+program on a real one. To check a change, run `stet prove --thorough`, and then
+`stet test --thorough --scripts`.

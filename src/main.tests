@@ -328,6 +328,25 @@ test "s saves the table as it stands at that key" {
   expect Fs.files["steps.csv"] == step_table.to_csv(example.hall().study().ladder)
 }
 
+test "README.md's example gives the table and the totals that it shows" {
+  run_as_written()
+  with_arguments("plant.json --loads week.txt")
+  Fs.files["week.txt"] = rising_lines(168).join("").into_bytes()
+  Stdin.after(1s, "aSmall\r100\r500\r100=30 500=100\r")
+  Stdin.after(2s, "aLarge\r600\r1500\r600=110 1500=240\r")
+  Stdin.after(3s, "aMedium\r300\r1000\r300=65 1000=175\r")
+  Stdin.after(5s, "21\x1b[D\x1b[D3sq")
+  code = run_and_act(4s, () => {
+    expect Plant.from_json(Fs.files["plant.json"]).study().totals
+      is replay.Totals { starts: 39, kwh: 37_685, hours_cycling: 19, .. }
+  })
+
+  expect code == 0
+  expect Plant.from_json(Fs.files["plant.json"]).study().totals
+    is replay.Totals { starts: 2, kwh: 39_248, hours_cycling: 0, .. }
+  expect io.read_text("steps.csv").lines()[1..] == ["1,2,450,400,Medium,,", "2,3,1350,1200,Large,,"]
+}
+
 test "the table goes where --table says, and the screen says so" {
   run_as_written()
   with_arguments("hall.json --table points.csv")
