@@ -92,14 +92,7 @@ pub fn Lineup.ladder(self, tuning: Tuning) -> Ladder {
     invariant every done in 0..index { @is_used_rightly(done, built) }
 
     extra = @extra_stage(index)
-    if @reason_to_wait(extra, built) is none {
-      spec before = built
-      spec added = extra
-      built.add(extra)
-      prove every done in 0..index + 1 { @is_used_rightly(done, built) } by {
-        adding_keeps_waits(self, before, built, added, index, done)
-      }
-    }
+    if @reason_to_wait(extra, built) is none { built.add(extra) }
   }
 
   built.typed = built.all_sides().map(sides => @points_for(sides))

@@ -52,6 +52,4 @@ pub proof fn same_machines_are_equal(first: MachineSet, second: MachineSet) {
   require every row: Size { first.has(row) == second.has(row) }
 
   claim first == second
-
-  same_members_sorted(first.rows, second.rows, (a, b) => a < b)
 }

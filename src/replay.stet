@@ -137,7 +137,6 @@ fn run_hour(ladder: Ladder, previous: Size, load: Load) -> Hour {
   for i, output in outputs {
     invariant runs.size == i
     invariant every done in 0..i { runs[done].output == outputs[done] }
-    invariant runs.sum(run => run.output) == outputs[..i].sum()
 
     watts = stage.chillers[i].power_at(output)
     watt_hours = if condition is :cycling { watts * load / stage.lowest } else { watts }

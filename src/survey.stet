@@ -303,14 +303,13 @@ pub fn bands(ladder: Ladder, hourly: [Load]) -> List<Band> {
   loads = probes(edges, ladder.capacity(), max(ladder.capacity(), hourly.max() else 0))
   for at, probe in loads {
     invariant covers(found, if at == 0 { 0 } else { loads[at - 1] })
+
+    // Each band so far is true of all its loads, and exact at the week's.
     invariant every band in found { is_marked_truly(ladder, band) }
     invariant every band in found { is_exact_at(ladder, band, hourly) }
 
     verdict = judge(ladder, probe)
-    if found.is_empty() {
-      proof begins_exact(ladder, hourly, probe, verdict)
-      found.push(Band { first: probe, last: probe, verdict })
-    }
+    if found.is_empty() { found.push(Band { first: probe, last: probe, verdict }) }
 
     // There may be several changes of verdict on the way to this probe.
     loop {

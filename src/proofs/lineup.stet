@@ -44,27 +44,6 @@ proof fn capacity_grows(lineup: Lineup, below: Int) {
   claim lineup.capacity_of(:order(below)) < lineup.capacity_of(:order(below + 1))
 }
 
-// An extra stage that comes into use displaces none that's older.
-proof fn adding_keeps_waits(
-  lineup: Lineup,
-  before: Ladder,
-  after: Ladder,
-  added: Stage,
-  index: Size,
-  older: Size,
-) {
-  require older <= index, older == index or lineup.is_used_rightly(older, before)
-  require added.origin == :extra(index), added.highest == lineup.capacity_of(:extra(index))
-  require lineup.is_in_service(:extra(index)), after.stages.has(added)
-  require every stage in before.stages {
-    stage.highest != added.highest and after.stages.has(stage)
-  }
-
-  require every stage in after.stages { stage == added or before.stages.has(stage) }
-
-  claim lineup.is_used_rightly(older, after)
-}
-
 pub proof fn spare_is_real(lineup: Lineup, stage: Stage, load: Int) {
   require lineup.matches(stage), load > 0, stage.chillers.size > 0
   require every lost in stage.chillers { stage.highest - lost.highest >= load }
