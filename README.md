@@ -19,7 +19,8 @@ The screen and this page use these words:
 - A stage is **cycling** when the load is below the least that it can give, so that its machines
   have to switch on and off.
 - A stage is **wasteful** at a load if it draws over 5% more power than another that could hold it.
-- A **band** is a range of loads that all get the same verdict, such as steady or wasteful.
+- A **band** is a range of loads that all get the same verdict, such as steady or wasteful. It's a
+  **gap** if no stage can hold those loads, or an **overload** if they're beyond the whole plant.
 
 ## Planning a starting order
 This example takes three machines from their data sheets to a saved table.
@@ -130,9 +131,9 @@ leads to, under any name. It can't tell where a name leads until that file exist
 every table while the plant has no file and can't be saved.
 
 ## Swapping machines
-A stage of the starting order keeps all the machines below it. An extra stage runs just the ones
-that you pick, so a step can stop one machine as it starts another. In the example as it first
-comes, press `5` and `a`, tick South with Space and press Enter:
+A stage of the starting order keeps all the machines below it. An **extra stage** runs just the ones
+that you pick, so a step can stop one machine as it starts another. In the example plant, as `x`
+gives it, press `5` and `a`, tick South with Space and press Enter:
 
 ```
 │ Stage Kind  Machines                                        Range, kW Hours  │
@@ -161,8 +162,8 @@ Page 5 lists it last, with the reason. Deleting a machine deletes the extra stag
 
 ## Typing a step's points
 The two settings move every step at once. To set one step by itself, choose it on page 3 and press
-`e`. Each field takes whole kW, or is left blank for the program to choose. In the example as it
-first comes, type 2000 and 1800 for the last step:
+`e`. Each field takes whole kW, or is left blank for the program to choose. In the example plant,
+as `x` gives it, type 2000 and 1800 for the last step:
 
 ```
 │ Stages   Up above Down below Up starts      Up stops              Cycles at  │
@@ -198,17 +199,18 @@ back. If you quit before that message has been in view for 4 seconds, it's print
 [NOTES.md](NOTES.md) has the finer rules, such as how the figures are worked out.
 
 ## What's proved, and what's only tested
-The calculation is proved, for any plant and any loads. In particular:
+The rules of the calculation are proved, for any plant and any loads. These are the main ones:
 - No running chiller is credited with output outside its range.
 - An hour has a spare only if its load survives losing the largest running machine.
 - Each step-down point lies below its step-up point, and the replay follows the table's points.
-- A load is marked as one that no stage can hold exactly when that's true.
+- Every load that no stage can hold is marked as a gap or an overload, and no other load is.
 - Each stage runs just the machines that you gave it, and the week's totals are what its hours add
   up to.
 
 The way in and out is only tested. That means the keys, the forms, the screen, reading loads, the
-plant's file and the text of the table. So are the marks for waste at loads that the week doesn't
-have, and that the calculation finishes. The two lists below give the details.
+plant's file and the text of the table. So are how a load is divided among the running machines, the
+marks for waste at loads that the week doesn't have, and that the calculation finishes. The two
+lists below give the details.
 
 ### Proved
 These hold for any plant and any loads, whenever the calculation finishes. They start from the
