@@ -43,22 +43,14 @@ None.
 ### Machines and stages
 - The starting order is renumbered so that no stage is empty. A new machine, or one that's put back
   in service, starts last. The form refuses a name that another machine has, whatever its case.
-- A new machine is in no extra stage.
 - An extra stage may be given a machine that's out of service, or the machines of a stage of the
   starting order. It then waits.
 - Waiting stages are listed oldest first. If one has both reasons to wait, it gives the machines
   that are out of service.
 
 ### Step points
-- A step that the program chooses is put off until the next stage can hold the whole deadband, but
-  never beyond the lower stage's capacity. The deadband is never narrowed, and the table warns where
-  that means cycling.
-- With only the step-up point typed, the step-down point is the usual deadband below it, or 0 if
-  there's no room for that. With only the step-down point typed, the step-up point is the program's
-  own. A typed point that isn't in use counts as blank.
 - A typed point has no commas, and a step-up point is at least 1.
 - Two neighboring stages that change places make a new step, which has no typed points.
-- A row of the table warns of cycling only up to the load at which its upper stage steps up again.
 
 ### The replay
 - The week begins with the plant already running, in the stage that a rising load would reach.
@@ -74,12 +66,9 @@ None.
 - A stage's hours include those in which it cycles or is short.
 
 ### The marks on loads
-- Inside a deadband, a load is marked by the worst of the stages that the plant could be in. Of the
-  wasteful ones, a band names the one that draws most. Any within 0.1 kW of that ties with it, and a
-  tie goes to the lowest stage.
-- A wasteful band's kW is for the week's load in it at which the named stage's excess is greatest,
-  to the watt, and the lowest load on a tie. If no hour falls in the band, it's for the middle load,
-  rounded down. The line ends with that load.
+- Inside a deadband, a load is marked by the worst of the stages that the plant could be in.
+- A wasteful band's line ends with the load that its kW is for. The week's loads are compared to the
+  watt, a tie goes to the lowest, and a band's middle is rounded down.
 - Bands of cycling are exact to 1 kW. Waste is searched for at every load of the week, at every
   limit and step point, and at 2,000 loads spread evenly over the plant's capacity. So a band of
   waste can be missed only if it's thinner than that spacing, and no hour of the week falls in it.
@@ -104,5 +93,5 @@ None.
 - Before it writes a table, `s` saves the plant, and makes its file again if that has gone.
 - `s` goes by where the `--loads` name leads at that moment, and refuses if the system won't say. A
   name that leads to no file stops nothing.
-- If the last `s` wrote no table, the reason is printed again at the end. That alone isn't a failure,
-  so the program still exits with 0.
+- If the last `s` wrote no table, the reason is printed again at the end. That alone isn't a
+  failure, so the program still exits with 0.
